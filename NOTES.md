@@ -1,0 +1,16 @@
+# Notes
+
+## Open questions about the spec
+- **What should a question about a neuron that isn't in the brain return?** A plain search would find
+  nothing, but an empty answer would make padding, or a mistyped number, look like a real neuron with
+  no links. So the question fails, and names the neuron.
+
+## Rules that must always hold
+1. A neuron's outputs are exactly those that a plain search of my list finds.
+2. A neuron's inputs are exactly those that a plain search of my list finds.
+3. A connection is reported only if it's in my list, in that direction, and always if it is.
+4. A connection that I list several times counts once, and the order of my list doesn't matter.
+5. Padding never creates a neuron or a link.
+6. A few million connections among a hundred thousand neurons build in seconds, and the full matrix is
+   never formed.
+7. The wiring is kept once, and tightly clustered wiring takes a few bits per connection.
