@@ -1,0 +1,36 @@
+// Numbers the cells of a matrix in Z order, by interleaving the bits of their row and column.
+//
+// The cells of any square that the tree splits off then have consecutive numbers, so sorting
+// connections by cell puts them in the order that each level of the tree needs.
+
+// The column takes the even bits, and the row takes the odd ones.
+pub fn cell(row: u32, column: u32) -> u64 {
+  claim every bit in 0..32 { (result >> (2 * bit + 1)) & 1 == (u64(row) >> bit) & 1 } by bits
+  claim every bit in 0..32 { (result >> (2 * bit)) & 1 == (u64(column) >> bit) & 1 } by bits
+
+  (spread(row) << 1) | spread(column)
+}
+
+// Moves bit n of a number to bit 2n.
+fn spread(number: u32) -> u64 {
+  var bits = u64(number)
+  bits = (bits | (bits << 16)) & 0x0000_ffff_0000_ffff
+  bits = (bits | (bits << 8)) & 0x00ff_00ff_00ff_00ff
+  bits = (bits | (bits << 4)) & 0x0f0f_0f0f_0f0f_0f0f
+  bits = (bits | (bits << 2)) & 0x3333_3333_3333_3333
+  (bits | (bits << 1)) & 0x5555_5555_5555_5555
+}
+
+// If two pairs of neurons shared a cell, a link between one pair would be reported for the other.
+pub proof fn cells_are_distinct(row: u32, column: u32, other_row: u32, other_column: u32) {
+  claim if cell(row, column) == cell(other_row, other_column) {
+    row == other_row and column == other_column
+  } by bits
+}
+
+test cell {
+  0, 1           => 1
+  1, 0           => 2
+  2, 3           => 13
+  0xffff_ffff, 0 => 0xaaaa_aaaa_aaaa_aaaa
+}
