@@ -6,6 +6,7 @@
 
 import sorted/numbers
 import ./rank { RankedBits }
+import ./z_order
 
 // The matrix has 2^height rows and as many columns.
 pub type Height = Int where 1 <= it <= 32
@@ -19,6 +20,12 @@ pub type Tree {
   leaves: List<u64>,           // The last level has no children to find, so it needs no index.
   pub readonly cell_count: Size,
 }
+
+pub type Axis = row | column
+
+// A node that a row or a column crosses. The offset counts the squares of its size that come before
+// it along that line.
+data Visit { node: Size, offset: u32 }
 
 // The cells are numbered by z_order.cell, and may be repeated and in any order.
 pub fn Tree.new(height: Height, take cells: List<u64>) -> Tree {
@@ -74,6 +81,62 @@ pub simd fn Tree.has(self, cell: u64) -> Bool {
   }
 
   bit_at(@leaves, (node << node_shift) + Int(cell & ((1 << node_shift) - 1))) == 1
+}
+
+// Returns where a row or a column has its ones, in ascending order.
+//
+// The walk goes a level at a time, and not depth first. It then reads each level forward, and no
+// node's lookup has to wait for its neighbor's.
+pub simd fn Tree.line(self, axis: Axis, line: u32) -> List<u32> {
+  require line.bit_width() <= @height
+
+  if @cell_count == 0 { return [] }
+  var visits: List<Visit> = [Visit { node: 0, offset: 0 }], next = List<Visit>()
+  var visit_count = 1, shift: Int = @height
+  for branch in @branches {
+    shift -= 1
+    parts = parts_on(axis, (line >> shift) & 1)
+    next.grow_to(2 * visit_count, Visit { node: 0, offset: 0 })
+
+    // Every part is written, and an empty one is then overwritten, since whether a part is occupied
+    // is too hard to predict for a branch.
+    var found = 0
+    for visit in visits[..visit_count] {
+      start = visit.node << node_shift
+      bits = branch.words[start >> 6] >> (start & 63)
+      first_child = branch.rank(start)
+      for step, part in parts {
+        node = first_child + (bits & ((u64(1) << part) - 1)).count_ones()
+        next[found] = Visit { node, offset: 2 * visit.offset + u32(step) }
+        found += Int((bits >> part) & 1)
+      }
+    }
+
+    swap(edit visits, edit next)
+    visit_count = found
+  }
+
+  parts = parts_on(axis, line & 1)
+  var ones = List.filled(2 * visit_count, u32(0)), found = 0
+  for visit in visits[..visit_count] {
+    start = visit.node << node_shift
+    bits = @leaves[start >> 6] >> (start & 63)
+    for step, part in parts {
+      ones[found] = 2 * visit.offset + u32(step)
+      found += Int((bits >> part) & 1)
+    }
+  }
+
+  ones.truncate(found)
+  ones
+}
+
+// Returns the bits of a node that lie on one of its grid's rows or columns, in order along it.
+fn parts_on(axis: Axis, line: u32) -> [Int; 2] {
+  match axis {
+    :row => [Int(z_order.cell(line, 0)), Int(z_order.cell(line, 1))]
+    :column => [Int(z_order.cell(0, line)), Int(z_order.cell(1, line))]
+  }
 }
 
 inline fn bit_at(words: [u64], position: Size) -> Int {

@@ -43,6 +43,22 @@ pub fn Wiring.new(neuron_count: NeuronCount, connections: [Connection]) -> Wirin
   Wiring { neuron_count, matrix: Tree.new(height, cells) }
 }
 
+// Returns the neurons that this one feeds, in ascending order and once each.
+pub fn Wiring.outputs(self, neuron: Neuron) -> List<Neuron> fails UnknownNeuron {
+  claim fails == (neuron >= @neuron_count)
+
+  check_neuron(neuron, @neuron_count)
+  @matrix.line(:row, neuron)
+}
+
+// Returns the neurons that feed this one, in ascending order and once each.
+pub fn Wiring.inputs(self, neuron: Neuron) -> List<Neuron> fails UnknownNeuron {
+  claim fails == (neuron >= @neuron_count)
+
+  check_neuron(neuron, @neuron_count)
+  @matrix.line(:column, neuron)
+}
+
 // Whether the source feeds the target directly.
 pub fn Wiring.has_connection(self, source: Neuron, target: Neuron) -> Bool fails UnknownNeuron {
   claim fails == (source >= @neuron_count or target >= @neuron_count)

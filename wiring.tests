@@ -9,6 +9,9 @@ fn expect_plain_answers(neuron_count: NeuronCount, connections: [Connection], ne
   expect brain.connection_count() == Set.of(connections).size
   for neuron in neurons {
     outputs = connections.filter(each => each.source == neuron).map(each => each.target)
+    inputs = connections.filter(each => each.target == neuron).map(each => each.source)
+    expect brain.outputs(neuron) == Set.of(outputs).keys().sorted()
+    expect brain.inputs(neuron) == Set.of(inputs).keys().sorted()
     for other in neurons {
       expect brain.has_connection(neuron, other) == outputs.has(other)
     }
@@ -37,6 +40,12 @@ test "a connection has a direction, and counts once however often it's listed" {
   expect brain.connection_count() == 2
   expect brain.has_connection(0, 4) and not brain.has_connection(4, 0)
   expect brain.has_connection(2, 2)
+}
+
+test "inputs and outputs come in ascending order" {
+  brain = Wiring.new(6, [link(3, 5), link(4, 3), link(3, 0), link(1, 3), link(3, 5)])
+  expect brain.outputs(3) == [0, 5] and brain.inputs(3) == [1, 4]
+  expect brain.outputs(2).is_empty() and brain.inputs(2).is_empty()
 }
 
 test "every brain of three neurons agrees with a plain search" {
@@ -91,6 +100,9 @@ test "the padding has no neurons" {
   expect Wiring.new(5, [link(0, neuron)]) fails UnknownNeuron { neuron, neuron_count: 5 }
 
   brain = Wiring.new(5, random_wiring(5, 1.0, 1))
+  expect brain.outputs(4) == [0, 1, 2, 3, 4] and brain.inputs(4) == [0, 1, 2, 3, 4]
+  expect brain.outputs(neuron) fails UnknownNeuron { neuron, neuron_count: 5 }
+  expect brain.inputs(neuron) fails UnknownNeuron { neuron, neuron_count: 5 }
   expect brain.has_connection(neuron, 0) fails UnknownNeuron { neuron, neuron_count: 5 }
   expect brain.has_connection(0, neuron) fails UnknownNeuron { neuron, neuron_count: 5 }
 }
