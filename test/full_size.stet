@@ -1,0 +1,55 @@
+// Builds brains of the size that the spec speaks of, and compares the answers for every neuron with
+// plain adjacency lists.
+import random
+import ../synthetic { Anatomy }
+import ../wiring { Neuron, Wiring }
+
+const neuron_count = 100_000
+const clustered = Anatomy { neuron_count, synapse_count: 5_000_000 }
+
+fn main() {
+  check("clustered", clustered, most_bits: 5)
+  check("scattered", Anatomy { ..clustered, tract_share: 0.0, stray_share: 1.0 }, most_bits: 28)
+}
+
+fn check(name: Str, anatomy: Anatomy, most_bits: Int) {
+  connections = synthetic.connections(anatomy, 1)
+  start = Clock.monotonic()
+  brain = Wiring.new(neuron_count, connections)
+  build_time = Clock.monotonic() - start
+  Console.print("{name}: {brain.size_in_bytes()} bytes, built in {build_time}")
+  if build_time > 10s { panic("the build was too slow") }
+  if 8 * brain.size_in_bytes() > most_bits * brain.connection_count() {
+    panic("the tree is too large")
+  }
+
+  var outputs = List.filled(neuron_count, List<Neuron>())
+  var inputs = List.filled(neuron_count, List<Neuron>())
+  for connection in connections {
+    outputs[connection.source].push(connection.target)
+    inputs[connection.target].push(connection.source)
+  }
+
+  for edit list in outputs { sort_distinct(edit list) }
+  for edit list in inputs { sort_distinct(edit list) }
+  if brain.connection_count() != outputs.sum(list => list.size) { panic("the count is wrong") }
+
+  var rng = random.new(2)
+  for at, targets in outputs {
+    neuron = u32(at)
+    if brain.outputs(neuron) != targets { panic("wrong outputs for {neuron}") }
+    if brain.inputs(neuron) != inputs[at] { panic("wrong inputs for {neuron}") }
+
+    // The inputs are tried too, since they'd be reported if a direction were mixed up.
+    for other in targets + inputs[at] + [u32(rng.below(neuron_count))] {
+      if brain.has_connection(neuron, other) != targets.has(other) {
+        panic("wrong check from {neuron} to {other}")
+      }
+    }
+  }
+}
+
+fn sort_distinct(edit neurons: List<Neuron>) {
+  neurons.sort()
+  neurons.dedup()
+}
