@@ -15,6 +15,8 @@ const max_split = 3
 // Item n of the result is the number of occupied squares whose side is 2^n, up to the whole matrix.
 // The cells are sorted and distinct.
 pub fn count_squares(height: Height, cells: [u64]) -> List<Size> {
+  claim result.size == height + 1
+
   // A cell starts a new square at each size that's too small to hold the previous cell too.
   var by_shared_size = [Size(0); 33]
   for at in 1..cells.size {
@@ -31,9 +33,14 @@ pub fn count_squares(height: Height, cells: [u64]) -> List<Size> {
 pub fn smallest_plan(square_counts: [Size]) -> List<Split> {
   require square_counts.size >= 1
 
+  // The levels lead from the whole matrix to single cells, with no size of square left over.
+  claim result.sum() == square_counts.size - 1
+
   // Item n is the best way to split the squares whose side is 2^n all the way down to cells.
   var best: List<Plan> = [Plan { splits: [], cost: 0 }]
   for size in 1..square_counts.size {
+    invariant best.size == size and every n, plan in best { plan.splits.sum() == n }
+
     var choice = extended(best, 1, square_counts[size])
     for split in 2..=min(size, max_split) {
       other = extended(best, split, square_counts[size])

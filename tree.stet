@@ -16,7 +16,7 @@ data Branches { split: Split, bits: RankedBits }
 data Leaves { split: Split, words: List<u64> }
 
 pub type Tree {
-  height: Height,
+  pub readonly height: Height,
   levels: List<Branches>,  // These are the levels above the last, from the root down.
   leaves: Leaves,
   pub readonly cell_count: Size,
@@ -30,7 +30,8 @@ data Visit { node: Size, offset: u32 }
 
 // The cells are numbered by z_order.cell, and may be repeated and in any order.
 pub fn Tree.new(height: Height, take cells: List<u64>) -> Tree {
-  require every cell in cells { cell.bit_width() <= 2 * height }
+  proved require every cell in cells { cell.bit_width() <= 2 * height }
+  claim result.height == height
 
   numbers.sort_u64s(edit cells)
   cells.dedup()
@@ -40,7 +41,8 @@ pub fn Tree.new(height: Height, take cells: List<u64>) -> Tree {
 
 // Builds the levels from the leaves up, with one for each split in the plan.
 fn pack(take cells: List<u64>, square_counts: [Size], plan: [Split]) -> Tree {
-  require not plan.is_empty(), plan.sum() == square_counts.size - 1
+  proved require not plan.is_empty(), plan.sum() == square_counts.size - 1
+  claim result.height == plan.sum()
 
   var squares = cells, height: Int = plan[0]
   leaves = Leaves {
@@ -49,7 +51,9 @@ fn pack(take cells: List<u64>, square_counts: [Size], plan: [Split]) -> Tree {
   }
 
   var levels = List<Branches>()
-  for split in plan[1..] {
+  for at, split in plan[1..] {
+    invariant height == plan[..at + 1].sum()
+
     height += split
     words = pack_level(edit squares, split, square_counts[height])
     levels.push(Branches { split, bits: RankedBits.new(words) })
@@ -88,7 +92,7 @@ inline fn bits_from(words: [u64], position: Size) -> u64 { words[position >> 6] 
 
 // `simd` lets this use the processor's instruction for counting ones.
 pub simd fn Tree.has(self, cell: u64) -> Bool {
-  require cell.bit_width() <= 2 * @height
+  proved require cell.bit_width() <= 2 * @height
 
   if @cell_count == 0 { return false }
   var node = 0, shift = 2 * @height
@@ -107,7 +111,7 @@ pub simd fn Tree.has(self, cell: u64) -> Bool {
 // The walk goes a level at a time, and not depth first. It then reads each level forward, and no
 // node's lookup has to wait for its neighbor's.
 pub fn Tree.line(self, axis: Axis, line: u32) -> List<u32> {
-  require line.bit_width() <= @height
+  proved require line.bit_width() <= @height
 
   if @cell_count == 0 { return [] }
   var visits: List<Visit> = [Visit { node: 0, offset: 0 }], next = List<Visit>()

@@ -26,6 +26,8 @@ UnknownNeuron is Shown {
 
 // The matrix has a row for each source and a column for each target, padded to a power of two.
 pub type Wiring { pub readonly neuron_count: NeuronCount, matrix: Tree }
+  // Every neuron has a row and a column of its own.
+  claim @neuron_count <= 1 << @matrix.height
 
 // The connections may come in any order, and one that's repeated counts once.
 pub fn Wiring.new(neuron_count: NeuronCount, connections: [Connection]) -> Wiring

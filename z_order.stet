@@ -7,6 +7,7 @@
 pub fn cell(row: u32, column: u32) -> u64 {
   claim every bit in 0..32 { (result >> (2 * bit + 1)) & 1 == (u64(row) >> bit) & 1 } by bits
   claim every bit in 0..32 { (result >> (2 * bit)) & 1 == (u64(column) >> bit) & 1 } by bits
+  claim result.bit_width() <= 2 * max(row.bit_width(), column.bit_width()) by bits
 
   (spread(row) << 1) | spread(column)
 }
