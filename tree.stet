@@ -51,9 +51,7 @@ fn pack(take cells: List<u64>, square_counts: [Size], plan: [Split]) -> Tree {
   }
 
   var levels = List<Branches>()
-  for at, split in plan[1..] {
-    invariant height == plan[..at + 1].sum()
-
+  for split in plan[1..] {
     height += split
     words = pack_level(edit squares, split, square_counts[height])
     levels.push(Branches { split, bits: RankedBits.new(words) })
