@@ -14,3 +14,10 @@
 6. A few million connections among a hundred thousand neurons build in seconds, and the full matrix is
    never formed.
 7. The wiring is kept once, and tightly clustered wiring takes a few bits per connection.
+
+## Other rules
+- A neuron may feed itself, and is then among both its own inputs and its own outputs.
+- A brain may have no connections, or no neurons.
+- If a list names several unknown neurons, the failure names the first, taking a source before its
+  target.
+- The same anatomy and seed always generate the same list.
