@@ -1,0 +1,49 @@
+// Times brains that are unlike the usual ones, so that tuning for those doesn't slow these.
+import random
+import ../wiring { Connection, Wiring }
+
+fn main() {
+  var rng = random.new(1)
+  report("tiny", 20, anywhere(20, 50, edit rng), runs: 20_000)
+  report("a worm", 302, anywhere(302, 7000, edit rng), runs: 500)
+  report("nearly full", 1500, anywhere(1500, 5_000_000, edit rng), runs: 3)
+  report("a million neurons", 1_000_000, anywhere(1_000_000, 5_000_000, edit rng), runs: 3)
+  report("every possible neuron", 1 << 32, anywhere(1 << 32, 1_000_000, edit rng), runs: 3)
+  report("a chain", 1_000_000, List.filled_by(999_999, at => link(at, at + 1)), runs: 3)
+  report("one hub", 1_000_000, List.filled_by(1_000_000, at => link(7, at)), runs: 3)
+}
+
+fn link(source: Int, target: Int) -> Connection {
+  Connection { source: u32(source), target: u32(target) }
+}
+
+fn anywhere(neuron_count: Int, count: Size, edit rng: random.Rng) -> List<Connection> {
+  List.filled_by(count, _ => link(rng.below(neuron_count), rng.below(neuron_count)))
+}
+
+fn report(name: Str, neuron_count: Int, connections: [Connection], runs: Int) {
+  var found = 0, rng = random.new(2)
+  build = time(runs, _ => {
+    found += Wiring.new(neuron_count, connections).connection_count()
+  })
+
+  brain = Wiring.new(neuron_count, connections)
+  pairs = List.filled_by(100_000, _ => connections[rng.below(connections.size)])
+  lists = time(100 * runs.isqrt(), at => {
+    found += brain.outputs(pairs[at].source).size + brain.inputs(pairs[at].target).size
+  })
+
+  check = time(pairs.size, at => {
+    found += Int(brain.has_connection(pairs[at].source, pairs[at].target))
+  })
+
+  Console.print("{name}: {brain.size_in_bytes().with_commas()} bytes, {found} found")
+  Console.print("  ns for a build {build}, for both lists {lists}, for a check {check}")
+}
+
+// Returns the nanoseconds that a call takes.
+fn time<E>(calls: Int, call: fn(Int) fails E) -> Text fails E {
+  start = Clock.monotonic()
+  for at in 0..calls { call(at) }
+  ((Clock.monotonic() - start).micros() * 1000 / calls).with_commas()
+}
