@@ -88,7 +88,7 @@ Only tested:
 - Inputs, outputs and checks agree with a plain search of the list, so repeats count once and no
   answer holds a neuron or a link from the padding. The tests try every brain of three neurons,
   generated brains of up to 2^32, and every mix of branching factors over three levels.
-  test/full_size.stet compares every neuron of two brains of 100,000 with adjacency lists.
+  checks/full_size.stet compares every neuron of two brains of 100,000 with adjacency lists.
 - The counting index, the choice of the smallest mix, the generator's shape, the bits per connection
   and the time that a build takes.
 

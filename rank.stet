@@ -1,48 +1,89 @@
 // A read-only row of bits that counts the ones before any position in constant time.
 //
-// The index has one 64-bit entry for each block of eight words, so it adds an eighth to the bits.
-// An entry's top 37 bits count the ones before its block. Three 9-bit fields below them count the
-// ones in the block's first two, four and six words.
+// The index has one 32-bit entry for each block of four words, so it adds an eighth to the bits. It
+// gives the count at the middle of each pair of words. A lookup then reads only the word that its
+// position is in, and counts back or forward from there.
+//
+// An entry's top 24 bits count the ones before the middle of its block's first pair, and its low
+// byte says how many more come before the middle of the second. If a row has too many ones for 24
+// bits, its entries count from the start of their span of 2^24 bits, and `spans` has the rest.
 
-const block_words = 8
-const field_bits = 9
-const total_shift = 3 * field_bits
+import ./batch { Batch, Words, lanes }
 
-pub type RankedBits { pub readonly words: List<u64>, index: List<u64> }
+pub const block_words = 4
+pub const block_bits = 64 * block_words
+pub const span_bits = 1 << 24
+const span_blocks = span_bits / block_bits
 
-pub fn RankedBits.new(take words: List<u64>) -> RankedBits {
-  var index = List.filled(words.size.ceil_div(block_words), u64(0))
-  var total: u64 = 0
+// The ranks that a batch can hold, with room left to add to them.
+pub const batch_limit = 1 << 31
+pub type BatchRank = u32 where it < batch_limit
+
+pub type RankedBits { pub readonly words: List<u64>, index: List<u32>, spans: List<Size> }
+
+pub simd fn RankedBits.new(take words: List<u64>) -> RankedBits {
+  needs_spans = words.sum(word => word.count_ones()) >= span_bits
+  var index = List.filled(words.size.ceil_div(block_words), u32(0)), spans = List<Size>()
+  var before_span = 0, in_span = 0
   for block, edit entry in index {
-    entry = total << total_shift
-    var in_block: u64 = 0
-    for at, word in words[block * block_words..].first_items(block_words) {
-      if at > 0 and at % 2 == 0 { entry |= in_block << ((at / 2 - 1) * field_bits) }
-      in_block += u64(word.count_ones())
+    if needs_spans and block % span_blocks == 0 {
+      before_span += replace(edit in_span, 0)
+      spans.push(before_span)
     }
 
-    total += in_block
+    var ones = [0; block_words]
+    for at, word in words[block * block_words..].first_items(block_words) {
+      ones[at] = word.count_ones()
+    }
+
+    entry = u32(((in_span + ones[0]) << 8) | (ones[1] + ones[2]))
+    in_span += ones[0] + ones[1] + ones[2] + ones[3]
   }
 
-  RankedBits { words, index }
+  RankedBits { words, index, spans }
 }
 
-// Counts the ones at positions below this one, where bit 0 of the first word is position 0.
-pub inline fn RankedBits.rank(self, position: Size) -> Int {
-  require position >> 6 < @words.size
+// Counts the ones before this bit of this word.
+pub inline fn RankedBits.rank(self, at: Size, bit: Int) -> Int {
+  require at < @words.size, 0 <= bit < 64
 
-  at = position >> 6
+  word = @words[at]
   entry = @index[at / block_words]
-  pair = at % block_words / 2
 
-  // The first pair of words has no field, so the left shift makes one that holds 0.
-  before_pair = ((entry <<% field_bits) >> (pair * field_bits)) & ((1 << field_bits) - 1)
+  // Masks stand in for branches that couldn't be predicted.
+  var middle = Int(entry >> 8) + (Int(entry & 255) & -((at >> 1) & 1))
+  if not @spans.is_empty() { middle += @spans[at / (span_bits / 64)] }
+  before_middle = word & u64.wrap((at & 1) - 1)
+  middle - before_middle.count_ones() + (word & ((u64(1) << bit) - 1)).count_ones()
+}
 
-  // A multiplication stands in for a branch that couldn't be predicted.
-  in_pair = @words[at & ~1].count_ones() * (at & 1)
-  in_word = (@words[at] & ((u64(1) << (position & 63)) - 1)).count_ones()
-  Int(entry >> total_shift) + Int(before_pair) + in_pair + in_word
+// Counts the ones before sixteen positions, each given by its block, its place in that block and
+// the word that holds it.
+pub inline fn RankedBits.ranks(
+  self,
+  blocks: Batch,
+  places: Batch,
+  words: Words,
+) -> [BatchRank; lanes] {
+  entries = batch.of(lane => @index[blocks[lane]])
+  rest = words.bits_from(places)
+  var ranks = [BatchRank(0); lanes]
+  for lane in 0..lanes {
+    place = places[lane]
+    middle = (entries[lane] >> 8) + if place & 128 == 0 { 0 } else { entries[lane] & 255 }
+    (low, high) = (u32(words.low[lane].count_ones()), u32(words.high[lane].count_ones()))
+    word_end = middle + if place & 64 == 0 { 0 } else { low + high }
+    ranks[lane] = word_end - (u32(rest[lane].count_ones()) + if place & 32 == 0 { high } else { 0 })
+  }
+
+  if not @spans.is_empty() {
+    var before = [0; lanes]
+    for lane in 0..lanes { before[lane] = @spans[blocks[lane] / span_blocks] }
+    for lane in 0..lanes { ranks[lane] = u32(before[lane] + ranks[lane]) }
+  }
+
+  ranks
 }
 
 // The memory that the bits and their index take.
-pub fn RankedBits.size_in_bytes(self) -> Int { 8 * (@words.size + @index.size) }
+pub fn RankedBits.size_in_bytes(self) -> Int { 8 * (@words.size + @spans.size) + 4 * @index.size }

@@ -1,10 +1,25 @@
 import random
 
+// Asks for the position alone, and in one lane of a batch.
+fn expect_rank(bits: RankedBits, position: Size, ones: Int) {
+  expect bits.rank(position / 64, position % 64) == ones
+
+  lane = position % 13
+  positions = batch.of(other => if other == lane { u32(position) } else { 0 })
+  ranks = bits.ranks(
+    batch.of(other => positions[other] / block_bits),
+    batch.of(other => positions[other] % block_bits),
+    batch.gather(bits.words, batch.of(other => positions[other] / 64)),
+  )
+
+  expect ranks[lane] == ones
+}
+
 fn expect_plain_counts(words: [u64]) {
   bits = RankedBits.new(words)
   var ones = 0
   for position in 0..words.size * 64 {
-    expect bits.rank(position) == ones
+    expect_rank(bits, position, ones)
     if (words[position / 64] >> (position % 64)) % 2 == 1 { ones += 1 }
   }
 }
@@ -22,4 +37,14 @@ test "a block full of ones doesn't overflow its fields" {
 
 test "the index adds an eighth" {
   expect RankedBits.new(List.filled(800, u64(1))).size_in_bytes() == 8 * 900
+}
+
+test "a row may have more ones than an entry can count" {
+  words = List.filled(each(span_bits / 64 - 1, span_bits / 64, span_bits / 32 + 5), u64.max_value())
+  bits = RankedBits.new(words)
+  for near in [200, span_bits, 2 * span_bits] {
+    for position in near - 200..min(near + 200, 64 * words.size) {
+      expect_rank(bits, position, position)
+    }
+  }
 }

@@ -8,7 +8,7 @@
 import sorted/numbers
 import ./branching { Height, Split }
 import ./rank { RankedBits }
-import ./z_order
+import ./walk { Axis, Line, Shift, Walk }
 
 data Branches { split: Split, bits: RankedBits }
 
@@ -22,11 +22,7 @@ pub type Tree {
   pub readonly cell_count: Size,
 }
 
-pub type Axis = row | column
-
-// A node that a row or a column crosses. The offset counts the squares of its size that come before
-// it along that line.
-data Visit { node: Size, offset: u32 }
+const usual_room = 224
 
 // The cells are numbered by z_order.cell, and may be repeated and in any order.
 pub fn Tree.new(height: Height, take cells: List<u64>) -> Tree {
@@ -70,8 +66,8 @@ fn pack_level(edit squares: List<u64>, split: Split, node_count: Size) -> List<u
     square = squares[at]
     parent = square >> (2 * split)
     node += Int(parent != previous)
-    position = position_of(node, split, square)
-    words[position >> 6] |= u64(1) << (position & 63)
+    (word, bit) = locate(node, split, square)
+    words[word] |= u64(1) << bit
     squares[node] = parent
     previous = parent
   }
@@ -80,13 +76,11 @@ fn pack_level(edit squares: List<u64>, split: Split, node_count: Size) -> List<u
   words
 }
 
-// Where a level keeps the bit for a square, given the node that the square is a part of.
-inline fn position_of(node: Size, split: Split, square: u64) -> Size {
-  (node << (2 * split)) + Int(square & ((u64(1) << (2 * split)) - 1))
+// The word that holds a part of a node, and the part's bit in that word.
+inline fn locate(node: Size, split: Split, square: u64) -> (Size, Int) {
+  part = Int(square & ((u64(1) << (2 * split)) - 1))
+  (node >> (6 - 2 * split), ((node << (2 * split)) | part) & 63)
 }
-
-// Returns the bit at this position as bit 0, with the rest of its word above it.
-inline fn bits_from(words: [u64], position: Size) -> u64 { words[position >> 6] >> (position & 63) }
 
 // `simd` lets this use the processor's instruction for counting ones.
 pub simd fn Tree.has(self, cell: u64) -> Bool {
@@ -96,101 +90,57 @@ pub simd fn Tree.has(self, cell: u64) -> Bool {
   var node = 0, shift = 2 * @height
   for level in @levels {
     shift -= 2 * level.split
-    position = position_of(node, level.split, cell >> shift)
-    if bits_from(level.bits.words, position) & 1 == 0 { return false }
-    node = level.bits.rank(position)
+    (at, bit) = locate(node, level.split, cell >> shift)
+    if (level.bits.words[at] >> bit) & 1 == 0 { return false }
+    node = level.bits.rank(at, bit)
   }
 
-  bits_from(@leaves.words, position_of(node, @leaves.split, cell)) & 1 == 1
+  (at, bit) = locate(node, @leaves.split, cell)
+  (@leaves.words[at] >> bit) & 1 == 1
 }
 
 // Returns where a row or a column has its ones, in ascending order.
-//
-// The walk goes a level at a time, and not depth first. It then reads each level forward, and no
-// node's lookup has to wait for its neighbor's.
-pub fn Tree.line(self, axis: Axis, line: u32) -> List<u32> {
-  proved require line.bit_width() <= @height
+pub fn Tree.line(self, axis: Axis, number: u32) -> List<u32> {
+  proved require number.bit_width() <= @height
 
   if @cell_count == 0 { return [] }
-  var visits: List<Visit> = [Visit { node: 0, offset: 0 }], next = List<Visit>()
-  var count = 1, shift: Int = @height
+  if @cell_count >= rank.batch_limit { return @line_by_nodes(Line { axis, number }) }
+  var path = Walk.new(Line { axis, number }, usual_room), shift: Int = @height
   for level in @levels {
     shift -= level.split
-    next.grow_to(count << level.split, Visit { node: 0, offset: 0 })
-
-    // Each k has its own copy of the loop, so that the steps across a node are unrolled.
-    count = match level.split {
-      1 => descend(level.bits, parts_on<2>(axis, line >> shift), visits[..count], edit next)
-      2 => descend(level.bits, parts_on<4>(axis, line >> shift), visits[..count], edit next)
-      3 => descend(level.bits, parts_on<8>(axis, line >> shift), visits[..count], edit next)
-    }
-
-    swap(edit visits, edit next)
+    path.descend(level.bits, level.split, shift)
   }
 
-  match @leaves.split {
-    1 => collect(@leaves.words, parts_on<2>(axis, line), visits[..count])
-    2 => collect(@leaves.words, parts_on<4>(axis, line), visits[..count])
-    3 => collect(@leaves.words, parts_on<8>(axis, line), visits[..count])
-  }
+  path.finish(@leaves.words, @leaves.split)
 }
 
-// One of a node's bits.
-type Part = Int where 0 <= it < 64
-
-// Returns the parts of a k by k grid that a line crosses, in order along it.
-fn parts_on<k>(axis: Axis, line: u32) -> [Part; k] {
-  var parts = [Part(0); k]
-  across = line % u32(k)
-  for along in 0..k {
-    parts[along] = Int(match axis {
-      :row => z_order.cell(across, u32(along))
-      :column => z_order.cell(u32(along), across)
+// A walk numbers nodes in 32 bits, so a tree with billions of cells takes them one at a time.
+fn Tree.line_by_nodes(self, line: Line) -> List<u32> {
+  var visits: List<Visit> = [Visit { node: 0, start: 0 }], shift: Int = @height
+  for level in @levels {
+    shift -= level.split
+    visits = ones_on(line, level.bits.words, level.split, shift, visits).map(one => {
+      Visit { node: level.bits.rank(one.at, one.bit), start: one.start }
     })
   }
 
-  parts
+  ones_on(line, @leaves.words, @leaves.split, 0, visits).map(one => one.start)
 }
 
-// Writes the children of these nodes that lie on the line to `next`, and returns how many there
-// are.
-simd fn descend<k>(
-  level: RankedBits,
-  parts: [Part; k],
-  visits: [Visit],
-  edit next: [Visit],
-) -> Size {
-  require next.size >= k * visits.size
+// A node that a line crosses, or a 1 in its grid, with how far along the line its square starts.
+data Visit { node: Size, start: u32 }
+data One { at: Size, bit: Int, start: u32 }
 
-  // Every part is written, and an empty one is then overwritten, since whether a part is occupied
-  // is too hard to predict for a branch.
-  var found = 0
+fn ones_on(line: Line, words: [u64], split: Split, shift: Shift, visits: [Visit]) -> List<One> {
+  var ones = List<One>()
   for visit in visits {
-    start = visit.node * k * k
-    bits = bits_from(level.words, start)
-    first_child = level.rank(start)
-    for along in 0..k {
-      node = first_child + (bits & ((u64(1) << parts[along]) - 1)).count_ones()
-      next[found] = Visit { node, offset: visit.offset * u32(k) + u32(along) }
-      found += Int((bits >> parts[along]) & 1)
+    for along in 0..1 << split {
+      start = visit.start + (u32(along) << shift)
+      (at, bit) = locate(visit.node, split, line.cell(start) >> (2 * shift))
+      if (words[at] >> bit) & 1 == 1 { ones.push(One { at, bit, start }) }
     }
   }
 
-  found
-}
-
-// Returns the offsets of these leaves' ones that lie on the line. Like descend, it doesn't branch.
-simd fn collect<k>(words: [u64], parts: [Part; k], visits: [Visit]) -> List<u32> {
-  var ones = List.filled(k * visits.size, u32(0)), found = 0
-  for visit in visits {
-    bits = bits_from(words, visit.node * k * k)
-    for along in 0..k {
-      ones[found] = visit.offset * u32(k) + u32(along)
-      found += Int((bits >> parts[along]) & 1)
-    }
-  }
-
-  ones.truncate(found)
   ones
 }
 

@@ -1,4 +1,5 @@
 import random
+import ./z_order
 
 // The builder would seldom choose most of these plans, so they're given by hand.
 test "every mix of branching factors holds the same matrix" {
@@ -14,6 +15,10 @@ test "every mix of branching factors holds the same matrix" {
   for line in rng.sample(lines, 32) {
     expect tree.line(:row, line) == lines.filter(column => ones.has((line, column)))
     expect tree.line(:column, line) == lines.filter(row => ones.has((row, line)))
+    for axis in Axis.all {
+      expect tree.line_by_nodes(Line { axis, number: line }) == tree.line(axis, line)
+    }
+
     expect lines.all(column => tree.has(z_order.cell(line, column)) == ones.has((line, column)))
   }
 }
@@ -27,5 +32,13 @@ test "only occupied squares are split, and each level follows the one above" {
 
 test "a full matrix takes little more than a bit per cell" {
   tree = Tree.new(6, List.filled_by(4096, cell => u64(cell)))
-  expect tree.size_in_bytes() == 4096 / 8 + 16
+  expect tree.size_in_bytes() == 4096 / 8 + 12
+}
+
+test "a line may cross far more nodes than the walk first has room for" {
+  step = each(1, 37)
+  along = List.filled_by(each(usual_room, usual_room + 1, 3000), at => u32(at * step))
+  axis = each(Axis.all)
+  tree = Tree.new(17, along.map(at => Line { axis, number: 5 }.cell(at)))
+  expect tree.line(axis, 5) == along
 }

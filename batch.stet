@@ -1,0 +1,47 @@
+// Sixteen numbers that are worked on side by side. Inside a `simd fn`, each loop over `lanes`
+// becomes vector instructions.
+
+import masks
+import cpu/filters
+
+pub const lanes = 16
+pub type Batch = [u32; lanes]
+
+pub inline fn of(value: fn(masks.Lane16) -> u32) -> Batch {
+  var batch = [u32(0); lanes]
+  for lane in 0..lanes { batch[lane] = value(lane) }
+  batch
+}
+
+pub inline fn load(numbers: [u32], at: Size) -> Batch {
+  from = numbers[at..at + lanes]
+  of(lane => from[lane])
+}
+
+// Returns a mask with a bit for each lane that's selected.
+pub inline fn select(is_selected: fn(masks.Lane16) -> Bool) -> u16 {
+  masks.bitmask_x16(is_selected)
+}
+
+// Writes the selected lanes to `numbers` from `end` on, and returns their new end. It needs room
+// for a whole batch, and what it leaves past the new end means nothing.
+pub inline fn append(batch: Batch, selected: u16, edit numbers: [u32], end: Size) -> Size {
+  filters.append_selected_u32(batch, u64(selected), edit numbers, end)
+}
+
+// Sixteen 64-bit words, as their low and high halves.
+pub data Words { low: Batch, high: Batch }
+
+pub inline fn gather(words: [u64], at: Batch) -> Words {
+  var whole = [u64(0); lanes]
+  for lane in 0..lanes { whole[lane] = words[at[lane]] }
+  Words { low: of(lane => u32.wrap(whole[lane])), high: of(lane => u32(whole[lane] >> 32)) }
+}
+
+// Returns the bit at each position as bit 0, with the rest of its half of the word above it.
+pub inline fn Words.bits_from(self, positions: Batch) -> Batch {
+  of(lane => {
+    half = if positions[lane] & 32 == 0 { @low[lane] } else { @high[lane] }
+    half >> Int(positions[lane] & 31)
+  })
+}
