@@ -18,6 +18,11 @@ pub inline fn load(numbers: [u32], at: Size) -> Batch {
   of(lane => from[lane])
 }
 
+pub inline fn store(batch: Batch, edit numbers: [u32], at: Size) {
+  edit to = numbers[at..at + lanes]
+  for lane in 0..lanes { to[lane] = batch[lane] }
+}
+
 // Returns a mask with a bit for each lane that's selected.
 pub inline fn select(is_selected: fn(masks.Lane16) -> Bool) -> u16 {
   masks.bitmask_x16(is_selected)
@@ -32,9 +37,9 @@ pub inline fn append(batch: Batch, selected: u16, edit numbers: [u32], end: Size
 // Sixteen 64-bit words, as their low and high halves.
 pub data Words { low: Batch, high: Batch }
 
-pub inline fn gather(words: [u64], at: Batch) -> Words {
+pub inline fn gather(words: [u64], at: fn(masks.Lane16) -> u32) -> Words {
   var whole = [u64(0); lanes]
-  for lane in 0..lanes { whole[lane] = words[at[lane]] }
+  for lane in 0..lanes { whole[lane] = words[at(lane)] }
   Words { low: of(lane => u32.wrap(whole[lane])), high: of(lane => u32(whole[lane] >> 32)) }
 }
 

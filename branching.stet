@@ -3,8 +3,13 @@
 // A 2 by 2 grid wastes the fewest bits where few of its parts are occupied. Where most are, a
 // larger grid is both smaller and faster, because it saves the levels in between.
 
-// The matrix has 2^height rows and as many columns.
-pub type Height = Int where 1 <= it <= 32
+import ./top { Side }
+
+// The matrix is padded to 2^height rows and as many columns.
+pub type Height = Int where min_height <= it <= 32
+
+// This is room for the top and one level of leaves.
+pub const min_height = top.tile_split + 1
 
 // A level halves the side of its squares this many times, so k is 2, 4 or 8. A node then has 4, 16
 // or 64 bits, and never straddles two words.
@@ -28,40 +33,96 @@ pub fn count_squares(height: Height, cells: [u64]) -> List<Size> {
   counts
 }
 
-// Returns the splits that take the fewest bits, from the leaves up, given count_squares's result. A
-// tie goes to the larger grid.
-pub fn smallest_plan(square_counts: [Size]) -> List<Split> {
-  require square_counts.size >= 1
+// The splits of the levels below the top, from the leaves up. The top has a bit for every square
+// that they leave.
+pub type Plan = List<Split>
 
-  // The levels lead from the whole matrix to single cells, with no size of square left over.
-  claim result.sum() == square_counts.size - 1
+// Wiring that can fit in this many bits for each connection always does.
+const few_bits = 5
 
-  // Item n is the best way to split the squares whose side is 2^n all the way down to cells.
-  var best: List<Plan> = [Plan { splits: [], cost: 0 }]
-  for size in 1..square_counts.size {
-    invariant best.size == size and every n, plan in best { plan.splits.sum() == n }
+// Returns the fastest plan that's nearly as small as any, given count_squares's result. It may take
+// a quarter more bits than the smallest, or up to `few_bits` for each cell if that one is within
+// it.
+pub fn choose_plan(side: Side, square_counts: [Size]) -> Plan {
+  require min_height < square_counts.size <= 33
 
-    var choice = extended(best, 1, square_counts[size])
-    for split in 2..=min(size, max_split) {
-      other = extended(best, split, square_counts[size])
-      if other.cost <= choice.cost { choice = other }
-    }
+  // The levels lead from the top to single cells, and the top is at least one 8 by 8 tile.
+  tested claim 1 <= result.sum() <= square_counts.size - 1 - top.tile_split
 
-    best.push(choice)
+  smallest = cheapest(side, square_counts, 0.0)
+  few = F64(few_bits * square_counts[0])
+  budget = if smallest.cost.bits <= few { few } else { 1.25 * smallest.cost.bits }
+
+  // The price starts high, with time counting four times as much as size, and falls until a plan
+  // fits.
+  var price = 4.0 * smallest.cost.bits / smallest.cost.cycles
+  for _ in 0..8 {
+    quick = cheapest(side, square_counts, price)
+    if quick.cost.bits <= budget { return quick.plan() }
+    price /= 2.0
   }
 
-  best[best.size - 1].splits
+  smallest.plan()
 }
 
-// The cost is in eighths of a bit.
-data Plan { splits: List<Split>, cost: i128 }
+// The bits that some levels take, with their indexes, and the processor's cycles that they add to
+// an average question.
+data Cost { bits: F64 = 0.0, cycles: F64 = 0.0 }
 
-// Returns the best plan for the next size of square that has this split at its top.
-fn extended(best: [Plan], split: Split, node_count: Size) -> Plan {
-  below = best[best.size - split]
+fn Cost.plus(self, other: Cost) -> Cost {
+  Cost { bits: @bits + other.bits, cycles: @cycles + other.cycles }
+}
 
+fn Cost.at(self, price: F64) -> F64 { @bits + price * @cycles }
+
+// Item n of `first_splits` starts the best way to split a square whose side is 2^n down to cells.
+data Choice { top_size: Int, first_splits: [Split; 33], cost: Cost }
+
+fn Choice.plan(self) -> Plan {
+  var splits = List<Split>(), size = @top_size
+  while size > 0 {
+    splits.push(@first_splits[size])
+    size -= @first_splits[size]
+  }
+
+  splits.reverse()
+  splits
+}
+
+// Finds the plan that costs least, if a cycle is worth `price` bits.
+fn cheapest(side: Side, square_counts: [Size], price: F64) -> Choice {
+  var below = [Cost {}; 33]
+  var best = Choice { top_size: 0, first_splits: [Split(1); 33], cost: Cost {} }
+  for size in 1..square_counts.size - top.tile_split {
+    for split in 1..=min(size, max_split) {
+      cost = below[size - split].plus(level_cost(side, size, split, square_counts[size]))
+      if split == 1 or cost.at(price) <= below[size].at(price) {
+        below[size] = cost
+        best.first_splits[size] = split
+      }
+    }
+
+    tile_size = size + top.tile_split
+    is_one_tile = tile_size == square_counts.size - 1
+    if not (is_one_tile or top.can_have(side, size, square_counts[size])) { continue }
+    cost = below[size].plus(level_cost(side, tile_size, top.tile_split, top.tile_count(side, size)))
+    if best.top_size == 0 or cost.at(price) < best.cost.at(price) {
+      (best.top_size, best.cost) = (size, cost)
+    }
+  }
+
+  best
+}
+
+// These were measured. Each level has to wait for the one above, and then takes a time for each
+// node that a line crosses, which depends on its split.
+const cycles_for_level = 200.0
+const cycles_for_node: [F64; max_split] = [4.0, 5.5, 9.0]
+
+// The cost of a level whose nodes have a side of 2^size.
+fn level_cost(side: Side, size: Int, split: Split, node_count: Int) -> Cost {
   // The counting index adds an eighth to each level but the last.
-  bit_cost = if below.splits.is_empty() { 8 } else { 9 }
-  cost = below.cost + i128(node_count) * (bit_cost << (2 * split))
-  Plan { splits: below.splits + [split], cost }
+  bits = F64(node_count) * F64(1 << (2 * split)) * if size == split { 1.0 } else { 1.125 }
+  crossed = F64(node_count) / F64(side.ceil_div(1 << size))
+  Cost { bits, cycles: cycles_for_level + crossed * cycles_for_node[split - 1] }
 }

@@ -8,12 +8,16 @@
 // byte says how many more come before the middle of the second. If a row has too many ones for 24
 // bits, its entries count from the start of their span of 2^24 bits, and `spans` has the rest.
 
+import masks
 import ./batch { Batch, Words, lanes }
 
 pub const block_words = 4
 pub const block_bits = 64 * block_words
 pub const span_bits = 1 << 24
 const span_blocks = span_bits / block_bits
+
+// A row with more words than this won't stay in a core's cache along with a few more like it.
+pub const cached_words = 1 << 16
 
 // The ranks that a batch can hold, with room left to add to them.
 pub const batch_limit = 1 << 31
@@ -43,29 +47,46 @@ pub simd fn RankedBits.new(take words: List<u64>) -> RankedBits {
   RankedBits { words, index, spans }
 }
 
-// Counts the ones before this bit of this word.
-pub inline fn RankedBits.rank(self, at: Size, bit: Int) -> Int {
-  require at < @words.size, 0 <= bit < 64
+// Cuts the row into pieces of whole blocks, and keeps just these, in this order. Each entry moves
+// with its block, so every bit keeps its rank.
+pub fn RankedBits.rearranged(self, piece_words: Size, pieces: [Size]) -> RankedBits {
+  require piece_words % block_words == 0, @spans.is_empty()
 
-  word = @words[at]
-  entry = @index[at / block_words]
+  var words = List<u64>(), index = List<u32>()
+  words.reserve_exact(min(pieces.size * piece_words, @words.size))
+  index.reserve_exact(min(pieces.size * piece_words / block_words, @index.size))
+  for piece in pieces {
+    words.extend(@words.chunk_up_to(piece, piece_words))
+    index.extend(@index.chunk_up_to(piece, piece_words / block_words))
+  }
+
+  RankedBits { words, index, spans: [] }
+}
+
+// Counts the ones at positions below this one, where bit 0 of the first word is position 0.
+pub inline fn RankedBits.rank(self, position: u64) -> u64 {
+  word = @words[Int(position / 64)]
+  entry = @index[Int(position / block_bits)]
 
   // Masks stand in for branches that couldn't be predicted.
-  var middle = Int(entry >> 8) + (Int(entry & 255) & -((at >> 1) & 1))
-  if not @spans.is_empty() { middle += @spans[at / (span_bits / 64)] }
-  before_middle = word & u64.wrap((at & 1) - 1)
-  middle - before_middle.count_ones() + (word & ((u64(1) << bit) - 1)).count_ones()
+  in_second_pair = u64.wrap(-Int((position >> 7) & 1))
+  in_first_word = u64.wrap(Int((position >> 6) & 1) - 1)
+  var middle = u64(entry >> 8) + (u64(entry & 255) & in_second_pair)
+  if not @spans.is_empty() { middle += u64(@spans[Int(position / span_bits)]) }
+  below = word & ((u64(1) << Int(position % 64)) - 1)
+  middle + u64(below.count_ones()) - u64((word & in_first_word).count_ones())
 }
 
 // Counts the ones before sixteen positions, each given by its block, its place in that block and
-// the word that holds it.
+// the word that holds it. The caller passes has_spans(), so that it can test that outside its loop.
 pub inline fn RankedBits.ranks(
   self,
-  blocks: Batch,
+  block: fn(masks.Lane16) -> u32,
   places: Batch,
   words: Words,
+  with_spans: Bool,
 ) -> [BatchRank; lanes] {
-  entries = batch.of(lane => @index[blocks[lane]])
+  entries = batch.of(lane => @index[block(lane)])
   rest = words.bits_from(places)
   var ranks = [BatchRank(0); lanes]
   for lane in 0..lanes {
@@ -76,13 +97,21 @@ pub inline fn RankedBits.ranks(
     ranks[lane] = word_end - (u32(rest[lane].count_ones()) + if place & 32 == 0 { high } else { 0 })
   }
 
-  if not @spans.is_empty() {
+  if with_spans {
     var before = [0; lanes]
-    for lane in 0..lanes { before[lane] = @spans[blocks[lane] / span_blocks] }
+    for lane in 0..lanes { before[lane] = @spans[block(lane) / span_blocks] }
     for lane in 0..lanes { ranks[lane] = u32(before[lane] + ranks[lane]) }
   }
 
   ranks
+}
+
+pub inline fn RankedBits.has_spans(self) -> Bool { not @spans.is_empty() }
+
+// Starts to fetch a word and its entry from memory.
+pub inline fn RankedBits.prefetch(self, at: Size) {
+  @words.prefetch(at)
+  @index.prefetch(at / block_words)
 }
 
 // The memory that the bits and their index take.

@@ -2,14 +2,15 @@ import random
 
 // Asks for the position alone, and in one lane of a batch.
 fn expect_rank(bits: RankedBits, position: Size, ones: Int) {
-  expect bits.rank(position / 64, position % 64) == ones
+  expect bits.rank(u64(position)) == u64(ones)
 
   lane = position % 13
   positions = batch.of(other => if other == lane { u32(position) } else { 0 })
   ranks = bits.ranks(
-    batch.of(other => positions[other] / block_bits),
+    other => positions[other] / block_bits,
     batch.of(other => positions[other] % block_bits),
-    batch.gather(bits.words, batch.of(other => positions[other] / 64)),
+    batch.gather(bits.words, other => positions[other] / 64),
+    bits.has_spans(),
   )
 
   expect ranks[lane] == ones
@@ -46,5 +47,18 @@ test "a row may have more ones than an entry can count" {
     for position in near - 200..min(near + 200, 64 * words.size) {
       expect_rank(bits, position, position)
     }
+  }
+}
+
+test "bits keep their ranks when their pieces are rearranged" {
+  var rng = random.new(1)
+  bits = RankedBits.new(List.filled_by(32, _ => rng.next()))
+  pieces: List<Size> = [3, 0, 2]
+  moved = bits.rearranged(8, pieces)
+  expect moved.words.size == 24
+  for position in 0..24 * 64 {
+    source = pieces[position / 512] * 512 + position % 512
+    expect moved.words[position / 64] == bits.words[source / 64]
+    expect moved.rank(u64(position)) == bits.rank(u64(source))
   }
 }

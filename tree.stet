@@ -3,58 +3,70 @@
 // A node is a square that's split into a k by k grid, with one bit for each part, in Z order. A
 // level holds its nodes side by side. The next level has a node for each 1 in this one, in the same
 // order, so the rank of a 1 is the number of its child. The last level's parts are single cells.
-// Each level has its own k, which is 2^split.
+// Each level has its own k, which is 2^split. The first level is one large grid (top.stet).
 
 import sorted/numbers
-import ./branching { Height, Split }
+import ./branching { Split }
 import ./rank { RankedBits }
-import ./walk { Axis, Line, Shift, Walk }
+import ./top { Side, Top }
+import ./visits { Axis, Line }
+import ./walk { Shift, Walk }
+import ./z_order
 
-data Branches { split: Split, bits: RankedBits }
+// The parts of its nodes have a side of 2^shift.
+data Branches { split: Split, shift: Shift, bits: RankedBits }
 
 // The last level has no children to find, so it needs no index.
 data Leaves { split: Split, words: List<u64> }
 
 pub type Tree {
-  pub readonly height: Height,
-  levels: List<Branches>,  // These are the levels above the last, from the root down.
+  pub readonly side: Side,
+  top: Top,
+  levels: List<Branches>,  // These are the levels between the top and the last, from the top down.
   leaves: Leaves,
   pub readonly cell_count: Size,
+
+  // An average line crosses a few less nodes than this in its busiest level.
+  room: Size,
 }
 
-const usual_room = 224
-
 // The cells are numbered by z_order.cell, and may be repeated and in any order.
-pub fn Tree.new(height: Height, take cells: List<u64>) -> Tree {
-  proved require every cell in cells { cell.bit_width() <= 2 * height }
-  claim result.height == height
+pub fn Tree.new(side: Side, take cells: List<u64>) -> Tree {
+  claim result.side == side
 
+  height = max((side - 1).bit_width(), branching.min_height)
   numbers.sort_u64s(edit cells)
   cells.dedup()
   square_counts = branching.count_squares(height, cells)
-  pack(cells, square_counts, branching.smallest_plan(square_counts))
+  pack(side, cells, square_counts, branching.choose_plan(side, square_counts))
 }
 
 // Builds the levels from the leaves up, with one for each split in the plan.
-fn pack(take cells: List<u64>, square_counts: [Size], plan: [Split]) -> Tree {
-  proved require not plan.is_empty(), plan.sum() == square_counts.size - 1
-  claim result.height == plan.sum()
+fn pack(side: Side, take cells: List<u64>, square_counts: [Size], plan: [Split]) -> Tree {
+  claim result.side == side
 
-  var squares = cells, height: Int = plan[0]
-  leaves = Leaves {
-    split: plan[0],
-    words: pack_level(edit squares, plan[0], square_counts[height]),
-  }
+  var squares = cells, size: Int = plan[0]
+  leaves = Leaves { split: plan[0], words: pack_level(edit squares, plan[0], square_counts[size]) }
 
-  var levels = List<Branches>()
+  var levels = List<Branches>(), crossed = square_counts[size] / side.ceil_div(1 << size)
   for split in plan[1..] {
-    height += split
-    words = pack_level(edit squares, split, square_counts[height])
-    levels.push(Branches { split, bits: RankedBits.new(words) })
+    size += split
+    crossed = max(crossed, square_counts[size] / side.ceil_div(1 << size))
+    words = pack_level(edit squares, split, square_counts[size])
+    levels.push(Branches { split, shift: size - split, bits: RankedBits.new(words) })
   }
 
   levels.reverse()
-  Tree { height, levels, leaves, cell_count: square_counts[0] }
+  var tiles = List.filled(1 << (2 * (square_counts.size - 1 - size - top.tile_split)), u64(0))
+  for square in squares { tiles[Int(square >> 6)] |= u64(1) << Int(square & 63) }
+  Tree {
+    side,
+    top: Top.new(side, size, tiles),
+    levels,
+    leaves,
+    cell_count: square_counts[0],
+    room: crossed + crossed / 8 + 4 * crossed.isqrt(),
+  }
 }
 
 // Returns the level that marks these squares, which are sorted and distinct. Replaces them with the
@@ -66,8 +78,8 @@ fn pack_level(edit squares: List<u64>, split: Split, node_count: Size) -> List<u
     square = squares[at]
     parent = square >> (2 * split)
     node += Int(parent != previous)
-    (word, bit) = locate(node, split, square)
-    words[word] |= u64(1) << bit
+    position = position_of(u64(node), split, square)
+    words[Int(position / 64)] |= u64(1) << Int(position % 64)
     squares[node] = parent
     previous = parent
   }
@@ -76,68 +88,74 @@ fn pack_level(edit squares: List<u64>, split: Split, node_count: Size) -> List<u
   words
 }
 
-// The word that holds a part of a node, and the part's bit in that word.
-inline fn locate(node: Size, split: Split, square: u64) -> (Size, Int) {
-  part = Int(square & ((u64(1) << (2 * split)) - 1))
-  (node >> (6 - 2 * split), ((node << (2 * split)) | part) & 63)
+// Where a level keeps the bit for a square, given the node that the square is a part of.
+inline fn position_of(node: u64, split: Split, square: u64) -> u64 {
+  (node << (2 * split)) | (square & ((u64(1) << (2 * split)) - 1))
 }
 
-// `simd` lets this use the processor's instruction for counting ones.
-pub simd fn Tree.has(self, cell: u64) -> Bool {
-  proved require cell.bit_width() <= 2 * @height
+inline fn is_set(words: [u64], position: u64) -> Bool {
+  (words[Int(position / 64)] >> Int(position % 64)) & 1 == 1
+}
 
-  if @cell_count == 0 { return false }
-  var node = 0, shift = 2 * @height
+// `simd` lets this use the processor's instructions for counting and spreading bits.
+pub simd fn Tree.has(self, row: u32, column: u32) -> Bool {
+  proved require row < @side, column < @side
+
+  cell = z_order.quick_cell(row, column)
+  square = @top.position_of(row, column, cell)
+  if not is_set(@top.bits.words, square) { return false }
+  var node = @top.bits.rank(square)
   for level in @levels {
-    shift -= 2 * level.split
-    (at, bit) = locate(node, level.split, cell >> shift)
-    if (level.bits.words[at] >> bit) & 1 == 0 { return false }
-    node = level.bits.rank(at, bit)
+    position = position_of(node, level.split, cell >> (2 * level.shift))
+    if not is_set(level.bits.words, position) { return false }
+    node = level.bits.rank(position)
   }
 
-  (at, bit) = locate(node, @leaves.split, cell)
-  (@leaves.words[at] >> bit) & 1 == 1
+  is_set(@leaves.words, position_of(node, @leaves.split, cell))
 }
 
 // Returns where a row or a column has its ones, in ascending order.
 pub fn Tree.line(self, axis: Axis, number: u32) -> List<u32> {
-  proved require number.bit_width() <= @height
+  proved require number < @side
 
+  line = Line { axis, number }
   if @cell_count == 0 { return [] }
-  if @cell_count >= rank.batch_limit { return @line_by_nodes(Line { axis, number }) }
-  var path = Walk.new(Line { axis, number }, usual_room), shift: Int = @height
-  for level in @levels {
-    shift -= level.split
-    path.descend(level.bits, level.split, shift)
-  }
-
+  if @cell_count >= rank.batch_limit { return @line_by_nodes(line) }
+  var path = Walk.new(line, @top, @room)
+  for level in @levels { path.descend(level.bits, level.split, level.shift) }
   path.finish(@leaves.words, @leaves.split)
 }
 
 // A walk numbers nodes in 32 bits, so a tree with billions of cells takes them one at a time.
 fn Tree.line_by_nodes(self, line: Line) -> List<u32> {
-  var visits: List<Visit> = [Visit { node: 0, start: 0 }], shift: Int = @height
+  var visits = List<Visit>()
+  for along in 0..@side by 1 << @top.shift {
+    start = u32(along)
+    (row, column) = line.crossing(start)
+    position = @top.position_of(row, column, line.cell(start))
+    if is_set(@top.bits.words, position) {
+      visits.push(Visit { number: @top.bits.rank(position), start })
+    }
+  }
+
   for level in @levels {
-    shift -= level.split
-    visits = ones_on(line, level.bits.words, level.split, shift, visits).map(one => {
-      Visit { node: level.bits.rank(one.at, one.bit), start: one.start }
-    })
+    visits = ones_on(line, level.bits.words, level.split, level.shift, visits)
+    for edit visit in visits { visit.number = level.bits.rank(visit.number) }
   }
 
   ones_on(line, @leaves.words, @leaves.split, 0, visits).map(one => one.start)
 }
 
-// A node that a line crosses, or a 1 in its grid, with how far along the line its square starts.
-data Visit { node: Size, start: u32 }
-data One { at: Size, bit: Int, start: u32 }
+// The number of a node, or the position of a 1, with how far along the line its square starts.
+data Visit { number: u64, start: u32 }
 
-fn ones_on(line: Line, words: [u64], split: Split, shift: Shift, visits: [Visit]) -> List<One> {
-  var ones = List<One>()
-  for visit in visits {
+fn ones_on(line: Line, words: [u64], split: Split, shift: Shift, nodes: [Visit]) -> List<Visit> {
+  var ones = List<Visit>()
+  for node in nodes {
     for along in 0..1 << split {
-      start = visit.start + (u32(along) << shift)
-      (at, bit) = locate(visit.node, split, line.cell(start) >> (2 * shift))
-      if (words[at] >> bit) & 1 == 1 { ones.push(One { at, bit, start }) }
+      start = node.start + (u32(along) << shift)
+      position = position_of(node.number, split, line.cell(start) >> (2 * shift))
+      if is_set(words, position) { ones.push(Visit { number: position, start }) }
     }
   }
 
@@ -146,5 +164,7 @@ fn ones_on(line: Line, words: [u64], split: Split, shift: Shift, visits: [Visit]
 
 // The memory that the levels and their indexes take.
 pub fn Tree.size_in_bytes(self) -> Int {
-  @levels.sum(level => level.bits.size_in_bytes()) + 8 * @leaves.words.size
+  @top.bits.size_in_bytes()
+    + @levels.sum(level => level.bits.size_in_bytes())
+    + 8 * @leaves.words.size
 }

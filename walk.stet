@@ -9,42 +9,31 @@ import cpu/simd512
 import ./batch { Batch, lanes }
 import ./branching { Split }
 import ./rank { RankedBits }
+import ./top { Top }
+import ./visits { Line, Visits }
 import ./z_order
-
-pub type Axis = row | column
-pub data Line { axis: Axis, number: u32 }
-
-// The cell that's this far along the line.
-pub fn Line.cell(self, along: u32) -> u64 {
-  match @axis {
-    :row => z_order.cell(@number, along)
-    :column => z_order.cell(along, @number)
-  }
-}
 
 // The parts of a level's nodes have a side of 2^shift.
 pub type Shift = Int where 0 <= it < 32
 
-// The nodes of one level that the line crosses, in order along it. The first half of `slots` has
-// their numbers, followed by a batch of zeros. The second has how far along the line each starts.
-type Visits { slots: List<u32>, count: Size }
-
 pub type Walk { line: Line, visits: Visits, next: Visits }
 
-// Starts at the root. The room is a guess at the most nodes that the line will cross in a level.
-pub fn Walk.new(line: Line, room: Size) -> Walk {
-  Walk { line, visits: Visits { ..with_room(room), count: 1 }, next: with_room(room) }
-}
+// Starts below the top. The room is a guess at the most nodes that the line will cross in a level.
+// Making room for every part of every node would often take longer than the walk itself.
+pub fn Walk.new(line: Line, grid: Top, room: Size) -> Walk {
+  var visits = Visits.with_room(room)
+  if not grid.cross(line, edit visits) {
+    visits = Visits.with_room(grid.squares_across())
+    if not grid.cross(line, edit visits) { panic("a line has at most one node in each square") }
+  }
 
-fn with_room(room: Size) -> Visits {
-  Visits { slots: List.filled(2 * (room + 2 * lanes), 0), count: 0 }
+  Walk { line, visits, next: Visits.with_room(room) }
 }
 
 // Moves on to the children of this level's nodes that lie on the line.
 pub fn Walk.descend(edit self, level: RankedBits, split: Split, shift: Shift) {
-  // Making room for every part of every node would often take longer than the step itself.
   if not @try_descend(level, split, shift) {
-    @next = with_room(@visits.count << split)
+    @next = Visits.with_room(@visits.count << split)
     if not @try_descend(level, split, shift) { panic("a node has at most k children on a line") }
   }
 
@@ -83,16 +72,36 @@ simd fn find_children<k>(
   simd512.enable()
   simd.enable_gathers()
 
+  // Most levels have no spans, and are faster in a copy of the loop that doesn't test for them.
   course = course_of<k>(line, shift)
+  if level.has_spans() {
+    follow<k>(level, course, visits, edit next, with_spans: true)
+  } else {
+    follow<k>(level, course, visits, edit next, with_spans: false)
+  }
+}
+
+inline fn follow<k>(
+  level: RankedBits,
+  course: Course,
+  visits: Visits,
+  edit next: Visits,
+  with_spans: Bool,
+) -> Bool {
   edit slots = next.slots[..]
   half = slots.size / 2
   var found = 0
   for at in 0..visits.count by lanes {
-    nodes = batch.load(visits.slots, at)
-    starts = batch.load(visits.slots, visits.slots.size / 2 + at)
+    nodes = visits.nodes_at(at)
+    starts = visits.starts_at(at)
+    prefetch_ahead<k>(level.words, visits, at, word => level.prefetch(word))
     grids = read_grids<k>(level.words, nodes, course, visits.count - at)
-    blocks = batch.of(lane => nodes[lane] / u32(rank.block_bits / (k * k)))
-    near_ranks = level.ranks(blocks, grids.places, grids.words)
+    near_ranks = level.ranks(
+      lane => nodes[lane] / u32(rank.block_bits / (k * k)),
+      grids.places,
+      grids.words,
+      with_spans,
+    )
     near = batch.of(lane => near_ranks[lane])
     far = batch.of(lane => near_ranks[lane] + u32((grids.near[lane] & course.passed).count_ones()))
     for group in 0..k {
@@ -107,7 +116,7 @@ simd fn find_children<k>(
     }
   }
 
-  for lane in 0..lanes { slots[found + lane] = 0 }
+  batch.store([0; lanes], edit slots, found)
   next.count = found
   true
 }
@@ -119,8 +128,9 @@ simd fn find_ones<k>(leaves: [u64], line: Line, visits: Visits, edit ones: [u32]
   course = course_of<k>(line, 0)
   var found = 0
   for at in 0..visits.count by lanes {
-    nodes = batch.load(visits.slots, at)
-    starts = batch.load(visits.slots, visits.slots.size / 2 + at)
+    nodes = visits.nodes_at(at)
+    starts = visits.starts_at(at)
+    prefetch_ahead<k>(leaves, visits, at, word => leaves.prefetch(word))
     grids = read_grids<k>(leaves, nodes, course, visits.count - at)
     for group in 0..k {
       bits = by_part<k>(grids.near, grids.far, group)
@@ -132,6 +142,14 @@ simd fn find_ones<k>(leaves: [u64], line: Line, visits: Visits, edit ones: [u32]
   found
 }
 
+// In a large level, starts to fetch the words for the batch after the next from memory.
+inline fn prefetch_ahead<k>(level: [u64], visits: Visits, at: Size, prefetch: fn(Size)) {
+  ahead = at + 2 * lanes
+  if level.size > rank.cached_words and ahead < visits.count {
+    for node in visits.slots[ahead..][..lanes] { prefetch(Int(node) / (64 / (k * k))) }
+  }
+}
+
 // How the line crosses every node of a level.
 //
 // A lane holds 32 bits, which is half of an 8 by 8 grid. The line's first four parts are in the
@@ -140,13 +158,12 @@ simd fn find_ones<k>(leaves: [u64], line: Line, visits: Visits, edit ones: [u32]
 // the bits below it, and how far into the node it starts.
 data Course { near: u32, far: u32, passed: u32, bit: Batch, below: Batch, step: Batch }
 
-// Each number from 0 to 7 with its bits spread out, as in z_order.
-const spread: [u8; 8] = [0, 1, 4, 5, 16, 17, 20, 21]
-
 inline fn course_of<k>(line: Line, shift: Shift) -> Course {
   row_shift = Int(line.axis is :row)
-  across = u32(spread[(line.number >> shift) % u32(k)]) << row_shift
-  bit = batch.of(lane => u32(1) << Int((across | (u32(spread[lane % k]) << (1 - row_shift))) & 31))
+  across = z_order.spread_3((line.number >> shift) % u32(k)) << row_shift
+  bit = batch.of(
+    lane => u32(1) << Int((across | (z_order.spread_3(u32(lane % k)) << (1 - row_shift))) & 31)
+  )
   near = if k == 8 { across & 32 } else { 0 }
   far = if k == 8 and line.axis is :column { 32 } else { near }
   Course {
@@ -165,7 +182,7 @@ data Grids { words: batch.Words, places: Batch, near: Batch, far: Batch }
 
 // Only the first `count` lanes hold nodes, so the others are given empty halves.
 inline fn read_grids<k>(level: [u64], nodes: Batch, course: Course, count: Int) -> Grids {
-  words = batch.gather(level, batch.of(lane => nodes[lane] / u32(64 / (k * k))))
+  words = batch.gather(level, lane => nodes[lane] / u32(64 / (k * k)))
   places =
     batch.of(lane => (nodes[lane] % u32(rank.block_bits / (k * k)) * u32(k * k)) | course.near)
   near = words.bits_from(places)

@@ -27,7 +27,7 @@ UnknownNeuron is Shown {
 // The matrix has a row for each source and a column for each target, padded to a power of two.
 pub type Wiring { pub readonly neuron_count: NeuronCount, matrix: Tree }
   // Every neuron has a row and a column of its own.
-  claim @neuron_count <= 1 << @matrix.height
+  claim @neuron_count <= @matrix.side
 
 // The connections may come in any order, and one that's repeated counts once.
 pub fn Wiring.new(neuron_count: NeuronCount, connections: [Connection]) -> Wiring
@@ -41,8 +41,7 @@ pub fn Wiring.new(neuron_count: NeuronCount, connections: [Connection]) -> Wirin
   }
 
   cells = connections.map(connection => z_order.cell(connection.source, connection.target))
-  height = u64(max(neuron_count - 1, 1)).bit_width()
-  Wiring { neuron_count, matrix: Tree.new(height, cells) }
+  Wiring { neuron_count, matrix: Tree.new(max(neuron_count, 1), cells) }
 }
 
 // Returns the neurons that this one feeds, in ascending order and once each.
@@ -67,7 +66,7 @@ pub fn Wiring.has_connection(self, source: Neuron, target: Neuron) -> Bool fails
 
   check_neuron(source, @neuron_count)
   check_neuron(target, @neuron_count)
-  @matrix.has(z_order.cell(source, target))
+  @matrix.has(source, target)
 }
 
 // The number of distinct connections.

@@ -3,6 +3,8 @@
 // The cells of any square that the tree splits off then have consecutive numbers, so sorting
 // connections by cell puts them in the order that each level of the tree needs.
 
+import cpu/simd
+
 // The column takes the even bits, and the row takes the odd ones.
 pub fn cell(row: u32, column: u32) -> u64 {
   claim every bit in 0..32 { (result >> (2 * bit + 1)) & 1 == (u64(row) >> bit) & 1 } by bits
@@ -10,6 +12,14 @@ pub fn cell(row: u32, column: u32) -> u64 {
   claim result.bit_width() <= 2 * max(row.bit_width(), column.bit_width()) by bits
 
   (spread(row) << 1) | spread(column)
+}
+
+// The same in two instructions, on a processor that has them, when it's called from a `simd fn`.
+pub inline fn quick_cell(row: u32, column: u32) -> u64 {
+  tested claim result == cell(row, column)
+
+  even_bits: u64 = 0x5555_5555_5555_5555
+  simd.deposit_bits(u64(row), even_bits << 1) | simd.deposit_bits(u64(column), even_bits)
 }
 
 // Moves bit n of a number to bit 2n.
@@ -21,6 +31,12 @@ fn spread(number: u32) -> u64 {
   bits = (bits | (bits << 2)) & 0x3333_3333_3333_3333
   (bits | (bits << 1)) & 0x5555_5555_5555_5555
 }
+
+// These do that for just a number's low three bits, or its low six, in a way that suits a batch.
+pub inline fn spread_3(number: u32) -> u32 { spread_eight[number % 8] }
+pub inline fn spread_6(number: u32) -> u32 { (spread_3(number / 8) << 6) | spread_3(number) }
+
+const spread_eight: [u32; 8] = [0, 1, 4, 5, 16, 17, 20, 21]
 
 // If two pairs of neurons shared a cell, a link between one pair would be reported for the other.
 pub proof fn cells_are_distinct(row: u32, column: u32, other_row: u32, other_column: u32) {

@@ -1,0 +1,173 @@
+// The top of the tree, which splits the whole matrix into one large grid, with a bit for every
+// square. It stands in for the levels in which most squares would be occupied anyway.
+//
+// Each word is a tile of 8 by 8 squares, and a patch is 8 by 8 tiles. The ones are counted in Z
+// order, like every other level's. But the patches are stored row after row, so that the padding
+// past the last neuron takes next to no room.
+
+import masks
+import cpu/filters
+import cpu/simd
+import cpu/simd512
+import ./batch { lanes }
+import ./rank { RankedBits }
+import ./visits { Line, Visits }
+import ./z_order
+
+// How many of the matrix's rows and columns are in use.
+pub type Side = Int where 1 <= it <= 1 << 32
+
+// Each of the top's squares has a side of 2^shift.
+pub type Shift = Int where 1 <= it <= 32 - tile_split
+
+pub const tile_split = 3
+const patch_tiles = 64
+const patch_bits = 64 * patch_tiles
+const max_patches_across = 512
+
+pub type Top {
+  pub readonly shift: Shift,
+  pub readonly bits: RankedBits,
+  patches_across: u32 where it <= max_patches_across,
+
+  // This is 8, unless there's only part of one patch.
+  tiles_across_patch: Int where 1 <= it <= 8,
+}
+
+// Whether a top can have squares of this size. Its positions have to fit a batch, and its index
+// can only be rearranged if it has no spans.
+pub fn can_have(side: Side, shift: Shift, occupied: Size) -> Bool {
+  tiles_across(side, shift) <= 8 * max_patches_across and occupied < rank.span_bits
+}
+
+// How many tiles are stored. A lone patch needn't be whole, since Z order fills a corner first.
+pub fn tile_count(side: Side, shift: Shift) -> Int {
+  across = tiles_across(side, shift)
+  if across < 8 { 1 << (2 * (across - 1).bit_width()) } else { across.round_up(8).pow(2) }
+}
+
+fn tiles_across(side: Side, shift: Shift) -> Int { side.ceil_div(1 << (shift + tile_split)) }
+
+// Takes the tiles of the whole padded matrix, in Z order.
+pub fn Top.new(side: Side, shift: Shift, take tiles: List<u64>) -> Top {
+  across = tiles_across(side, shift)
+  patches_across = u32(across.ceil_div(8))
+  var patches = List<Size>()
+  for row in 0..patches_across {
+    for column in 0..patches_across { patches.push(Int(z_order.cell(row, column))) }
+  }
+
+  bits = RankedBits.new(tiles).rearranged(patch_tiles, patches)
+  Top { shift, bits, patches_across, tiles_across_patch: min(across, 8) }
+}
+
+pub fn Top.squares_across(self) -> Size { 64 * Int(@patches_across) }
+
+// Where the bit for a cell's square is. The cell is z_order.cell(row, column).
+pub inline fn Top.position_of(self, row: u32, column: u32, cell: u64) -> u64 {
+  patch = (u64(row) >> (@shift + 6)) * @patches_across + (u64(column) >> (@shift + 6))
+  patch * patch_bits + (cell >> (2 * @shift)) % patch_bits
+}
+
+// Sets `found` to the nodes for the occupied squares on a line, or returns false if it has too
+// little room. Most squares are empty, so the occupied ones are listed first, and only they are
+// ranked.
+pub simd fn Top.cross(self, line: Line, edit found: Visits) -> Bool {
+  simd512.enable()
+  simd.enable_gathers()
+
+  track = @track_of(line)
+  edit slots = found.slots[..]
+  half = slots.size / 2
+  count = @list_occupied(track, edit slots[..half - lanes]) else return false
+  batch.store([0; lanes], edit slots, count)
+  for at in 0..count by lanes {
+    along = batch.load(slots, at)
+    positions = batch.of(lane => track.position(along[lane]))
+    words = batch.gather(@bits.words, lane => positions[lane] / 64)
+    ranks =
+      @bits.ranks(lane => positions[lane] / rank.block_bits, positions, words, with_spans: false)
+    batch.store(batch.of(lane => ranks[lane]), edit slots, at)
+    batch.store(batch.of(lane => along[lane] << @shift), edit slots, half + at)
+  }
+
+  batch.store([0; lanes], edit slots, count)
+  found.count = count
+  true
+}
+
+// Where a line's squares are: the position of the first, how far it is from one of its patches to
+// the next, and which of Z order's two sets of bits counts along it.
+data Track {
+  first: u32 where it < 1 << 31,
+  stride: u32 where it <= max_patches_across * patch_bits,
+  along_shift: Int where 0 <= it <= 1,
+}
+
+inline fn Top.track_of(self, line: Line) -> Track {
+  own = line.number >> @shift
+  (patch, in_patch) = (own / 64, z_order.spread_6(own))
+  patch_row = @patches_across * patch_bits
+  match line.axis {
+    :row => Track { first: patch * patch_row + 2 * in_patch, stride: patch_bits, along_shift: 0 }
+    :column => Track { first: patch * patch_bits + in_patch, stride: patch_row, along_shift: 1 }
+  }
+}
+
+inline fn Track.position(self, along: u32) -> u32 {
+  require along < 64 * max_patches_across
+
+  (@first + along / 64 * @stride) | (z_order.spread_6(along) << @along_shift)
+}
+
+// Writes how many squares along the line each occupied one is, and returns how many there are, or
+// none if they leave no room for another batch.
+inline fn Top.list_occupied(self, track: Track, edit occupied: [u32]) -> Size? {
+  var tiles = [u32(0); 8]
+  for at in 0..8 {
+    tile = (track.first / 64) | (z_order.spread_3(u32(at)) << track.along_shift)
+    tiles[at] = if u32(at) < u32(@tiles_across_patch) { tile } else { 0 }
+  }
+
+  in_matrix = u64.max_value() >> (64 - 8 * @tiles_across_patch)
+  step = track.stride / 64
+  var squares = [u8(0); 64], picked = [u8(0); 64 + lanes], count = 0
+  for at in 0..64 { squares[at] = u8(at) }
+  for patch in 0..@patches_across {
+    if @bits.words.size > rank.cached_words {
+      ahead = Int(patch + lookahead) * Int(step)
+      @bits.prefetch(ahead + tiles[0])
+      for at in 2..8 by 2 { @bits.words.prefetch(ahead + tiles[at]) }
+    }
+
+    var words = [u64(0); 8]
+    for at in 0..8 { words[at] = @bits.words[tiles[at] + patch * step] }
+    for at in 0..8 { words[at] >>= Int(track.first % 64) }
+    mask = if track.along_shift == 0 { first_line(words, 0) } else { first_line(words, 1) }
+    in_patch = filters.append_selected_u8(squares, mask & in_matrix, edit picked, 0)
+    if count + in_patch > occupied.size - lanes { return none }
+
+    // One batch is nearly always enough, and writing it regardless saves a branch.
+    batch.store(batch.of(lane => patch * 64 + picked[lane]), edit occupied, count)
+    for at in lanes..in_patch by lanes {
+      batch.store(batch.of(lane => patch * 64 + picked[at + lane]), edit occupied, count + at)
+    }
+
+    count += in_patch
+  }
+
+  count
+}
+
+// How many patches ahead a large top is fetched from memory.
+const lookahead = 6
+
+// Returns the first row of eight tiles, or with a shift of 1 their first column, as a bit a square.
+inline fn first_line(tiles: [u64; 8], along_shift: Int) -> u64 {
+  var bytes = [u8(0); 64]
+  for at in 0..64 { bytes[at] = u8.wrap(tiles[at / 8] >> (8 * (at % 8))) }
+  masks.bitmask_x64(square => {
+    bit = Int(z_order.spread_3(u32(square % 8))) << along_shift
+    bytes[square / 8 * 8 + bit / 8] & (u8(1) << (bit % 8)) != 0
+  })
+}
