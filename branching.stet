@@ -17,22 +17,6 @@ pub type Split = Int where 1 <= it <= max_split
 
 const max_split = 3
 
-// Item n of the result is the number of occupied squares whose side is 2^n, up to the whole matrix.
-// The cells are sorted and distinct.
-pub fn count_squares(height: Height, cells: [u64]) -> List<Size> {
-  claim result.size == height + 1
-
-  // A cell starts a new square at each size that's too small to hold the previous cell too.
-  var by_shared_size = [Size(0); 33]
-  for at in 1..cells.size {
-    by_shared_size[(cells[at] ^ cells[at - 1]).bit_width().ceil_div(2)] += 1
-  }
-
-  var counts = List.filled(height + 1, Size(min(cells.size, 1)))
-  for size in reverse 0..height { counts[size] = counts[size + 1] + by_shared_size[size + 1] }
-  counts
-}
-
 // The splits of the levels below the top, from the leaves up. The top has a bit for every square
 // that they leave.
 pub type Plan = List<Split>
@@ -40,7 +24,7 @@ pub type Plan = List<Split>
 // Wiring that can fit in this many bits for each connection always does.
 const few_bits = 5
 
-// Returns the fastest plan that's nearly as small as any, given count_squares's result. It may take
+// Returns the fastest plan that's nearly as small as any, given Quadtree.square_counts. It may take
 // a quarter more bits than the smallest, or up to `few_bits` for each cell if that one is within
 // it.
 pub fn choose_plan(side: Side, square_counts: [Size]) -> Plan {

@@ -1,9 +1,3 @@
-test "squares are counted at every size" (cells: [u16]) {
-  distinct = Set.of(cells.map(cell => u64(cell))).keys().sorted()
-  plain = List.filled_by(9, size => Set.of(distinct.map(cell => cell >> (2 * size))).size)
-  expect count_squares(8, distinct) == plain
-}
-
 // The counts for brains of 100,000 neurons and 5 million synapses.
 const tight: List<Size> = [
   3_451_577, 1_985_591, 864_045, 395_320, 195_520, 130_802, 109_697, 97_041, 75_131, 35_652, 9603,

@@ -5,8 +5,8 @@
 // order, so the rank of a 1 is the number of its child. The last level's parts are single cells.
 // Each level has its own k, which is 2^split. The first level is one large grid (top.stet).
 
-import sorted/numbers
-import ./branching { Split }
+import ./branching { Height, Split }
+import ./quadtree { Quadtree }
 import ./rank { RankedBits }
 import ./top { Side, Top }
 import ./visits { Axis, Line }
@@ -25,67 +25,50 @@ pub type Tree {
   levels: List<Branches>,  // These are the levels between the top and the last, from the top down.
   leaves: Leaves,
   pub readonly cell_count: Size,
-
-  // An average line crosses a few less nodes than this in its busiest level.
-  room: Size,
+  room: Size,  // A walk starts with room for this many nodes.
 }
 
-// The cells are numbered by z_order.cell, and may be repeated and in any order.
-pub fn Tree.new(side: Side, take cells: List<u64>) -> Tree {
+// The side is padded to 2^height.
+pub fn height_for(side: Side) -> Height { max((side - 1).bit_width(), branching.min_height) }
+
+pub fn Tree.new(side: Side, take plain: Quadtree) -> Tree {
+  require plain.levels.size == height_for(side)
   claim result.side == side
 
-  height = max((side - 1).bit_width(), branching.min_height)
-  numbers.sort_u64s(edit cells)
-  cells.dedup()
-  square_counts = branching.count_squares(height, cells)
-  pack(side, cells, square_counts, branching.choose_plan(side, square_counts))
+  plan = branching.choose_plan(side, plain.square_counts())
+  pack(side, plain, plan)
 }
 
-// Builds the levels from the leaves up, with one for each split in the plan.
-fn pack(side: Side, take cells: List<u64>, square_counts: [Size], plan: [Split]) -> Tree {
+// Merges the plain tree's levels from the top down, into one for the top and one for each split.
+fn pack(side: Side, take plain: Quadtree, plan: [Split]) -> Tree {
   claim result.side == side
 
-  var squares = cells, size: Int = plan[0]
-  leaves = Leaves { split: plan[0], words: pack_level(edit squares, plan[0], square_counts[size]) }
+  room = usual_room(side, plain.square_counts(), plan)
+  var shift = plan.sum()
 
-  var levels = List<Branches>(), crossed = square_counts[size] / side.ceil_div(1 << size)
-  for split in plan[1..] {
+  // An empty matrix has no root to merge into, but its top still has every tile.
+  var tiles = plain.merge_top(plain.levels.size - shift)
+  tiles.grow_to(top.tile_count(side, shift), 0)
+  grid = Top.new(side, shift, tiles)
+  var levels = List<Branches>()
+  for split in reverse plan[1..] {
+    shift -= split
+    levels.push(Branches { split, shift, bits: RankedBits.new(plain.merge_top(split)) })
+  }
+
+  leaves = Leaves { split: plan[0], words: plain.merge_top(plan[0]) }
+  Tree { side, top: grid, levels, leaves, cell_count: plain.cell_count, room }
+}
+
+// How many nodes an average line crosses in its busiest level, with a margin that few lines exceed.
+fn usual_room(side: Side, square_counts: [Size], plan: [Split]) -> Size {
+  var size = 0, crossed = 0
+  for split in plan {
     size += split
     crossed = max(crossed, square_counts[size] / side.ceil_div(1 << size))
-    words = pack_level(edit squares, split, square_counts[size])
-    levels.push(Branches { split, shift: size - split, bits: RankedBits.new(words) })
   }
 
-  levels.reverse()
-  var tiles = List.filled(1 << (2 * (square_counts.size - 1 - size - top.tile_split)), u64(0))
-  for square in squares { tiles[Int(square >> 6)] |= u64(1) << Int(square & 63) }
-  Tree {
-    side,
-    top: Top.new(side, size, tiles),
-    levels,
-    leaves,
-    cell_count: square_counts[0],
-    room: crossed + crossed / 8 + 4 * crossed.isqrt(),
-  }
-}
-
-// Returns the level that marks these squares, which are sorted and distinct. Replaces them with the
-// squares that its nodes stand for, which are the ones that the level above has to mark.
-fn pack_level(edit squares: List<u64>, split: Split, node_count: Size) -> List<u64> {
-  var words = List.filled((node_count << (2 * split)).ceil_div(64), u64(0))
-  var node = -1, previous = u64.max_value()
-  for at in 0..squares.size {
-    square = squares[at]
-    parent = square >> (2 * split)
-    node += Int(parent != previous)
-    position = position_of(u64(node), split, square)
-    words[Int(position / 64)] |= u64(1) << Int(position % 64)
-    squares[node] = parent
-    previous = parent
-  }
-
-  squares.truncate(node_count)
-  words
+  crossed + crossed / 8 + 4 * crossed.isqrt()
 }
 
 // Where a level keeps the bit for a square, given the node that the square is a part of.

@@ -2,9 +2,8 @@ import random
 import ./z_order
 
 fn with_plan(side: Side, ones: [(u32, u32)], plan: [Split]) -> Tree {
-  cells = Set.of(ones.map(((row, column)) => z_order.cell(row, column))).keys().sorted()
-  height = max((side - 1).bit_width(), branching.min_height)
-  pack(side, cells, branching.count_squares(height, cells), plan)
+  cells = ones.map(((row, column)) => z_order.cell(row, column))
+  pack(side, Quadtree.of_cells(height_for(side), cells), plan)
 }
 
 fn expect_random_matrix(side: Side, plan: [Split], per_line: Int) {
@@ -46,7 +45,7 @@ test "only occupied squares are split, and each level follows the one above" {
 }
 
 test "a full matrix takes little more than a bit per cell" {
-  tree = Tree.new(64, List.filled_by(4096, cell => u64(cell)))
+  tree = Tree.new(64, Quadtree.of_cells(6, List.filled_by(4096, cell => u64(cell))))
   expect tree.size_in_bytes() == 4096 / 8 + 12
 }
 

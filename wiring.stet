@@ -6,6 +6,7 @@
 
 pub module
 
+import ./quadtree { Quadtree }
 import ./tree { Tree }
 import ./z_order
 
@@ -41,7 +42,8 @@ pub fn Wiring.new(neuron_count: NeuronCount, connections: [Connection]) -> Wirin
   }
 
   cells = connections.map(connection => z_order.cell(connection.source, connection.target))
-  Wiring { neuron_count, matrix: Tree.new(max(neuron_count, 1), cells) }
+  side = max(neuron_count, 1)
+  Wiring { neuron_count, matrix: Tree.new(side, Quadtree.of_cells(tree.height_for(side), cells)) }
 }
 
 // Returns the neurons that this one feeds, in ascending order and once each.

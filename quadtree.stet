@@ -1,0 +1,84 @@
+// The plainest k-squared tree, with k = 2 at every level and no index. A build makes this first,
+// since it says how many squares of each size are occupied, and any other k follows from it.
+
+import cpu/simd
+import sorted/numbers
+
+// A level has four bits for each node, in Z order. The last word is padded with zeros.
+pub data Level { words: List<u64>, node_count: Size }
+
+// Level n's nodes are the occupied squares whose side is 2^(n + 1), and its ones are those whose
+// side is 2^n.
+pub data Quadtree { levels: List<Level>, cell_count: Size }
+
+// The cells are numbered by z_order.cell, and may be repeated and in any order.
+pub fn Quadtree.of_cells(height: Size, take cells: List<u64>) -> Quadtree {
+  numbers.sort_u64s(edit cells)
+  cells.dedup()
+  cell_count = cells.size
+  Quadtree { levels: List.filled_by(height, _ => next_level(edit cells)), cell_count }
+}
+
+// Returns the level that marks these squares, which are sorted and distinct. Replaces them with the
+// squares that its nodes stand for, which are the ones that the level above has to mark.
+fn next_level(edit squares: List<u64>) -> Level {
+  var words = List.filled(squares.size.ceil_div(16), u64(0))
+  var node = -1, previous = u64.max_value()
+  for at in 0..squares.size {
+    square = squares[at]
+    parent = square / 4
+    node += Int(parent != previous)
+    words[node / 16] |= u64(1) << (node % 16 * 4 + Int(square % 4))
+    squares[node] = parent
+    previous = parent
+  }
+
+  squares.truncate(node + 1)
+  words.truncate(squares.size.ceil_div(16))
+  Level { words, node_count: squares.size }
+}
+
+// Item n is the number of occupied squares whose side is 2^n, up to the whole matrix.
+pub fn Quadtree.square_counts(self) -> List<Size> {
+  claim result.size == @levels.size + 1
+
+  List.filled_by(@levels.size + 1, size => if size == 0 {
+    @cell_count
+  } else {
+    @levels[size - 1].node_count
+  })
+}
+
+// Makes one level out of this many at the top, and removes them. Its nodes are those of the
+// highest, and have 4^count bits each.
+pub fn Quadtree.merge_top(edit self, count: Size) -> List<u64> {
+  require 1 <= count <= @levels.size
+
+  var merged = @levels.remove(@levels.size - 1)
+  for _ in 1..count { merged = refined(merged, @levels.remove(@levels.size - 1)) }
+  merged.words.shrink_to_fit()
+  take merged.words
+}
+
+// Replaces each bit of `coarse` with four: zeros for a 0, and the next node of `below` for a 1.
+simd fn refined(coarse: Level, below: Level) -> Level {
+  node_count = 4 * coarse.node_count
+  var words = List.filled(node_count.ceil_div(16), u64(0)), used = 0
+  for at, edit word in words {
+    parents = (coarse.words[at / 4] >> (at % 4 * 16)) & 0xffff
+    word = simd.deposit_bits(
+      below.nodes_from(used),
+      simd.deposit_bits(parents, 0x1111_1111_1111_1111) * 15,
+    )
+    used += parents.count_ones()
+  }
+
+  Level { words, node_count }
+}
+
+// Returns sixteen nodes' bits, with zeros for those past the end.
+inline fn Level.nodes_from(self, node: Size) -> u64 {
+  (low, high) = (@words.get(node / 16) else 0, @words.get(node / 16 + 1) else 0)
+  shift = node % 16 * 4
+  (low >> shift) | (high <<% 1 <<% (63 - shift))
+}
