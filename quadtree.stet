@@ -7,6 +7,8 @@ import sorted/numbers
 // A level has four bits for each node, in Z order. The last word is padded with zeros.
 pub data Level { words: List<u64>, node_count: Size }
 
+pub const first_of_each_node: u64 = 0x1111_1111_1111_1111
+
 // Level n's nodes are the occupied squares whose side is 2^(n + 1), and its ones are those whose
 // side is 2^n.
 pub data Quadtree { levels: List<Level>, cell_count: Size }
@@ -38,6 +40,32 @@ fn next_level(edit squares: List<u64>) -> Level {
   Level { words, node_count: squares.size }
 }
 
+// Returns one level of several trees, end to end.
+pub simd fn joined(trees: [Quadtree], level: Size) -> Level {
+  total = trees.sum(tree => tree.levels[level].node_count)
+  var words = List.filled(total.ceil_div(16) + 1, u64(0)), node_count = 0
+  for tree in trees {
+    part = tree.levels[level]
+    if part.node_count == 0 { continue }
+    (from, shift) = (part.words[..], node_count % 16 * 4)
+    edit to = words[node_count / 16..]
+    to[0] |= from[0] <<% shift
+    for at in 1..from.size { to[at] = (from[at] <<% shift) | spill(from[at - 1], shift) }
+    to[from.size] = spill(from[from.size - 1], shift)
+    node_count += part.node_count
+  }
+
+  words.truncate(node_count.ceil_div(16))
+  Level { words, node_count }
+}
+
+// Returns the bits that this shift to the left pushes out of a word.
+pub inline fn spill(word: u64, shift: Int) -> u64 {
+  require 0 <= shift < 64
+
+  word >> 1 >> (63 - shift)
+}
+
 // Item n is the number of occupied squares whose side is 2^n, up to the whole matrix.
 pub fn Quadtree.square_counts(self) -> List<Size> {
   claim result.size == @levels.size + 1
@@ -66,10 +94,8 @@ simd fn refined(coarse: Level, below: Level) -> Level {
   var words = List.filled(node_count.ceil_div(16), u64(0)), used = 0
   for at, edit word in words {
     parents = (coarse.words[at / 4] >> (at % 4 * 16)) & 0xffff
-    word = simd.deposit_bits(
-      below.nodes_from(used),
-      simd.deposit_bits(parents, 0x1111_1111_1111_1111) * 15,
-    )
+    word =
+      simd.deposit_bits(below.nodes_from(used), simd.deposit_bits(parents, first_of_each_node) * 15)
     used += parents.count_ones()
   }
 

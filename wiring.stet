@@ -6,9 +6,8 @@
 
 pub module
 
-import ./quadtree { Quadtree }
+import ./regions
 import ./tree { Tree }
-import ./z_order
 
 pub type Neuron = u32
 pub type NeuronCount = Int where 0 <= it <= 1 << 32
@@ -33,17 +32,15 @@ pub type Wiring { pub readonly neuron_count: NeuronCount, matrix: Tree }
 // The connections may come in any order, and one that's repeated counts once.
 pub fn Wiring.new(neuron_count: NeuronCount, connections: [Connection]) -> Wiring
     fails UnknownNeuron {
-  claim fails == connections.any(each => each.source >= neuron_count or each.target >= neuron_count)
+  tested claim fails
+    == connections.any(each => each.source >= neuron_count or each.target >= neuron_count)
   claim if succeeds { result.neuron_count == neuron_count }
 
-  for connection in connections {
-    check_neuron(connection.source, neuron_count)
-    check_neuron(connection.target, neuron_count)
-  }
-
-  cells = connections.map(connection => z_order.cell(connection.source, connection.target))
   side = max(neuron_count, 1)
-  Wiring { neuron_count, matrix: Tree.new(side, Quadtree.of_cells(tree.height_for(side), cells)) }
+  Wiring {
+    neuron_count,
+    matrix: Tree.new(side, regions.quadtree_of(tree.height_for(side), neuron_count, connections)),
+  }
 }
 
 // Returns the neurons that this one feeds, in ascending order and once each.
@@ -80,4 +77,17 @@ pub fn Wiring.size_in_bytes(self) -> Int { @matrix.size_in_bytes() }
 
 fn check_neuron(neuron: Neuron, neuron_count: NeuronCount) fails UnknownNeuron {
   if neuron >= neuron_count { fail UnknownNeuron { neuron, neuron_count } }
+}
+
+// Fails for the first unknown neuron, taking a source before its target.
+internal simd fn check_connections(connections: [Connection], neuron_count: NeuronCount)
+    fails UnknownNeuron {
+  // This loop can use vectors, since it doesn't stop early.
+  var largest: Neuron = 0
+  for each in connections { largest = max(largest, max(each.source, each.target)) }
+  if largest < neuron_count { return }
+  for each in connections {
+    check_neuron(each.source, neuron_count)
+    check_neuron(each.target, neuron_count)
+  }
 }
