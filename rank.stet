@@ -53,17 +53,22 @@ pub fn RankedBits.rearranged(self, piece_words: Size, pieces: [Size]) -> RankedB
   require piece_words % block_words == 0, @spans.is_empty()
 
   var words = List<u64>(), index = List<u32>()
-  words.reserve_exact(min(pieces.size * piece_words, @words.size))
-  index.reserve_exact(min(pieces.size * piece_words / block_words, @index.size))
+  words.reserve_exact(pieces.size * piece_words)
+  index.reserve_exact(pieces.size * piece_words / block_words)
   for piece in pieces {
-    words.extend(@words.chunk_up_to(piece, piece_words))
-    index.extend(@index.chunk_up_to(piece, piece_words / block_words))
+    words.extend(@words.chunk(piece, piece_words))
+    index.extend(@index.chunk(piece, piece_words / block_words))
   }
 
   RankedBits { words, index, spans: [] }
 }
 
-// Counts the ones at positions below this one, where bit 0 of the first word is position 0.
+// Bit 0 of the first word is at position 0.
+pub inline fn is_set(words: [u64], position: u64) -> Bool {
+  (words[Int(position / 64)] >> Int(position % 64)) & 1 == 1
+}
+
+// Counts the ones at positions below this one.
 pub inline fn RankedBits.rank(self, position: u64) -> u64 {
   word = @words[Int(position / 64)]
   entry = @index[Int(position / block_bits)]

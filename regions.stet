@@ -1,6 +1,6 @@
 // Builds the plain quadtree for a long list on every core.
 //
-// The matrix is cut into 32 by 32 regions. Each stretch of the list is first checked, and sorted by
+// The matrix is cut into 64 by 64 regions. Each stretch of the list is first checked, and sorted by
 // region. Each region then collects its cells from all the stretches and builds its own small tree,
 // in its core's cache. A level of the whole tree is the regions' levels end to end.
 
@@ -12,12 +12,12 @@ import ./wiring { Connection, NeuronCount, UnknownNeuron }
 import ./z_order
 
 // A shorter list is built in less time than it takes to set up the regions.
-const long_list = 1 << 15
+const long_list = 1 << 16
 
 // A stretch of this many connections stays in the cache from being checked to being sorted.
 const usual_stretch = 1 << 16
 
-const max_grid_height = 5
+const max_grid_height = 6
 const max_regions = 1 << (2 * max_grid_height)
 
 pub fn quadtree_of(height: Height, neuron_count: NeuronCount, connections: [Connection]) -> Quadtree
@@ -25,30 +25,34 @@ pub fn quadtree_of(height: Height, neuron_count: NeuronCount, connections: [Conn
   require neuron_count <= 1 << height
 
   if connections.size >= long_list {
-    return by_regions(height, neuron_count, connections.chunks(usual_stretch).list())
+    return by_regions(height, neuron_count, connections, usual_stretch)
   }
 
   wiring.check_connections(connections, neuron_count)
   Quadtree.of_cells(height, connections.map(each => z_order.cell(each.source, each.target)))
 }
 
-fn by_regions(height: Height, neuron_count: NeuronCount, stretches: [[Connection]]) -> Quadtree
-    fails UnknownNeuron {
+fn by_regions(
+  height: Height,
+  neuron_count: NeuronCount,
+  connections: [Connection],
+  stretch: Size,
+) -> Quadtree fails UnknownNeuron {
   grid_height = min(height - 1, max_grid_height)
   region_height = height - grid_height
 
-  // Up to about two million neurons, a cell's number within its region fits in 32 bits.
+  // Up to about four million neurons, a cell's number within its region fits in 32 bits.
   trees = if region_height <= 16 {
-    sorted = sort_stretches(stretches, neuron_count, region_height, cell => u32(cell))
+    sorted = sort_stretches(connections, stretch, neuron_count, region_height, cell => u32(cell))
     parallel.filled_by(
       max_regions,
-      region => short_cells.quadtree_of(region_height, collect(sorted, region)),
+      region => short_cells.quadtree_of(region_height, sorted.collect(region)),
     )
   } else {
-    sorted = sort_stretches(stretches, neuron_count, region_height, cell => cell)
+    sorted = sort_stretches(connections, stretch, neuron_count, region_height, cell => cell)
     parallel.filled_by(
       max_regions,
-      region => Quadtree.of_cells(region_height, collect(sorted, region)),
+      region => Quadtree.of_cells(region_height, sorted.collect(region)),
     )
   }
 
@@ -62,27 +66,37 @@ fn by_regions(height: Height, neuron_count: NeuronCount, stretches: [[Connection
   Quadtree { levels, cell_count: trees.sum(tree => tree.cell_count) }
 }
 
-// A stretch's cells, region after region in Z order, each numbered within its region.
-data Sorted<Cell> { cells: List<Cell>, starts: [u32; max_regions + 1] }
+// The list's cells, each numbered within its region. Within a stretch they come region after region
+// in Z order, and the stretch's `starts` say how far into it each region begins.
+data Sorted<Cell> { cells: List<Cell>, stretch: Size, starts: List<Starts> }
+type Starts = [u32; max_regions + 1]
 
 // It fails for the first unknown neuron in the list, whichever core finds one first.
 inline fn sort_stretches<Cell: Plain>(
-  stretches: [[Connection]],
+  connections: [Connection],
+  stretch: Size,
   neuron_count: NeuronCount,
   region_height: Int,
   narrow: pure fn(u64) -> Cell,
-) -> List<Sorted<Cell>> fails UnknownNeuron {
-  parallel.map(stretches, stretch => {
-    wiring.check_connections(stretch, neuron_count)
-    sort_by_region(stretch, region_height, narrow)
+) -> Sorted<Cell> fails UnknownNeuron {
+  var cells = List.filled(connections.size, narrow(0))
+  var starts = List.filled(connections.size.ceil_div(stretch), [u32(0); max_regions + 1])
+  parallel.each_index(starts.size, at => {
+    part = connections.chunk_up_to(at, stretch)
+    wiring.check_connections(part, neuron_count)
+    edit own_cells = cells.chunk_up_to(at, stretch)
+    starts[at] = sort_by_region(part, region_height, narrow, edit own_cells)
   })
+
+  Sorted { cells, stretch, starts }
 }
 
 simd fn sort_by_region<Cell: Plain>(
   stretch: [Connection],
   region_height: Int,
   narrow: pure fn(u64) -> Cell,
-) -> Sorted<Cell> {
+  edit cells: [Cell],
+) -> Starts {
   require 1 <= region_height < 32
 
   shift = 2 * region_height
@@ -96,7 +110,6 @@ simd fn sort_by_region<Cell: Plain>(
     place = Int(starts[region])
   }
 
-  var cells = List.filled(stretch.size, narrow(0))
   for each in stretch {
     cell = z_order.quick_cell(each.source, each.target)
     edit place = places[Int(cell >> shift)]
@@ -104,16 +117,17 @@ simd fn sort_by_region<Cell: Plain>(
     place += 1
   }
 
-  Sorted { cells, starts }
+  starts
 }
 
-fn Sorted.cells_in(self, region: Size) -> [Cell] { @cells[@starts[region]..@starts[region + 1]] }
-
-fn collect<Cell: Plain>(stretches: [Sorted<Cell>], region: Size) -> List<Cell> {
-  size = stretches.sum(stretch => stretch.cells_in(region).size)
+fn Sorted.collect<Cell: Plain>(self, region: Size) -> List<Cell> {
+  size = @starts.sum(starts => Int(starts[region + 1] - starts[region]))
   var cells = List<Cell>()
   if size == 0 { return cells }
   cells.reserve_exact(size + short_cells.spare_cells)
-  for stretch in stretches { cells.extend(stretch.cells_in(region)) }
+  for at, starts in @starts {
+    cells.extend(@cells[at * @stretch..][starts[region]..starts[region + 1]])
+  }
+
   cells
 }

@@ -20,14 +20,13 @@ fn lumpy(neuron_count: NeuronCount, count: Size) -> List<Connection> {
 }
 
 test "regions make the plain tree, for small and large brains" {
-  height = each(4, 5, 6, 7, 11, 21, 22, 32)
+  height = each(4, 5, 6, 7, 11, 22, 23, 32)
   connections = lumpy(1 << height, each(0, 1, 2000))
-  stretches = connections.chunks(300).list()
-  expect by_regions(height, 1 << height, stretches) == plain_tree(height, connections)
+  expect by_regions(height, 1 << height, connections, 300) == plain_tree(height, connections)
 }
 
 test "a list is built the same way on both sides of being long" {
-  connections = lumpy(3000, each(long_list - 1, long_list, usual_stretch + 1))
+  connections = lumpy(3000, each(long_list - 1, long_list, long_list + 1))
   expect quadtree_of(12, 3000, connections) == plain_tree(12, connections)
 }
 
@@ -37,8 +36,5 @@ test "a refusal names the list's first unknown neuron, whichever stretch it's in
   connections[999] = Connection { source: 500, target: 0 }
   connections[first] =
     each(Connection { source: 100, target: 900 }, Connection { source: 0, target: 100 })
-  expect by_regions(7, 100, connections.chunks(300).list()) fails UnknownNeuron {
-    neuron: 100,
-    neuron_count: 100,
-  }
+  expect by_regions(7, 100, connections, 300) fails UnknownNeuron { neuron: 100, neuron_count: 100 }
 }

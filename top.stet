@@ -10,6 +10,7 @@ import cpu/filters
 import cpu/simd
 import cpu/simd512
 import ./batch { lanes }
+import ./quadtree { Quadtree }
 import ./rank { RankedBits }
 import ./visits { Line, Visits }
 import ./z_order
@@ -21,6 +22,7 @@ pub type Side = Int where 1 <= it <= 1 << 32
 pub type Shift = Int where 1 <= it <= 32 - tile_split
 
 pub const tile_split = 3
+const patch_split = 2 * tile_split
 const patch_tiles = 64
 const patch_bits = 64 * patch_tiles
 const max_patches_across = 512
@@ -48,24 +50,48 @@ pub fn tile_count(side: Side, shift: Shift) -> Int {
 
 fn tiles_across(side: Side, shift: Shift) -> Int { side.ceil_div(1 << (shift + tile_split)) }
 
-// Takes the tiles of the whole padded matrix, in Z order.
-pub fn Top.new(side: Side, shift: Shift, take tiles: List<u64>) -> Top {
+// Makes the top out of the plain tree's levels that are above its squares, and removes those.
+pub fn Top.new(side: Side, shift: Shift, edit plain: Quadtree) -> Top {
   across = tiles_across(side, shift)
   patches_across = u32(across.ceil_div(8))
-  var patches = List<Size>()
-  for row in 0..patches_across {
-    for column in 0..patches_across { patches.push(Int(z_order.cell(row, column))) }
+  levels = plain.levels.size - shift
+  bits = if levels > patch_split and plain.cell_count > 0 {
+    occupied = RankedBits.new(plain.merge_top(levels - patch_split))
+    in_rows(patches_across, occupied, plain.merge_top(patch_split))
+  } else {
+    // An empty matrix has no root to merge into, but its top still has every tile.
+    var tiles = plain.merge_top(levels)
+    tiles.grow_to(tile_count(side, shift), 0)
+    RankedBits.new(tiles)
   }
 
-  bits = RankedBits.new(tiles).rearranged(patch_tiles, patches)
   Top { shift, bits, patches_across, tiles_across_patch: min(across, 8) }
+}
+
+// Lays out every patch, given a bit for each in Z order and the tiles of those that are occupied.
+fn in_rows(patches_across: u32, occupied: RankedBits, take tiles: List<u64>) -> RankedBits {
+  empty_patch = tiles.size / patch_tiles
+  tiles.reserve_exact(patch_tiles)
+  tiles.grow_by(patch_tiles, 0)
+  var patches = List<Size>()
+  for row in 0..patches_across {
+    for column in 0..patches_across {
+      patch = z_order.cell(row, column)
+      patches.push(
+        if rank.is_set(occupied.words, patch) { Int(occupied.rank(patch)) } else { empty_patch }
+      )
+    }
+  }
+
+  RankedBits.new(tiles).rearranged(patch_tiles, patches)
 }
 
 pub fn Top.squares_across(self) -> Size { 64 * Int(@patches_across) }
 
 // Where the bit for a cell's square is. The cell is z_order.cell(row, column).
 pub inline fn Top.position_of(self, row: u32, column: u32, cell: u64) -> u64 {
-  patch = (u64(row) >> (@shift + 6)) * @patches_across + (u64(column) >> (@shift + 6))
+  patch =
+    (u64(row) >> (@shift + patch_split)) * @patches_across + (u64(column) >> (@shift + patch_split))
   patch * patch_bits + (cell >> (2 * @shift)) % patch_bits
 }
 

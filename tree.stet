@@ -7,7 +7,7 @@
 
 import ./branching { Height, Split }
 import ./quadtree { Quadtree }
-import ./rank { RankedBits }
+import ./rank { RankedBits, is_set }
 import ./top { Side, Top }
 import ./visits { Axis, Line }
 import ./walk { Shift, Walk }
@@ -45,11 +45,7 @@ fn pack(side: Side, take plain: Quadtree, plan: [Split]) -> Tree {
 
   room = usual_room(side, plain.square_counts(), plan)
   var shift = plan.sum()
-
-  // An empty matrix has no root to merge into, but its top still has every tile.
-  var tiles = plain.merge_top(plain.levels.size - shift)
-  tiles.grow_to(top.tile_count(side, shift), 0)
-  grid = Top.new(side, shift, tiles)
+  grid = Top.new(side, shift, edit plain)
   var levels = List<Branches>()
   for split in reverse plan[1..] {
     shift -= split
@@ -74,10 +70,6 @@ fn usual_room(side: Side, square_counts: [Size], plan: [Split]) -> Size {
 // Where a level keeps the bit for a square, given the node that the square is a part of.
 inline fn position_of(node: u64, split: Split, square: u64) -> u64 {
   (node << (2 * split)) | (square & ((u64(1) << (2 * split)) - 1))
-}
-
-inline fn is_set(words: [u64], position: u64) -> Bool {
-  (words[Int(position / 64)] >> Int(position % 64)) & 1 == 1
 }
 
 // `simd` lets this use the processor's instructions for counting and spreading bits.
