@@ -31,7 +31,7 @@ pub fn choose_plan(side: Side, square_counts: [Size]) -> Plan {
   require min_height < square_counts.size <= 33
 
   // The levels lead from the top to single cells, and the top is at least one 8 by 8 tile.
-  tested claim 1 <= result.sum() <= square_counts.size - 1 - top.tile_split
+  claim 1 <= result.sum() <= square_counts.size - 1 - top.tile_split
 
   smallest = cheapest(side, square_counts, 0.0)
   few = F64(few_bits * square_counts[0])
@@ -60,24 +60,33 @@ fn Cost.plus(self, other: Cost) -> Cost {
 fn Cost.at(self, price: F64) -> F64 { @bits + price * @cycles }
 
 // Item n of `first_splits` starts the best way to split a square whose side is 2^n down to cells.
-data Choice { top_size: Int, first_splits: [Split; 33], cost: Cost }
+data Choice { top_size: Size, first_splits: [Split; 33], cost: Cost }
 
 fn Choice.plan(self) -> Plan {
-  var splits = List<Split>(), size = @top_size
+  claim result.sum() == @top_size
+
+  var splits = List<Split>(), size: Size = @top_size
   while size > 0 {
-    splits.push(@first_splits[size])
+    invariant splits.sum() + size == @top_size
+
+    splits.insert(0, @first_splits[size])
     size -= @first_splits[size]
   }
 
-  splits.reverse()
   splits
 }
 
 // Finds the plan that costs least, if a cycle is worth `price` bits.
 fn cheapest(side: Side, square_counts: [Size], price: F64) -> Choice {
+  require square_counts.size > min_height
+  claim 1 <= result.top_size <= square_counts.size - 1 - top.tile_split
+
   var below = [Cost {}; 33]
   var best = Choice { top_size: 0, first_splits: [Split(1); 33], cost: Cost {} }
   for size in 1..square_counts.size - top.tile_split {
+    invariant best.top_size < size
+    invariant if size == square_counts.size - top.tile_split { best.top_size >= 1 }
+
     for split in 1..=min(size, max_split) {
       cost = below[size - split].plus(level_cost(side, size, split, square_counts[size]))
       if split == 1 or cost.at(price) <= below[size].at(price) {

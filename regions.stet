@@ -23,6 +23,7 @@ const max_regions = 1 << (2 * max_grid_height)
 pub fn quadtree_of(height: Height, neuron_count: NeuronCount, connections: [Connection]) -> Quadtree
     fails UnknownNeuron {
   require neuron_count <= 1 << height
+  claim fails == connections.any(each => each.source >= neuron_count or each.target >= neuron_count)
 
   if connections.size >= long_list {
     return by_regions(height, neuron_count, connections, usual_stretch)
@@ -38,6 +39,9 @@ fn by_regions(
   connections: [Connection],
   stretch: Size,
 ) -> Quadtree fails UnknownNeuron {
+  require stretch > 0
+  claim fails == connections.any(each => each.source >= neuron_count or each.target >= neuron_count)
+
   grid_height = min(height - 1, max_grid_height)
   region_height = height - grid_height
 
@@ -71,23 +75,36 @@ fn by_regions(
 data Sorted<Cell> { cells: List<Cell>, stretch: Size, starts: List<Starts> }
 type Starts = [u32; max_regions + 1]
 
-// It fails for the first unknown neuron in the list, whichever core finds one first.
-inline fn sort_stretches<Cell: Plain>(
+fn sort_stretches<Cell: Plain>(
   connections: [Connection],
   stretch: Size,
   neuron_count: NeuronCount,
   region_height: Int,
   narrow: pure fn(u64) -> Cell,
 ) -> Sorted<Cell> fails UnknownNeuron {
+  require stretch > 0
+  claim fails == connections.any(each => each.source >= neuron_count or each.target >= neuron_count)
+
   var cells = List.filled(connections.size, narrow(0))
   var starts = List.filled(connections.size.ceil_div(stretch), [u32(0); max_regions + 1])
+  var is_known = List.filled(starts.size, false)
   parallel.each_index(starts.size, at => {
+    invariant if is_known[..at].all(known => known) {
+      every before in 0..min(at * stretch, connections.size) {
+        connections[before].source < neuron_count and connections[before].target < neuron_count
+      }
+    }
+
     part = connections.chunk_up_to(at, stretch)
-    wiring.check_connections(part, neuron_count)
+    is_known[at] = wiring.are_known(part, neuron_count)
     edit own_cells = cells.chunk_up_to(at, stretch)
-    starts[at] = sort_by_region(part, region_height, narrow, edit own_cells)
+    if is_known[at] {
+      starts[at] = sort_by_region(part, region_height, narrow, edit own_cells)
+    }
   })
 
+  // This finds the first unknown neuron in the list, whichever core came across one first.
+  if not is_known.all(known => known) { wiring.check_connections(connections, neuron_count) }
   Sorted { cells, stretch, starts }
 }
 

@@ -29,7 +29,11 @@ pub type Tree {
 }
 
 // The side is padded to 2^height.
-pub fn height_for(side: Side) -> Height { max((side - 1).bit_width(), branching.min_height) }
+pub fn height_for(side: Side) -> Height {
+  claim side <= 1 << result
+
+  max(u64(side - 1).bit_width(), branching.min_height)
+}
 
 pub fn Tree.new(side: Side, take plain: Quadtree) -> Tree {
   require plain.levels.size == height_for(side)

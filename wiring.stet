@@ -32,8 +32,7 @@ pub type Wiring { pub readonly neuron_count: NeuronCount, matrix: Tree }
 // The connections may come in any order, and one that's repeated counts once.
 pub fn Wiring.new(neuron_count: NeuronCount, connections: [Connection]) -> Wiring
     fails UnknownNeuron {
-  tested claim fails
-    == connections.any(each => each.source >= neuron_count or each.target >= neuron_count)
+  claim fails == connections.any(each => each.source >= neuron_count or each.target >= neuron_count)
   claim if succeeds { result.neuron_count == neuron_count }
 
   side = max(neuron_count, 1)
@@ -80,14 +79,21 @@ fn check_neuron(neuron: Neuron, neuron_count: NeuronCount) fails UnknownNeuron {
 }
 
 // Fails for the first unknown neuron, taking a source before its target.
-internal simd fn check_connections(connections: [Connection], neuron_count: NeuronCount)
+internal fn check_connections(connections: [Connection], neuron_count: NeuronCount)
     fails UnknownNeuron {
-  // This loop can use vectors, since it doesn't stop early.
+  claim fails == connections.any(each => each.source >= neuron_count or each.target >= neuron_count)
+
+  for connection in connections {
+    check_neuron(connection.source, neuron_count)
+    check_neuron(connection.target, neuron_count)
+  }
+}
+
+// Whether check_connections would pass. This can use vectors, since it doesn't stop early.
+internal simd fn are_known(connections: [Connection], neuron_count: NeuronCount) -> Bool {
+  claim result == connections.all(each => each.source < neuron_count and each.target < neuron_count)
+
   var largest: Neuron = 0
   for each in connections { largest = max(largest, max(each.source, each.target)) }
-  if largest < neuron_count { return }
-  for each in connections {
-    check_neuron(each.source, neuron_count)
-    check_neuron(each.target, neuron_count)
-  }
+  connections.is_empty() or largest < neuron_count
 }

@@ -16,7 +16,7 @@ pub fn cell(row: u32, column: u32) -> u64 {
 
 // The same in two instructions, on a processor that has them, when it's called from a `simd fn`.
 pub inline fn quick_cell(row: u32, column: u32) -> u64 {
-  tested claim result == cell(row, column)
+  claim result == cell(row, column)
 
   even_bits: u64 = 0x5555_5555_5555_5555
   simd.deposit_bits(u64(row), even_bits << 1) | simd.deposit_bits(u64(column), even_bits)
