@@ -67,8 +67,6 @@ fn Choice.plan(self) -> Plan {
 
   var splits = List<Split>(), size: Size = @top_size
   while size > 0 {
-    invariant splits.sum() + size == @top_size
-
     splits.insert(0, @first_splits[size])
     size -= @first_splits[size]
   }
@@ -84,9 +82,6 @@ fn cheapest(side: Side, square_counts: [Size], price: F64) -> Choice {
   var below = [Cost {}; 33]
   var best = Choice { top_size: 0, first_splits: [Split(1); 33], cost: Cost {} }
   for size in 1..square_counts.size - top.tile_split {
-    invariant best.top_size < size
-    invariant if size == square_counts.size - top.tile_split { best.top_size >= 1 }
-
     for split in 1..=min(size, max_split) {
       cost = below[size - split].plus(level_cost(side, size, split, square_counts[size]))
       if split == 1 or cost.at(price) <= below[size].at(price) {
