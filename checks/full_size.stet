@@ -2,7 +2,7 @@
 // plain adjacency lists.
 import random
 import ../synthetic { Anatomy }
-import ../wiring { Neuron, Wiring }
+import ../wiring { Connection, Neuron, NeuronCount, Wiring }
 
 const neuron_count = 100_000
 const clustered = Anatomy { neuron_count, synapse_count: 5_000_000 }
@@ -10,6 +10,42 @@ const clustered = Anatomy { neuron_count, synapse_count: 5_000_000 }
 fn main() {
   check("clustered", clustered, most_bits: 5)
   check("scattered", Anatomy { ..clustered, tract_share: 0.0, stray_share: 1.0 }, most_bits: 28)
+  check("loose", Anatomy { ..clustered, cluster_size: 1000, stray_share: 0.1 }, most_bits: 16)
+
+  // These take paths that the brains above don't: levels with more than 2^24 ones, cells that need
+  // 64 bits within their region, and leaves of 8 by 8.
+  check_sample(1_000_000, 20_000_000)
+  check_sample(1 << 32, 1_000_000)
+  check_sample(1500, 5_000_000)
+}
+
+// Compares the answers for some neurons of a scattered brain with a plain search of its list.
+fn check_sample(count: NeuronCount, synapse_count: Size) {
+  var rng = random.new(count)
+  connections = List.filled_by(synapse_count, _ => Connection {
+    source: u32(rng.below(count)),
+    target: u32(rng.below(count)),
+  })
+
+  brain = Wiring.new(count, connections)
+  Console.print("{count} neurons: {brain.size_in_bytes()} bytes")
+  for each in connections.first_items(100_000) {
+    if not brain.has_connection(each.source, each.target) { panic("{each} is missing") }
+  }
+
+  for sample in connections.first_items(20) {
+    var outputs = connections.filter(each => each.source == sample.source).map(each => each.target)
+    var inputs = connections.filter(each => each.target == sample.target).map(each => each.source)
+    sort_distinct(edit outputs)
+    sort_distinct(edit inputs)
+    if brain.outputs(sample.source) != outputs { panic("wrong outputs for {sample.source}") }
+    if brain.inputs(sample.target) != inputs { panic("wrong inputs for {sample.target}") }
+
+    neighbor = sample.target ^ 1
+    if brain.has_connection(sample.source, neighbor) != outputs.has(neighbor) {
+      panic("wrong check from {sample.source} to {neighbor}")
+    }
+  }
 }
 
 fn check(name: Str, anatomy: Anatomy, most_bits: Int) {
