@@ -53,43 +53,63 @@ The demo traces a signal through such a brain:
     stet build demo/main.stet -o tmp/demo && tmp/demo
 
 ## Size and speed
-These are for 100,000 neurons and a list of 5 million synapses, on one core of a 2.7 GHz Xeon. The
-times vary by about a quarter from run to run.
+These are for 100,000 neurons and a list of 5 million synapses, on a shared Xeon with AVX-512. A
+build uses its four cores, and a question uses one. The times vary by up to half from run to run.
 
-| Wiring | Distinct connections | Bits each | Build | Inputs or outputs | Check of a connection |
+| Wiring | Distinct connections | Bits each | Build | Inputs or outputs | Check of a listed connection |
 |-|-:|-:|-:|-:|-:|
-| Isolated clusters of about 64 | 3.2 million | 2.6 | 0.15 s | 0.6 µs | 0.1 µs |
-| The same, with 8% tracts and 2% strays | 3.5 million | 4.8 | 0.15 s | 5 µs | 0.1 µs |
-| Clusters of about 1,000, with 8% tracts and 10% strays | 4.9 million | 12.4 | 0.2 s | 15 µs | 0.5 µs |
-| Scattered | 5.0 million | 22.9 | 0.2 s | 35 µs | 0.9 µs |
+| Isolated clusters of about 64 | 3.2 million | 2.8 | 15 ms | 0.5 µs | 0.04 µs |
+| The same, with 8% tracts and 2% strays | 3.5 million | 4.9 | 15 ms | 1.1 µs | 0.09 µs |
+| Clusters of about 1,000, with 8% tracts and 10% strays | 4.9 million | 14.4 | 28 ms | 3.5 µs | 0.1 µs |
+| Scattered | 5.0 million | 26.0 | 38 ms | 7 µs | 0.15 µs |
 
     stet build bench/main.stet -o tmp/bench && tmp/bench
 
-Besides your list and the tree, a build needs about 8 bytes for each item of the list while it runs.
-300 million scattered connections among a million neurons took 16 s.
+bench/study.stet times a researcher's whole run over six such brains, which takes about 2 s, and
+bench/unusual.stet times tiny, huge and lopsided brains.
+
+On one core a build takes about three times as long, and with AVX2 in place of AVX-512 a list takes
+about twice as long. Other processors haven't been timed. **Use `stet build` for real work,** since
+`stet run` and tests only emulate the vector instructions, and list neurons far more slowly.
+
+Besides your list and the tree, a build needs about 4 bytes for each item of the list while it runs
+(8 beyond four million neurons), a second copy of the tree, and a few megabytes for each core.
+300 million scattered connections among a million neurons took 2.2 s.
 
 ## How it works
 - **Building.** Each connection becomes a number that interleaves its source's bits with its
-  target's (z_order.stet). Sorting those brings each square's connections together, and each level
-  is then written in one pass, from the leaves up (tree.stet). The matrix is never formed.
-- **The branching factor** is 2, 4 or 8 for each level. The builder counts the occupied squares of
-  every size, and picks the mix that takes the fewest bits (branching.stet).
-- **The counting index** has one 64-bit entry for every 512 bits, and counts the ones before any bit
+  target's (z_order.stet). Sorting those brings each square's connections together, which gives a
+  plain tree with k = 2 (quadtree.stet). For a long list, that's done a region of the matrix at a
+  time, on every core (regions.stet, short_cells.stet). Its levels are then merged into the chosen
+  ones (tree.stet). The full matrix is never formed.
+- **The branching factor.** The first level is one large grid, which stands in for the levels where
+  most squares would be occupied (top.stet). Below it, k is 2, 4 or 8 for each level. The builder
+  counts the occupied squares of every size, and picks a fast mix that takes at most a quarter more
+  bits than the smallest. If the smallest is within 5 bits per connection, the limit is 5 bits
+  instead (branching.stet).
+- **The counting index** has one 32-bit entry for every 256 bits, and counts the ones before any bit
   in constant time (rank.stet). The last level needs none.
+- **Listing** follows a row or a column down the tree a level at a time, with sixteen nodes in each
+  vector (walk.stet).
 
 ## What's proved, and what's tested
 Proved, for calls that return:
 - A build or a question is refused exactly when it names a neuron that the brain doesn't have, so
   the padding can't be connected to or asked about.
-- The matrix has a row and a column for every neuron, and no two pairs of neurons share a cell.
-- The chosen branching factors divide the matrix exactly down to single cells.
+- The padded matrix has a row and a column for every neuron, and no two pairs of neurons share a
+  cell.
+- The chosen branching factors fit within the matrix, and leave room for the first level.
 
 Only tested:
 - Inputs, outputs and checks agree with a plain search of the list, so repeats count once and no
   answer holds a neuron or a link from the padding. The tests try every brain of three neurons,
   generated brains of up to 2^32, and every mix of branching factors over three levels.
-  checks/full_size.stet compares every neuron of two brains of 100,000 with adjacency lists.
-- The counting index, the choice of the smallest mix, the generator's shape, the bits per connection
-  and the time that a build takes.
+  test/full_size.sh compares every neuron of three brains of 100,000 with adjacency lists, and
+  samples of three unusual ones with a plain search, both with AVX-512 and without.
+- A build by regions gives the same tree as a plain sort, and a refusal names the first unknown
+  neuron.
+- The counting index, the layout of the first level, the size of the chosen mix, the generator's
+  shape, the bits per connection and the time that a build takes.
 
-Indexes and arithmetic that aren't proved safe are checked at run time.
+A brain with 2^31 connections or more is listed a node at a time. That code is only tested on small
+trees. Indexes and arithmetic that aren't proved safe are checked at run time.

@@ -71,7 +71,7 @@ pub fn Wiring.has_connection(self, source: Neuron, target: Neuron) -> Bool fails
 pub fn Wiring.connection_count(self) -> Size { @matrix.cell_count }
 
 // The memory that the tree's bits and its counting index take. It leaves out the fixed-size records
-// that point to them, which come to a few dozen bytes for each level.
+// that point to them, which come to about a hundred bytes for each level.
 pub fn Wiring.size_in_bytes(self) -> Int { @matrix.size_in_bytes() }
 
 fn check_neuron(neuron: Neuron, neuron_count: NeuronCount) fails UnknownNeuron {
