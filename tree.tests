@@ -56,3 +56,20 @@ test "a line may cross far more nodes than the walk first has room for" {
   ones = along.map(at => Line { axis, number: 5 }.crossing(at))
   expect with_plan(120_000, ones, [each(1, 3), 2, 3]).line(axis, 5) == along
 }
+
+// The builder would choose a smaller top for so few cells.
+test "the largest top holds the far corners of the matrix" {
+  set_time_limit(120s)
+
+  plan: List<Split> = each([1], [3, 3, 3, 3, 3, 2])
+  side = 32_768 << plan.sum()
+  last = u32(side - 1)
+  tree = with_plan(side, [(0, 0), (0, last), (last, 0), (last, last)], plan)
+  for axis in Axis.all {
+    expect tree.line(axis, 0) == [0, last] and tree.line(axis, last) == [0, last]
+    expect tree.line_by_nodes(Line { axis, number: last }) == [0, last]
+    expect tree.line(axis, last - 1).is_empty()
+  }
+
+  expect tree.has(last, last) and not tree.has(last, last - 1)
+}
