@@ -1,0 +1,49 @@
+// Builds the brain that the argument names, and checks that this takes no more memory than the
+// README says. It reads the process's peak, so each brain needs a run of its own.
+import random
+import unix { Process }
+import ../wiring { Connection, NeuronCount, Wiring }
+
+// The connections are scattered among the first `wired` neurons. `item_bytes` is what the README
+// allows for each item of the list.
+table Brain         | neuron_count: NeuronCount | wired: NeuronCount | list_size: Size | item_bytes: Int {
+  scattered         | 100_000                   | 100_000            | 5_000_000       | 5
+  nearly_full       | 1500                      | 1500               | 5_000_000       | 5
+  short_list        | 1 << 32                   | 1 << 32            | 65_535          | 9
+  sparse            | 1 << 22                   | 1 << 22            | 65_536          | 5
+  widest_regions    | 1 << 22                   | 1 << 22            | 5_000_000       | 5
+  huge              | 1 << 32                   | 1 << 32            | 5_000_000       | 9
+  one_sorted_region | 1 << 22                   | 8000               | 5_000_000       | 15
+  one_marked_region | 1 << 20                   | 1 << 14            | 1 << 20         | 42
+  one_huge_region   | 1 << 32                   | 300                | 5_000_000       | 19
+}
+
+// This is for four cores.
+const fixed_bytes = 8_000_000
+
+fn main() {
+  [name] = Env.args() else {
+    for brain in Brain.all { Console.print(brain.name) }
+    return
+  }
+
+  brain = Brain.from_name(name.text()) else panic("there's no such brain")
+  var rng = random.new(1)
+  connections = List.filled_by(brain.list_size, _ => Connection {
+    source: u32(rng.below(brain.wired)),
+    target: u32(rng.below(brain.wired)),
+  })
+
+  before = peak_bytes()
+  tree_bytes = Wiring.new(brain.neuron_count, connections).size_in_bytes()
+  taken = peak_bytes() - before
+  allowed = brain.item_bytes * brain.list_size + 2 * tree_bytes + fixed_bytes
+  Console.print("{brain.name}: {taken.with_commas()} bytes of {allowed.with_commas()}")
+  if taken > allowed { panic("the build took too much memory") }
+  if taken < tree_bytes { panic("the peak wasn't measured") }
+}
+
+fn peak_bytes() -> Int {
+  :ok(_, _, peak) = Process.resource_usage() else panic("the peak can't be read")
+  peak
+}
