@@ -8,6 +8,8 @@ pub const lanes = 16
 pub type Batch = [u32; lanes]
 
 pub inline fn of(value: fn(masks.Lane16) -> u32) -> Batch {
+  claim every lane in 0..lanes { result[lane] == value(lane) }
+
   var batch = [u32(0); lanes]
   for lane in 0..lanes { batch[lane] = value(lane) }
   batch
@@ -37,7 +39,15 @@ pub inline fn append(batch: Batch, selected: u16, edit numbers: [u32], end: Size
 // Sixteen 64-bit words, as their low and high halves.
 pub data Words { low: Batch, high: Batch }
 
+pub spec fn Words.holds(self, lane: masks.Lane16, word: u64) -> Bool {
+  @low[lane] == u32.wrap(word) and @high[lane] == word >> 32
+}
+
 pub inline fn gather(words: [u64], at: fn(masks.Lane16) -> u32) -> Words {
+  claim every lane in 0..lanes {
+    at(lane) < words.size and result.holds(lane, words[at(lane)])
+  }
+
   var whole = [u64(0); lanes]
   for lane in 0..lanes { whole[lane] = words[at(lane)] }
   Words { low: of(lane => u32.wrap(whole[lane])), high: of(lane => u32(whole[lane] >> 32)) }
@@ -45,8 +55,16 @@ pub inline fn gather(words: [u64], at: fn(masks.Lane16) -> u32) -> Words {
 
 // Returns the bit at each position as bit 0, with the rest of its half of the word above it.
 pub inline fn Words.bits_from(self, positions: Batch) -> Batch {
+  claim every lane in 0..lanes {
+    result[lane] == from_place(@low[lane], @high[lane], positions[lane])
+  }
+
   of(lane => {
     half = if positions[lane] & 32 == 0 { @low[lane] } else { @high[lane] }
     half >> Int(positions[lane] & 31)
   })
+}
+
+pub spec fn from_place(low: u32, high: u32, place: u32) -> u32 {
+  (if place & 32 == 0 { low } else { high }) >> Int(place & 31)
 }

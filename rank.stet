@@ -8,13 +8,20 @@
 // byte says how many more come before the middle of the second. If a row has too many ones for 24
 // bits, its entries count from the start of their span of 2^24 bits, and `spans` has the rest.
 
+part proofs/rank
+
 import masks
 import ./batch { Batch, Words, lanes }
+import ./model/bits { bit_at, ones_before, ones_below, word_at }
 
 pub const block_words = 4
 pub const block_bits = 64 * block_words
 pub const span_bits = 1 << 24
 const span_blocks = span_bits / block_bits
+
+// A row is rearranged in pieces of this size, which is a whole number of blocks.
+pub const piece_words = 64
+const piece_blocks = piece_words / block_words
 
 // A row with more words than this won't stay in a core's cache along with a few more like it.
 pub const cached_words = 1 << 16
@@ -24,12 +31,55 @@ pub const batch_limit = 1 << 31
 pub type BatchRank = u32 where it < batch_limit
 
 pub type RankedBits { pub readonly words: List<u64>, index: List<u32>, spans: List<Size> }
+  claim @index.size == @words.size.ceil_div(block_words)
+  claim @spans.is_empty() or @spans.size == @index.size.ceil_div(span_blocks)
+
+// The rank that the index holds for a position. It's the number of ones before that position, until
+// the row is rearranged.
+pub spec fn RankedBits.rank_at(self, position: Int) -> Int {
+  if not (0 <= position < 64 * @words.size) { return 0 }
+  at = position / 64
+  middle = middle_of(@index, @spans, at / 2)
+  before_word = if at % 2 == 0 { middle - @words[at].count_ones() } else { middle }
+  before_word + ones_below(@words[at], position % 64)
+}
+
+// The count at the middle of a pair of words.
+spec fn middle_of(index: [u32], spans: [Size], pair: Int) -> Int {
+  entry = Int(index.get(pair / 2) else 0)
+  (spans.get(pair / 2 / span_blocks) else 0)
+    + entry / 256
+    + if pair % 2 == 0 { 0 } else { entry % 256 }
+}
+
+pub spec fn RankedBits.counts_its_ones(self) -> Bool {
+  every position in 0..64 * @words.size { @rank_at(position) == ones_before(@words, position) }
+}
 
 pub simd fn RankedBits.new(take words: List<u64>) -> RankedBits {
+  claim result.words == old words, result.counts_its_ones()
+  claim result.has_spans() == (ones_before(old words, 64 * old words.size) >= span_bits)
+
   needs_spans = words.sum(word => word.count_ones()) >= span_bits
+  proof bits.ones_in_words(words, words.size)
   var index = List.filled(words.size.ceil_div(block_words), u32(0)), spans = List<Size>()
   var before_span = 0, in_span = 0
   for block, edit entry in index {
+    invariant before_span + in_span == ones_before(words, block_bits * block)
+    invariant spans.size == if needs_spans { block.ceil_div(span_blocks) } else { 0 }
+    invariant before_span == (spans.last() else 0)
+    invariant 0
+      <= in_span
+      <= if needs_spans and block > 0 {
+        block_bits * ((block - 1) % span_blocks + 1)
+      } else {
+        block_bits * block
+      }
+
+    invariant every pair in 0..2 * block {
+      middle_of(index, spans, pair) == ones_before(words, 128 * pair + 64)
+    }
+
     if needs_spans and block % span_blocks == 0 {
       before_span += replace(edit in_span, 0)
       spans.push(before_span)
@@ -37,27 +87,63 @@ pub simd fn RankedBits.new(take words: List<u64>) -> RankedBits {
 
     var ones = [0; block_words]
     for at, word in words[block * block_words..].first_items(block_words) {
+      invariant every done in 0..block_words {
+        ones[done]
+          == if done < at { word_at(words, block * block_words + done).count_ones() } else { 0 }
+      }
+
       ones[at] = word.count_ones()
     }
 
+    proof ones_in_block(words, block)
+    proof bits.ones_only_grow(words, block_bits * block + 64, 64 * words.size)
+    prove every done in 0..block_words {
+      ones[done] == word_at(words, block * block_words + done).count_ones()
+    }
+
+    proof entry_holds_both(in_span + ones[0], ones[1] + ones[2])
     entry = u32(((in_span + ones[0]) << 8) | (ones[1] + ones[2]))
     in_span += ones[0] + ones[1] + ones[2] + ones[3]
   }
 
-  RankedBits { words, index, spans }
+  ranked = RankedBits { words, index, spans }
+  prove every position in 0..64 * ranked.words.size {
+    ranked.rank_at(position) == ones_before(ranked.words, position)
+  } by {
+    rank_from_middle(ranked, position)
+  }
+
+  ranked
 }
 
-// Cuts the row into pieces of whole blocks, and keeps just these, in this order. Each entry moves
+// Cuts the row into pieces, and keeps just these, in this order. Each entry moves
 // with its block, so every bit keeps its rank.
-pub fn RankedBits.rearranged(self, piece_words: Size, pieces: [Size]) -> RankedBits {
-  require piece_words % block_words == 0, @spans.is_empty()
+pub fn RankedBits.rearranged(self, pieces: [Size]) -> RankedBits {
+  require @spans.is_empty()
+  claim result.words.size == pieces.size * piece_words, not result.has_spans()
+  claim every at, piece in pieces {
+    every place in 0..64 * piece_words {
+      (to, from) = (64 * at * piece_words + place, 64 * piece * piece_words + place)
+      bit_at(result.words, to) == bit_at(@words, from) and result.rank_at(to) == @rank_at(from)
+    }
+  }
 
   var words = List<u64>(), index = List<u32>()
   words.reserve_exact(pieces.size * piece_words)
-  index.reserve_exact(pieces.size * piece_words / block_words)
-  for piece in pieces {
+  index.reserve_exact(pieces.size * piece_blocks)
+  for done, piece in pieces {
+    invariant words.size == done * piece_words, index.size == done * piece_blocks
+    invariant every at in 0..done { (pieces[at] + 1) * piece_words <= @words.size }
+    invariant every at, word in words {
+      word == @words[pieces[at / piece_words] * piece_words + at % piece_words]
+    }
+
+    invariant every at, entry in index {
+      entry == @index[pieces[at / piece_blocks] * piece_blocks + at % piece_blocks]
+    }
+
     words.extend(@words.chunk(piece, piece_words))
-    index.extend(@index.chunk(piece, piece_words / block_words))
+    index.extend(@index.chunk(piece, piece_blocks))
   }
 
   RankedBits { words, index, spans: [] }
@@ -65,11 +151,15 @@ pub fn RankedBits.rearranged(self, piece_words: Size, pieces: [Size]) -> RankedB
 
 // Bit 0 of the first word is at position 0.
 pub inline fn is_set(words: [u64], position: u64) -> Bool {
+  claim result == bit_at(words, position)
+
   (words[Int(position / 64)] >> Int(position % 64)) & 1 == 1
 }
 
 // Counts the ones at positions below this one.
 pub inline fn RankedBits.rank(self, position: u64) -> u64 {
+  claim result == @rank_at(position)
+
   word = @words[Int(position / 64)]
   entry = @index[Int(position / block_bits)]
 
@@ -79,6 +169,9 @@ pub inline fn RankedBits.rank(self, position: u64) -> u64 {
   var middle = u64(entry >> 8) + (u64(entry & 255) & in_second_pair)
   if not @spans.is_empty() { middle += u64(@spans[Int(position / span_bits)]) }
   below = word & ((u64(1) << Int(position % 64)) - 1)
+  proof bits.ones_below_by_mask(word, position % 64)
+  prove middle == middle_of(@index, @spans, position / 128)
+  prove word & in_first_word == if position / 64 % 2 == 0 { word } else { 0 }
   middle + u64(below.count_ones()) - u64((word & in_first_word).count_ones())
 }
 
@@ -91,11 +184,33 @@ pub inline fn RankedBits.ranks(
   words: Words,
   with_spans: Bool,
 ) -> [BatchRank; lanes] {
+  spec is_asked_rightly = with_spans == @has_spans() and every lane in 0..lanes {
+    at = block(lane) * block_words + places[lane] % block_bits / 64
+    at < @words.size and words.holds(lane, @words[at])
+  }
+
+  claim if is_asked_rightly {
+    every lane in 0..lanes {
+      result[lane] == @rank_at(block(lane) * block_bits + places[lane] % block_bits)
+    }
+  }
+
   entries = batch.of(lane => @index[block(lane)])
   rest = words.bits_from(places)
   var ranks = [BatchRank(0); lanes]
   for lane in 0..lanes {
+    invariant if is_asked_rightly {
+      every done in 0..lane {
+        ranks[done] + (@spans.get(block(done) / span_blocks) else 0)
+          == @rank_at(block(done) * block_bits + places[done] % block_bits)
+      }
+    }
+
     place = places[lane]
+    proof if is_asked_rightly {
+      rank_by_halves(self, block(lane), place, words.low[lane], words.high[lane])
+    }
+
     middle = (entries[lane] >> 8) + if place & 128 == 0 { 0 } else { entries[lane] & 255 }
     (low, high) = (u32(words.low[lane].count_ones()), u32(words.high[lane].count_ones()))
     word_end = middle + if place & 64 == 0 { 0 } else { low + high }
@@ -105,7 +220,14 @@ pub inline fn RankedBits.ranks(
   if with_spans {
     var before = [0; lanes]
     for lane in 0..lanes { before[lane] = @spans[block(lane) / span_blocks] }
-    for lane in 0..lanes { ranks[lane] = u32(before[lane] + ranks[lane]) }
+    spec in_span = ranks
+    for lane in 0..lanes {
+      invariant every each in 0..lanes {
+        ranks[each] == in_span[each] + if each < lane { before[each] } else { 0 }
+      }
+
+      ranks[lane] = u32(before[lane] + ranks[lane])
+    }
   }
 
   ranks

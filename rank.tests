@@ -52,12 +52,12 @@ test "a row may have more ones than an entry can count" {
 
 test "bits keep their ranks when their pieces are rearranged" {
   var rng = random.new(1)
-  bits = RankedBits.new(List.filled_by(32, _ => rng.next()))
+  bits = RankedBits.new(List.filled_by(4 * 64, _ => rng.next()))
   pieces: List<Size> = [3, 0, 2]
-  moved = bits.rearranged(8, pieces)
-  expect moved.words.size == 24
-  for position in 0..24 * 64 {
-    source = pieces[position / 512] * 512 + position % 512
+  moved = bits.rearranged(pieces)
+  expect moved.words.size == 3 * 64
+  for position in 0..3 * 4096 {
+    source = pieces[position / 4096] * 4096 + position % 4096
     expect moved.words[position / 64] == bits.words[source / 64]
     expect moved.rank(u64(position)) == bits.rank(u64(source))
   }

@@ -23,7 +23,7 @@ pub type Shift = Int where 1 <= it <= 32 - tile_split
 
 pub const tile_split = 3
 const patch_split = 2 * tile_split
-const patch_tiles = 64
+const patch_tiles = rank.piece_words
 const patch_bits = 64 * patch_tiles
 const max_patches_across = 512
 
@@ -83,7 +83,7 @@ fn in_rows(patches_across: u32, occupied: RankedBits, take tiles: List<u64>) -> 
     }
   }
 
-  RankedBits.new(tiles).rearranged(patch_tiles, patches)
+  RankedBits.new(tiles).rearranged(patches)
 }
 
 pub fn Top.squares_across(self) -> Size { 64 * Int(@patches_across) }
