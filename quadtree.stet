@@ -1,42 +1,106 @@
 // The plainest k-squared tree, with k = 2 at every level and no index. A build makes this first,
 // since it says how many squares of each size are occupied, and any other k follows from it.
 
+part proofs/quadtree
+
 import cpu/simd
 import sorted/numbers
+import ./model/bits { bit_at, ones_before, ones_below, word_at }
+import ./model/squares as model {
+  ancestor, area, is_ascending, is_occupied, lists_squares, node_of, occupied_count,
+}
 
 // A level has four bits for each node, in Z order. The last word is padded with zeros.
 pub data Level { words: List<u64>, node_count: Size }
+
+pub spec fn Level.is_whole(self) -> Bool {
+  @words.size == @node_count.ceil_div(16)
+    and every position in 4 * @node_count..64 * @words.size { not bit_at(@words, position) }
+}
+
+// Whether this level has a 1 for just the occupied squares of this size, each in its parent's node.
+pub spec fn Level.marks(self, cells: [u64], size: Int) -> Bool {
+  @is_whole() and @node_count == occupied_count(cells, size + 1) and every square in 0..1 << 64 {
+    if is_occupied(cells, size + 1, square / 4) {
+      bit_at(@words, 4 * node_of(cells, size + 1, square / 4) + square % 4)
+        == is_occupied(cells, size, square)
+    }
+  }
+}
 
 pub const first_of_each_node: u64 = 0x1111_1111_1111_1111
 
 // Level n's nodes are the occupied squares whose side is 2^(n + 1), and its ones are those whose
 // side is 2^n.
-pub data Quadtree { levels: List<Level>, cell_count: Size }
+pub data Quadtree { levels: List<Level>, cell_count: Size, cells: ProofOnly<List<u64>> }
+
+pub spec fn Quadtree.holds_its_cells(self) -> Bool {
+  @cell_count == occupied_count(@cells, 0)
+    and every size, level in @levels { level.marks(@cells, size) }
+}
 
 // The cells are numbered by z_order.cell, and may be repeated and in any order.
 pub fn Quadtree.of_cells(height: Size, take cells: List<u64>) -> Quadtree {
+  claim result.levels.size == height, result.cells == old cells, result.holds_its_cells()
+
+  spec given = cells
   numbers.sort_u64s(edit cells)
   cells.dedup()
+  proof lists_the_cells(cells, given)
   cell_count = cells.size
-  Quadtree { levels: List.filled_by(height, _ => next_level(edit cells)), cell_count }
+  var levels = List<Level>()
+  levels.reserve_exact(height)
+  for size in 0..height {
+    invariant lists_squares(cells, given, size), levels.size == size
+    invariant every below, level in levels { level.marks(given, below) }
+
+    spec parts = cells
+    levels.push(next_level(edit cells))
+    proof groups_mark_the_squares(parts, cells, levels[size], given, size)
+  }
+
+  Quadtree { levels, cell_count, cells: proof_only(given) }
 }
 
 // Returns the level that marks these squares, which are sorted and distinct. Replaces them with the
 // squares that its nodes stand for, which are the ones that the level above has to mark.
 fn next_level(edit squares: List<u64>) -> Level {
+  proved require is_ascending(squares)
+  claim result.groups(old squares, squares)
+
   var words = List.filled(squares.size.ceil_div(16), u64(0))
   var node = -1, previous = u64.max_value()
   for at in 0..squares.size {
+    invariant squares.size == old squares.size,
+      words.size == squares.size.ceil_div(16),
+      -1 <= node < at
+    invariant every later in at..squares.size { squares[later] == (old squares)[later] }
+    invariant if at == 0 {
+      node == -1 and previous == u64.max_value()
+    } else {
+      node >= 0 and previous == squares[node] and previous == (old squares)[at - 1] / 4
+    }
+
+    invariant are_parents((old squares)[..at], squares[..node + 1])
+    invariant has_their_parts(words, (old squares)[..at], squares[..node + 1])
+
+    spec (before, parents) = (words, squares[..node + 1])
     square = squares[at]
     parent = square / 4
     node += Int(parent != previous)
     words[node / 16] |= u64(1) << (node % 16 * 4 + Int(square % 4))
     squares[node] = parent
     previous = parent
+    proof one_bit_is_set(before, words, 4 * node + square % 4)
+    proof group_one_more(before, words, (old squares)[..at], parents, square)
+    prove (old squares)[..at + 1] == (old squares)[..at] + [square]
+    prove squares[..node + 1] == if parents.last() == parent { parents } else { parents + [parent] }
   }
 
   squares.truncate(node + 1)
+  spec roomy = words
   words.truncate(squares.size.ceil_div(16))
+  prove every position in 0..64 * words.size { bit_at(words, position) == bit_at(roomy, position) }
   Level { words, node_count: squares.size }
 }
 

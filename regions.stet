@@ -67,7 +67,7 @@ fn by_regions(
 
   var levels = parallel.filled_by(region_height, level => quadtree.joined(trees, level))
   levels.append(Quadtree.of_cells(grid_height, occupied).levels)
-  Quadtree { levels, cell_count: trees.sum(tree => tree.cell_count) }
+  Quadtree { levels, cell_count: trees.sum(tree => tree.cell_count), cells: proof_only([]) }
 }
 
 // The list's cells, each numbered within its region. Within a stretch they come region after region

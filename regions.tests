@@ -1,4 +1,5 @@
 import random
+import ./same_trees { expect_same }
 
 fn plain_tree(height: Height, connections: [Connection]) -> Quadtree {
   Quadtree.of_cells(height, connections.map(each => z_order.cell(each.source, each.target)))
@@ -22,12 +23,12 @@ fn lumpy(neuron_count: NeuronCount, count: Size) -> List<Connection> {
 test "regions make the plain tree, for small and large brains" {
   height = each(4, 5, 6, 7, 11, 22, 23, 32)
   connections = lumpy(1 << height, each(0, 1, 2000))
-  expect by_regions(height, 1 << height, connections, 300) == plain_tree(height, connections)
+  expect_same(by_regions(height, 1 << height, connections, 300), plain_tree(height, connections))
 }
 
 test "a list is built the same way on both sides of being long" {
   connections = lumpy(3000, each(long_list - 1, long_list, long_list + 1))
-  expect quadtree_of(12, 3000, connections) == plain_tree(12, connections)
+  expect_same(quadtree_of(12, 3000, connections), plain_tree(12, connections))
 }
 
 test "a refusal names the list's first unknown neuron, whichever stretch it's in" {

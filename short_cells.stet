@@ -38,7 +38,7 @@ fn by_sorting(height: Height, take cells: List<u32>) -> Quadtree {
     levels.push(packed(edit nodes, count))
   }
 
-  Quadtree { levels, cell_count }
+  Quadtree { levels, cell_count, cells: proof_only([]) }
 }
 
 // Moves the distinct ones of the first `count` cells to the front, and returns how many there are.
@@ -124,7 +124,11 @@ simd fn by_marking(height: Height, cells: [u32]) -> Quadtree {
     levels.push(Level { words: copy words[..node_count.ceil_div(16)], node_count })
   }
 
-  Quadtree { levels, cell_count: levels[0].words.sum(word => word.count_ones()) }
+  Quadtree {
+    levels,
+    cell_count: levels[0].words.sum(word => word.count_ones()),
+    cells: proof_only([]),
+  }
 }
 
 // Writes the bitmap's nodes that aren't empty to `words`, and returns how many there are. Replaces

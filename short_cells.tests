@@ -1,11 +1,12 @@
 import random
+import ./same_trees { expect_same }
 
 fn expect_plain_tree(height: Height, cells: [u32]) {
   plain = Quadtree.of_cells(height, cells.map(cell => u64(cell)))
-  expect quadtree_of(height, cells) == plain
+  expect_same(quadtree_of(height, cells), plain)
   if cells.is_empty() { return }
-  expect by_sorting(height, cells) == plain
-  if height <= 8 { expect by_marking(height, cells) == plain }
+  expect_same(by_sorting(height, cells), plain)
+  if height <= 8 { expect_same(by_marking(height, cells), plain) }
 }
 
 test "any cells make the plain tree" (cells: [u32]) {

@@ -1,0 +1,181 @@
+// What claims say about a matrix, given a list of its occupied cells in any order.
+//
+// Cells are numbered by z_order.cell. A square of size n has a side of 2^n, so a cell has size 0.
+// Squares are numbered in Z order too, so the four parts of square q are 4q to 4q + 3.
+
+// The square that holds this one, and is `count` sizes larger.
+pub spec fn ancestor(square: Int, count: Int) -> Int {
+  claim if square >= 0 { 0 <= result <= square }
+
+  if count <= 0 { square } else { ancestor(square, count - 1) / 4 }
+}
+
+// How many squares make up one that's `count` sizes larger.
+pub spec fn area(count: Int) -> Int {
+  claim result >= 1
+
+  if count <= 0 { 1 } else { 4 * area(count - 1) }
+}
+
+pub spec fn is_occupied(cells: [u64], size: Int, square: Int) -> Bool {
+  opaque
+
+  claim if result { 0 <= square < 1 << 64 }
+
+  any cell in cells { ancestor(cell, size) == square }
+}
+
+// How many occupied squares come before this one. That's the number of its node, if it has one.
+pub spec fn node_of(cells: [u64], size: Int, square: Int) -> Int {
+  claim result >= 0
+
+  if square <= 0 { return 0 }
+  node_of(cells, size, square - 1) + Int(is_occupied(cells, size, square - 1))
+}
+
+pub spec fn occupied_count(cells: [u64], size: Int) -> Int {
+  opaque
+
+  claim result >= 0
+
+  node_of(cells, size, 1 << 64)
+}
+
+// Whether this is a list of the occupied squares, in ascending order and once each.
+pub spec fn lists_squares(squares: [Int], cells: [u64], size: Int) -> Bool {
+  is_ascending(squares)
+    and (every square in squares { is_occupied(cells, size, square) })
+    and every square in 0..1 << 64 {
+      if is_occupied(cells, size, square) { squares.has(square) }
+    }
+}
+
+pub spec fn is_ascending(numbers: [Int]) -> Bool {
+  every later in 0..numbers.size {
+    every at in 0..later { numbers[at] < numbers[later] }
+  }
+}
+
+pub proof fn occupied_cell(cells: [u64], cell: Int) {
+  claim is_occupied(cells, 0, cell) == any each in cells { each == cell }
+
+  unfold is_occupied(cells, 0, cell)
+}
+
+pub proof fn occupied_by_parts(cells: [u64], size: Int, square: Int) {
+  require size >= 0
+  claim is_occupied(cells, size + 1, square)
+    == (is_occupied(cells, size, 4 * square)
+      or is_occupied(cells, size, 4 * square + 1)
+      or is_occupied(cells, size, 4 * square + 2)
+      or is_occupied(cells, size, 4 * square + 3))
+
+  prove every cell in cells { ancestor(cell, size + 1) == ancestor(cell, size) / 4 }
+
+  unfold is_occupied(cells, size + 1, square)
+  unfold is_occupied(cells, size, 4 * square)
+  unfold is_occupied(cells, size, 4 * square + 1)
+  unfold is_occupied(cells, size, 4 * square + 2)
+  unfold is_occupied(cells, size, 4 * square + 3)
+}
+
+pub proof fn ancestor_is_occupied(cells: [u64], size: Int, square: Int, count: Int) {
+  require size >= 0, count >= 0
+  claim if is_occupied(cells, size, square) {
+    is_occupied(cells, size + count, ancestor(square, count))
+  }
+
+  decreases count
+
+  if count > 0 {
+    ancestor_is_occupied(cells, size, square, count - 1)
+    occupied_by_parts(cells, size + count - 1, ancestor(square, count))
+  }
+}
+
+pub proof fn ancestors_add_up(square: Int, first: Int, then: Int) {
+  require first >= 0, then >= 0
+  claim ancestor(ancestor(square, first), then) == ancestor(square, first + then)
+  decreases then
+
+  if then > 0 { ancestors_add_up(square, first, then - 1) }
+}
+
+pub proof fn ancestor_divides(square: Int, count: Int) {
+  require square >= 0, count >= 0
+  claim ancestor(square, count) * area(count)
+    <= square
+    < (ancestor(square, count) + 1) * area(count)
+  claim ancestor(square, count) == square / area(count)
+  decreases count
+
+  if count > 0 { ancestor_divides(square, count - 1) }
+}
+
+pub proof fn area_is_power(count: Int) {
+  require 0 <= count <= 32
+  claim area(count) == 1 << (2 * count)
+  decreases count
+
+  if count > 0 { area_is_power(count - 1) }
+}
+
+pub proof fn ancestor_shifts(cell: u64, count: Int) {
+  require 0 <= count < 32
+  claim ancestor(cell, count) == cell >> (2 * count)
+  decreases count
+
+  if count > 0 {
+    ancestor_shifts(cell, count - 1)
+    prove cell >> (2 * count) == (cell >> (2 * (count - 1))) / 4 by bits
+  }
+}
+
+pub proof fn nodes_are_in_order(cells: [u64], size: Int, square: Int, later: Int) {
+  require square < later
+  claim node_of(cells, size, square) + Int(is_occupied(cells, size, square))
+    <= node_of(cells, size, later)
+  decreases later - square
+
+  if square + 1 < later { nodes_are_in_order(cells, size, square, later - 1) }
+}
+
+pub proof fn no_nodes_between(cells: [u64], size: Int, from: Int, to: Int) {
+  require from <= to, every square in from..to { not is_occupied(cells, size, square) }
+  claim node_of(cells, size, to) == node_of(cells, size, from)
+  decreases to - from
+
+  if from < to { no_nodes_between(cells, size, from, to - 1) }
+}
+
+pub proof fn node_is_counted(cells: [u64], size: Int, square: Int) {
+  claim node_of(cells, size, square) + Int(is_occupied(cells, size, square))
+    <= occupied_count(cells, size)
+  claim if square >= 1 << 64 { node_of(cells, size, square) == occupied_count(cells, size) }
+
+  unfold occupied_count(cells, size)
+  if square < 1 << 64 {
+    nodes_are_in_order(cells, size, square, 1 << 64)
+  } else {
+    no_nodes_between(cells, size, 1 << 64, square)
+  }
+}
+
+// A square's place in the list is the number of its node.
+pub proof fn listed_at_its_node(squares: [Int], cells: [u64], size: Int, at: Int) {
+  require lists_squares(squares, cells, size), 0 <= at <= squares.size
+  claim if at < squares.size {
+    node_of(cells, size, squares[at]) == at
+  } else {
+    occupied_count(cells, size) == at
+  }
+
+  decreases at
+
+  from = if at > 0 { squares[at - 1] + 1 } else { 0 }
+  to = if at < squares.size { squares[at] } else { 1 << 64 }
+  if at > 0 { listed_at_its_node(squares, cells, size, at - 1) }
+  prove every square in squares { square < from or square >= to }
+  no_nodes_between(cells, size, from, to)
+  node_is_counted(cells, size, to)
+}
