@@ -133,6 +133,9 @@ pub inline fn spill(word: u64, shift: Int) -> u64 {
 // Item n is the number of occupied squares whose side is 2^n, up to the whole matrix.
 pub fn Quadtree.square_counts(self) -> List<Size> {
   claim result.size == @levels.size + 1
+  claim if @holds_its_cells() {
+    every size, count in result { count == occupied_count(@cells, size) }
+  }
 
   List.filled_by(@levels.size + 1, size => if size == 0 {
     @cell_count
@@ -141,25 +144,74 @@ pub fn Quadtree.square_counts(self) -> List<Size> {
   })
 }
 
+// Whether these words are a level that splits squares `count` times over, into ones of this size.
+// It has a 1 for just the occupied ones, and the rank of that 1 is the number of their node.
+pub spec fn splits(words: [u64], cells: [u64], size: Int, count: Int) -> Bool {
+  words.size == (occupied_count(cells, size + count) * area(count)).ceil_div(64)
+    and ones_before(words, 64 * words.size) == occupied_count(cells, size)
+    and every square in 0..1 << 64 {
+      if is_occupied(cells, size + count, ancestor(square, count)) {
+        position = position_in(cells, size, count, square)
+        bit_at(words, position) == is_occupied(cells, size, square)
+          and ones_before(words, position) == node_of(cells, size, square)
+      }
+    }
+}
+
+// Where such a level has the bit for a square.
+pub spec fn position_in(cells: [u64], size: Int, count: Int, square: Int) -> Int {
+  if count <= 0 { return node_of(cells, size, square) }
+  4 * position_in(cells, size + 1, count - 1, square / 4) + square % 4
+}
+
 // Makes one level out of this many at the top, and removes them. Its nodes are those of the
 // highest, and have 4^count bits each.
 pub fn Quadtree.merge_top(edit self, count: Size) -> List<u64> {
   require 1 <= count <= @levels.size
+  claim @levels.size == old @levels.size - count,
+    @cell_count == old @cell_count,
+    @cells == old @cells
+  claim if (old self).holds_its_cells() {
+    @holds_its_cells() and splits(result, @cells, @levels.size, count)
+  }
 
   var merged = @levels.remove(@levels.size - 1)
-  for _ in 1..count { merged = refined(merged, @levels.remove(@levels.size - 1)) }
+  proof if (old self).holds_its_cells() { a_level_splits_once(merged, @cells, @levels.size) }
+  for done in 1..count {
+    invariant @levels.size == old @levels.size - done
+    invariant if (old self).holds_its_cells() {
+      @holds_its_cells() and merged.is_merged(@cells, @levels.size, done)
+    }
+
+    spec (coarse, below) = (merged, @levels[@levels.size - 1])
+    merged = refined(merged, @levels.remove(@levels.size - 1))
+    proof if (old self).holds_its_cells() {
+      refining_splits_again(coarse, below, merged, @cells, @levels.size, done)
+    }
+  }
+
   merged.words.shrink_to_fit()
   take merged.words
 }
 
 // Replaces each bit of `coarse` with four: zeros for a 0, and the next node of `below` for a 1.
 simd fn refined(coarse: Level, below: Level) -> Level {
+  claim result.node_count == 4 * coarse.node_count,
+    result.words.size == result.node_count.ceil_div(16)
+  claim refines(result.words, coarse.words, below.words, 64 * result.words.size)
+
   node_count = 4 * coarse.node_count
   var words = List.filled(node_count.ceil_div(16), u64(0)), used = 0
   for at, edit word in words {
+    invariant used == ones_before(coarse.words, 16 * at)
+    invariant every done in 0..at {
+      is_refined_word(words[done], coarse.words, below.words, done)
+    }
+
     parents = (coarse.words[at / 4] >> (at % 4 * 16)) & 0xffff
     word =
       simd.deposit_bits(below.nodes_from(used), simd.deposit_bits(parents, first_of_each_node) * 15)
+    proof refine_one_word(word, coarse.words, below.words, at, parents, below.nodes_from(used))
     used += parents.count_ones()
   }
 
@@ -168,7 +220,10 @@ simd fn refined(coarse: Level, below: Level) -> Level {
 
 // Returns sixteen nodes' bits, with zeros for those past the end.
 inline fn Level.nodes_from(self, node: Size) -> u64 {
+  claim every place in 0..64 { has_bit(result, place) == bit_at(@words, 4 * node + place) }
+
   (low, high) = (@words.get(node / 16) else 0, @words.get(node / 16 + 1) else 0)
   shift = node % 16 * 4
+  proof bits_across_words(low, high, shift)
   (low >> shift) | (high <<% 1 <<% (63 - shift))
 }

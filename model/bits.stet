@@ -89,3 +89,13 @@ pub proof fn no_ones_between(words: [u64], from: Int, to: Int) {
 
   if from < to { no_ones_between(words, from, to - 1) }
 }
+
+// The word's first `count` bits are the row's, starting at `from`.
+pub proof fn ones_of_part(words: [u64], from: Int, word: u64, count: Int) {
+  require count >= 0,
+    every place in 0..count { has_bit(word, place) == bit_at(words, from + place) }
+  claim ones_before(words, from + count) == ones_before(words, from) + ones_below(word, count)
+  decreases count
+
+  if count > 0 { ones_of_part(words, from, word, count - 1) }
+}
