@@ -3,6 +3,7 @@
 
 import masks
 import cpu/filters
+import ./model/bits { ones_below }
 
 pub const lanes = 16
 pub type Batch = [u32; lanes]
@@ -16,24 +17,66 @@ pub inline fn of(value: fn(masks.Lane16) -> u32) -> Batch {
 }
 
 pub inline fn load(numbers: [u32], at: Size) -> Batch {
+  claim at + lanes <= numbers.size, every lane in 0..lanes { result[lane] == numbers[at + lane] }
+
   from = numbers[at..at + lanes]
   of(lane => from[lane])
 }
 
 pub inline fn store(batch: Batch, edit numbers: [u32], at: Size) {
+  claim at + lanes <= numbers.size
+  claim every place, number in numbers {
+    number == if at <= place < at + lanes { batch[place - at] } else { (old numbers)[place] }
+  }
+
   edit to = numbers[at..at + lanes]
   for lane in 0..lanes { to[lane] = batch[lane] }
 }
 
 // Returns a mask with a bit for each lane that's selected.
 pub inline fn select(is_selected: fn(masks.Lane16) -> Bool) -> u16 {
+  claim every lane in 0..lanes { has_bit(result, lane) == is_selected(lane) }
+
   masks.bitmask_x16(is_selected)
 }
 
 // Writes the selected lanes to `numbers` from `end` on, and returns their new end. It needs room
 // for a whole batch, and what it leaves past the new end means nothing.
 pub inline fn append(batch: Batch, selected: u16, edit numbers: [u32], end: Size) -> Size {
-  filters.append_selected_u32(batch, u64(selected), edit numbers, end)
+  claim end <= result <= end + lanes <= numbers.size, result == end + ones_below(selected, lanes)
+  claim numbers[end..result] == picked(batch, selected, lanes)
+  claim every at, number in numbers { end <= at < end + lanes or number == (old numbers)[at] }
+
+  new_end = filters.append_selected_u32(batch, u64(selected), edit numbers, end)
+  prove new_end == end + ones_below(selected, lanes)
+  prove every lane in 0..lanes {
+    if has_bit(selected, lane) { numbers[end + ones_below(selected, lane)] == batch[lane] }
+  }
+
+  proof picked_in_order(numbers[end..end + lanes], batch, selected, lanes)
+  new_end
+}
+
+// The selected ones of the first `count` values.
+pub spec fn picked(values: [Int], selected: u64, count: Int) -> [Int] {
+  require count <= values.size
+  claim result.size == ones_below(selected, count)
+
+  if count <= 0 { return [] }
+  picked(values, selected, count - 1)
+    + if has_bit(selected, count - 1) { [values[count - 1]] } else { [] }
+}
+
+pub proof fn picked_in_order(written: [Int], values: [Int], selected: u64, count: Int) {
+  require 0 <= count <= values.size, count <= written.size
+  require every at in 0..count {
+    if has_bit(selected, at) { written[ones_below(selected, at)] == values[at] }
+  }
+
+  claim written[..ones_below(selected, count)] == picked(values, selected, count)
+  decreases count
+
+  if count > 0 { picked_in_order(written, values, selected, count - 1) }
 }
 
 // Sixteen 64-bit words, as their low and high halves.

@@ -1,9 +1,15 @@
 // Two quicker ways to do Quadtree.of_cells, for cells whose numbers fit in 32 bits.
 
+part proofs/by_sorting
+
 import cpu/simd
 import cpu/simd512
 import sorted/numbers
-import ./batch { lanes }
+import ./batch { Batch, lanes, picked }
+import ./model/bits { bit_at, ones_before, ones_below }
+import ./model/squares as model {
+  area, is_ascending, is_occupied, lists_squares, node_of, occupied_count,
+}
 import ./quadtree { Level, Quadtree, first_of_each_node }
 
 pub type Height = Int where 1 <= it <= 16
@@ -25,53 +31,104 @@ pub fn quadtree_of(height: Height, take cells: List<u32>) -> Quadtree {
 
 fn by_sorting(height: Height, take cells: List<u32>) -> Quadtree {
   require not cells.is_empty()
+  claim result.levels.size == height, result.cells == old cells, result.holds_its_cells()
 
+  spec given = cells
   numbers.sort_u32s(edit cells)
   var count = cells.size
+  spec sorted = cells
   cells.grow_by(spare_cells, 0)
+  prove cells[..count] == sorted
   count = keep_distinct(edit cells, count)
+  proof quadtree.lists_the_cells(cells[..count], given)
   cell_count = count
 
   var nodes = List.filled(count + lanes, u32(0)), levels = List<Level>()
-  for _ in 0..height {
+  for size in 0..height {
+    invariant 0 < count <= cell_count,
+      cell_count + spare_cells <= cells.size,
+      nodes.size == cell_count + lanes
+    invariant lists_squares(cells[..count], given, size), levels.size == size
+    invariant every below, level in levels { level.marks(given, below) }
+
+    spec parts = cells[..count]
     count = group_by_parent(edit cells, count, edit nodes)
+    spec wide = nodes[..count]
     levels.push(packed(edit nodes, count))
+    proof packed_nodes_group(levels[size], wide, parts, cells[..count])
+    proof quadtree.groups_mark_the_squares(parts, cells[..count], levels[size], given, size)
   }
 
-  Quadtree { levels, cell_count, cells: proof_only([]) }
+  Quadtree { levels, cell_count, cells: proof_only(given) }
 }
 
 // Moves the distinct ones of the first `count` cells to the front, and returns how many there are.
 simd fn keep_distinct(edit cells: [u32], count: Size) -> Size {
+  proved require 0 < count, count + spare_cells <= cells.size, is_sorted(cells[..count])
+  claim 0 < result <= count, is_distinct_of(cells[..result], (old cells)[..count])
+
   simd512.enable()
 
+  spec sorted = cells[..count]
   last = cells[count - 1]
   cells[count..][..spare_cells].fill(last)
   var kept = 0
+  spec var done = 0
   for at in 0..count by lanes {
+    invariant done == at, 0 <= kept <= at, cells[..kept] == run_ends(sorted, at)
+    invariant every later in at..count + spare_cells { cells[later] == padded(sorted, later) }
+
     (own, next) = (batch.load(cells, at), batch.load(cells, at + 1))
-    kept = batch.append(own, batch.select(lane => own[lane] != next[lane]), edit cells, kept)
+    is_last = batch.select(lane => own[lane] != next[lane])
+    proof run_ends_by_batch(sorted, at, own, is_last, lanes)
+    kept = batch.append(own, is_last, edit cells, kept)
+    spec done += lanes
+    prove cells[..kept] == run_ends(sorted, done)
   }
 
+  prove cells[..kept] == run_ends(sorted, done)
+  proof run_ends_are_distinct(sorted, done)
   cells[kept] = last
+  prove cells[..kept + 1] == run_ends(sorted, done) + [last]
   kept + 1
 }
 
 // Replaces the first `count` squares, which are sorted and distinct, with their parents. Writes
 // each parent's four bits to `nodes`, and returns how many there are.
 simd fn group_by_parent(edit squares: [u32], count: Size, edit nodes: [u32]) -> Size {
+  proved require 0 < count,
+    count + spare_cells <= squares.size,
+    count + lanes <= nodes.size,
+    is_ascending(squares[..count])
+  claim 0 < result <= count, are_nodes(nodes[..result], (old squares)[..count], squares[..result])
+
   simd512.enable()
 
   // Copies of the last square neither start a node nor add to one.
+  spec given = squares[..count]
   last = squares[count - 1]
   squares[count..][..spare_cells].fill(last)
   var node_count = 0, before = [~squares[0]; lanes]
+  spec var done = 0
   for at in 0..count by lanes {
+    invariant done == at,
+      0 <= node_count <= at,
+      squares[..node_count] == parents_of(given, at),
+      nodes[..node_count] == nodes_of(given, at)
+    invariant every later in at..count + spare_cells { squares[later] == padded(given, later) }
+    invariant before[lanes - 1] == if at == 0 { ~given[0] } else { padded(given, at - 1) }
+
     own = batch.load(squares, at)
     var parts = batch.of(lane => u32(1) << Int(own[lane] % 4))
     for ahead in 1..4 {
+      invariant every lane in 0..lanes { parts[lane] == siblings_from(given, at + lane, ahead) }
+
       other = batch.load(squares, at + ahead)
       for lane in 0..lanes {
+        invariant every each in 0..lanes {
+          parts[each] == siblings_from(given, at + each, ahead + Int(each < lane))
+        }
+
         parts[lane] |= if are_siblings(own[lane], other[lane]) {
           u32(1) << Int(other[lane] % 4)
         } else {
@@ -82,29 +139,57 @@ simd fn group_by_parent(edit squares: [u32], count: Size, edit nodes: [u32]) -> 
 
     previous = batch.of(lane => if lane == 0 { before[lanes - 1] } else { own[lane - 1] })
     is_first = batch.select(lane => not are_siblings(own[lane], previous[lane]))
+    parents = batch.of(lane => own[lane] / 4)
+    prove (~given[0]) / 4 != given[0] / 4
+    proof groups_by_batch(given, at, parents, parts, is_first, lanes)
     _ = batch.append(parts, is_first, edit nodes, node_count)
-    node_count = batch.append(batch.of(lane => own[lane] / 4), is_first, edit squares, node_count)
+    node_count = batch.append(parents, is_first, edit squares, node_count)
+    spec done += lanes
+    prove squares[..node_count] == parents_of(given, done),
+      nodes[..node_count] == nodes_of(given, done)
     before = own
   }
 
+  prove done >= count,
+    squares[..node_count] == parents_of(given, done),
+    nodes[..node_count] == nodes_of(given, done)
+  proof groups_are_nodes(given, done)
+  prove given[..min(done, count)] == given
   node_count
 }
 
-inline fn are_siblings(square: u32, other: u32) -> Bool { square ^ other < 4 }
+inline fn are_siblings(square: u32, other: u32) -> Bool {
+  claim result == (square / 4 == other / 4) by bits
+
+  square ^ other < 4
+}
 
 // Makes a level of nodes that have a u32 each.
 simd fn packed(edit nodes: [u32], node_count: Size) -> Level {
+  proved require node_count + lanes <= nodes.size
+  claim result.node_count == node_count, packs(result, (old nodes)[..node_count])
+
   simd512.enable()
 
   batch.store([0; lanes], edit nodes, node_count)
   var words = List.filled(node_count.ceil_div(lanes), u64(0))
   for at, edit word in words {
+    invariant every position in 0..64 * at {
+      bit_at(words, position) == has_bit(nodes[position / 4], position % 4)
+    }
+
     wide = batch.load(nodes, at * lanes)
     var bytes = [u8(0); lanes]
     for lane in 0..lanes { bytes[lane] = u8(wide[lane] % 16) }
     low_halves: u64 = 0x0f0f_0f0f_0f0f_0f0f
     word = simd.extract_bits(bytes.load_le64(0), low_halves)
       | (simd.extract_bits(bytes.load_le64(8), low_halves) << 32)
+    proof halves_are_packed(bytes, word)
+    prove every place in 0..64 {
+      has_bit(word, place) == has_bit(nodes[at * lanes + place / 4], place % 4)
+    } by {
+      low_half(wide[place / 4], place % 4)
+    }
   }
 
   Level { words, node_count }
