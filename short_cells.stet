@@ -1,6 +1,6 @@
 // Two quicker ways to do Quadtree.of_cells, for cells whose numbers fit in 32 bits.
 
-part proofs/by_sorting
+part proofs/by_marking, proofs/by_sorting
 
 import cpu/simd
 import cpu/simd512
@@ -18,6 +18,8 @@ pub type Height = Int where 1 <= it <= 16
 pub const spare_cells = lanes + 3
 
 pub fn quadtree_of(height: Height, take cells: List<u32>) -> Quadtree {
+  claim result.levels.size == height, result.cells == old cells, result.holds_its_cells()
+
   // Where cells are crowded, it's quicker to mark them in a bitmap than to sort them. The bitmap
   // then has at most four words for each of them.
   if cells.is_empty() {
@@ -199,35 +201,94 @@ simd fn packed(edit nodes: [u32], node_count: Size) -> Level {
 fn bitmap_words(height: Height) -> Size { 1 << max(2 * height - 6, 2) }
 
 simd fn by_marking(height: Height, cells: [u32]) -> Quadtree {
-  var bitmap = List.filled(bitmap_words(height), u64(0))
-  for cell in cells { bitmap[cell / 64] |= u64(1) << Int(cell % 64) }
+  claim result.levels.size == height, result.cells == cells, result.holds_its_cells()
 
-  var levels = List<Level>()
-  var words = List.filled(min(bitmap.size, cells.size.ceil_div(16)) + 1, u64(0))
-  for _ in 0..height {
-    node_count = squeeze(edit bitmap, edit words)
-    levels.push(Level { words: copy words[..node_count.ceil_div(16)], node_count })
+  var bitmap = List.filled(bitmap_words(height), u64(0))
+  for at, cell in cells {
+    invariant bitmap.size == bitmap_words(height),
+      every marked in cells[..at] { marked < 64 * bitmap.size }
+    invariant every position in 0..64 * bitmap.size {
+      bit_at(bitmap, position) == any marked in cells[..at] { marked == position }
+    }
+
+    spec before = bitmap
+    bitmap[cell / 64] |= u64(1) << Int(cell % 64)
+    proof quadtree.one_bit_is_set(before, bitmap, cell)
   }
 
+  proof bitmap_has_the_cells(bitmap, cells)
+  proof model.area_is_power(max(height - 3, 1))
+  var levels = List<Level>()
+  var words = List.filled(min(bitmap.size, cells.size.ceil_div(16)) + 1, u64(0))
+  for size in 0..height {
+    invariant bitmap.size == area(max(height - 3 - size, 1)),
+      is_bitmap(bitmap, cells, size),
+      levels.size == size
+    invariant every below, level in levels { level.marks(cells, below) }
+
+    spec before = bitmap
+    node_count = squeeze(edit bitmap, edit words)
+    levels.push(Level { words: copy words[..node_count.ceil_div(16)], node_count })
+    proof squeezing_marks_the_squares(
+      before,
+      bitmap,
+      words[..node_count / 16 + 1],
+      levels[size],
+      cells,
+      size,
+    )
+  }
+
+  proof quadtree.ones_count_the_squares(levels[0], cells, 0)
+  proof bits.ones_in_words(levels[0].words, levels[0].words.size)
   Quadtree {
     levels,
     cell_count: levels[0].words.sum(word => word.count_ones()),
-    cells: proof_only([]),
+    cells: proof_only(cells),
   }
 }
 
 // Writes the bitmap's nodes that aren't empty to `words`, and returns how many there are. Replaces
 // it with a bitmap of those nodes' squares.
 inline fn squeeze(edit bitmap: List<u64>, edit words: [u64]) -> Size {
+  proved require bitmap.size % 4 == 0
+  claim bitmap.size == max(old bitmap.size / 4, 4), is_bitmap_of_nodes(bitmap, old bitmap)
+  claim result == used_before(old bitmap, 16 * old bitmap.size), result / 16 < words.size
+  claim has_used_nodes(words[..result / 16 + 1], old bitmap, 16 * old bitmap.size)
+
   var unfinished: u64 = 0, node_count = 0
   for at in 0..bitmap.size / 4 {
+    invariant bitmap.size == old bitmap.size,
+      every later in at..bitmap.size { bitmap[later] == (old bitmap)[later] }
+    invariant every done in 0..at { has_used_bits(bitmap[done], old bitmap, 64 * done, 64) }
+    invariant node_count == used_before(old bitmap, 64 * at), node_count / 16 <= words.size
+    invariant has_used_nodes(words[..node_count / 16] + [unfinished], old bitmap, 64 * at)
+
     four = bitmap[4 * at..][..4]
     var parents: u64 = 0
     if four[0] | four[1] | four[2] | four[3] != 0 {
       for part in 0..4 {
+        invariant has_used_bits(parents, old bitmap, 64 * at, 16 * part)
+        invariant node_count == used_before(old bitmap, 64 * at + 16 * part),
+          node_count / 16 <= words.size
+        invariant has_used_nodes(
+          words[..node_count / 16] + [unfinished],
+          old bitmap,
+          64 * at + 16 * part,
+        )
+
+        spec (written, first) = (words[..node_count / 16], unfinished)
         pairs = four[part] | (four[part] >> 2)
         occupied = (pairs | (pairs >> 1)) & first_of_each_node
         nodes = simd.extract_bits(four[part], occupied * 15)
+        proof one_word_is_squeezed(old bitmap, 4 * at + part, occupied, nodes)
+        proof more_used_bits(
+          parents,
+          old bitmap,
+          at,
+          part,
+          simd.extract_bits(occupied, first_of_each_node),
+        )
         parents |= simd.extract_bits(occupied, first_of_each_node) << (16 * part)
 
         // A mask stands in for a branch on whether the word is full, which couldn't be predicted.
@@ -237,14 +298,30 @@ inline fn squeeze(edit bitmap: List<u64>, edit words: [u64]) -> Size {
         has_room = u64.wrap((used + occupied.count_ones()) / 16 - 1)
         unfinished = (unfinished & has_room) | quadtree.spill(nodes, 4 * used)
         node_count += occupied.count_ones()
+        proof nodes_are_added(
+          written,
+          first,
+          words[..node_count / 16] + [unfinished],
+          old bitmap,
+          4 * at + part,
+          nodes,
+          occupied.count_ones(),
+        )
       }
+    }
+
+    proof if four[0] | four[1] | four[2] | four[3] == 0 {
+      empty_words_add_nothing(words[..node_count / 16] + [unfinished], old bitmap, at)
     }
 
     bitmap[at] = parents
   }
 
+  spec written = words[..node_count / 16] + [unfinished]
   words[node_count / 16] = unfinished
+  prove words[..node_count / 16 + 1] == written
   bitmap.truncate(bitmap.size / 4)
   bitmap.grow_to(4, 0)
+  proof words_make_a_bitmap(bitmap, old bitmap)
   node_count
 }
