@@ -1,7 +1,7 @@
 // The plainest k-squared tree, with k = 2 at every level and no index. A build makes this first,
 // since it says how many squares of each size are occupied, and any other k follows from it.
 
-part proofs/quadtree
+part proofs/joining, proofs/quadtree
 
 import cpu/simd
 import sorted/numbers
@@ -106,20 +106,37 @@ fn next_level(edit squares: List<u64>) -> Level {
 
 // Returns one level of several trees, end to end.
 pub simd fn joined(trees: [Quadtree], level: Size) -> Level {
+  proved require every tree in trees { level < tree.levels.size and tree.levels[level].is_whole() }
+  claim result.joins(trees, level)
+
   total = trees.sum(tree => tree.levels[level].node_count)
+  proof nodes_add_up(trees, level, trees.size)
   var words = List.filled(total.ceil_div(16) + 1, u64(0)), node_count = 0
-  for tree in trees {
+  for done, tree in trees {
+    invariant node_count == nodes_before(trees, level, done), words.size == total.ceil_div(16) + 1
+    invariant has_trees(words, trees, level, done)
+
     part = tree.levels[level]
+    proof trees_are_in_order(trees, level, done + 1, trees.size)
     if part.node_count == 0 { continue }
     (from, shift) = (part.words[..], node_count % 16 * 4)
+    spec before = words
     edit to = words[node_count / 16..]
     to[0] |= from[0] <<% shift
-    for at in 1..from.size { to[at] = (from[at] <<% shift) | spill(from[at - 1], shift) }
+    for at in 1..from.size {
+      invariant is_shifted_in(words, before, from, 4 * node_count, at)
+
+      to[at] = (from[at] <<% shift) | spill(from[at - 1], shift)
+    }
+
     to[from.size] = spill(from[from.size - 1], shift)
+    proof one_tree_is_added(words, before, trees, level, done)
     node_count += part.node_count
   }
 
+  spec roomy = words
   words.truncate(node_count.ceil_div(16))
+  proof spare_words_are_dropped(words, roomy, trees, level)
   Level { words, node_count }
 }
 

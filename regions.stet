@@ -4,11 +4,15 @@
 // region. Each region then collects its cells from all the stretches and builds its own small tree,
 // in its core's cache. A level of the whole tree is the regions' levels end to end.
 
+part proofs/regions, proofs/sorting_by_region
+
 import parallel
 import ./branching { Height }
-import ./quadtree { Quadtree }
+import ./model/bits { bit_at }
+import ./model/squares as model { ancestor, area, is_occupied, node_of, occupied_count }
+import ./quadtree { Level, Quadtree }
 import ./short_cells
-import ./wiring { Connection, NeuronCount, UnknownNeuron }
+import ./wiring { Connection, NeuronCount, UnknownNeuron, cells_of }
 import ./z_order
 
 // A shorter list is built in less time than it takes to set up the regions.
@@ -24,6 +28,11 @@ pub fn quadtree_of(height: Height, neuron_count: NeuronCount, connections: [Conn
     fails UnknownNeuron {
   require neuron_count <= 1 << height
   claim fails == connections.any(each => each.source >= neuron_count or each.target >= neuron_count)
+  claim if succeeds {
+    result.levels.size == height
+      and result.cells == cells_of(connections)
+      and result.holds_its_cells()
+  }
 
   if connections.size >= long_list {
     return by_regions(height, neuron_count, connections, usual_stretch)
@@ -40,34 +49,79 @@ fn by_regions(
   stretch: Size,
 ) -> Quadtree fails UnknownNeuron {
   require stretch > 0
+  proved require neuron_count <= 1 << height
   claim fails == connections.any(each => each.source >= neuron_count or each.target >= neuron_count)
+  claim if succeeds {
+    result.levels.size == height
+      and result.cells == cells_of(connections)
+      and result.holds_its_cells()
+  }
 
+  spec cells = cells_of(connections)
   grid_height = min(height - 1, max_grid_height)
   region_height = height - grid_height
 
   // Up to about four million neurons, a cell's number within its region fits in 32 bits.
   trees = if region_height <= 16 {
-    sorted = sort_stretches(connections, stretch, neuron_count, region_height, cell => u32(cell))
-    parallel.filled_by(
-      max_regions,
-      region => short_cells.quadtree_of(region_height, sorted.collect(region)),
-    )
+    sorted =
+      sort_stretches(connections, stretch, neuron_count, region_height, cell => u32.wrap(cell))
+    parallel.filled_by(max_regions, region => {
+      own = sorted.collect(region)
+      proof {
+        region_is_collected(
+          sorted,
+          cells,
+          region_height,
+          cell => u32.wrap(cell),
+          region,
+          sorted.starts.size,
+        )
+        short_cells_are_whole(own, cells, region_height, region)
+      }
+
+      short_cells.quadtree_of(region_height, own)
+    })
   } else {
     sorted = sort_stretches(connections, stretch, neuron_count, region_height, cell => cell)
-    parallel.filled_by(
-      max_regions,
-      region => Quadtree.of_cells(region_height, sorted.collect(region)),
-    )
+    parallel.filled_by(max_regions, region => {
+      own = sorted.collect(region)
+      proof region_is_collected(
+        sorted,
+        cells,
+        region_height,
+        cell => cell,
+        region,
+        sorted.starts.size,
+      )
+      prove own == cells_in(cells, region_height, region, cells.size)
+      Quadtree.of_cells(region_height, own)
+    })
   }
 
+  proof known_cells_are_in_regions(connections, neuron_count, region_height)
+  prove are_regions(trees, cells, region_height)
   var occupied = List<u64>()
   for region, tree in trees {
+    invariant every each in occupied { each < region and trees[each].cell_count > 0 }
+    invariant every done in 0..region { trees[done].cell_count == 0 or occupied.has(u64(done)) }
+
     if tree.cell_count > 0 { occupied.push(u64(region)) }
   }
 
   var levels = parallel.filled_by(region_height, level => quadtree.joined(trees, level))
-  levels.append(Quadtree.of_cells(grid_height, occupied).levels)
-  Quadtree { levels, cell_count: trees.sum(tree => tree.cell_count), cells: proof_only([]) }
+  prove every size, level in levels { level.marks(cells, size) } by {
+    joined_regions_mark_the_squares(level, trees, cells, region_height, size)
+  }
+
+  spec marked = occupied
+  grid = Quadtree.of_cells(grid_height, occupied)
+  prove every size, level in grid.levels { level.marks(cells, region_height + size) } by {
+    grid_marks_the_squares(level, marked, trees, cells, region_height, size)
+  }
+
+  levels.append(grid.levels)
+  proof regions_count_the_cells(trees, cells, region_height)
+  Quadtree { levels, cell_count: trees.sum(tree => tree.cell_count), cells: proof_only(cells) }
 }
 
 // The list's cells, each numbered within its region. Within a stretch they come region after region
@@ -83,8 +137,13 @@ fn sort_stretches<Cell: Plain>(
   narrow: pure fn(u64) -> Cell,
 ) -> Sorted<Cell> fails UnknownNeuron {
   require stretch > 0
+  proved require 1 <= region_height < 32, neuron_count <= 1 << (region_height + max_grid_height)
   claim fails == connections.any(each => each.source >= neuron_count or each.target >= neuron_count)
+  claim if succeeds {
+    result.has_stretches(cells_of(connections), region_height, narrow)
+  }
 
+  spec given = cells_of(connections)
   var cells = List.filled(connections.size, narrow(0))
   var starts = List.filled(connections.size.ceil_div(stretch), [u32(0); max_regions + 1])
   var is_known = List.filled(starts.size, false)
@@ -95,10 +154,28 @@ fn sort_stretches<Cell: Plain>(
       }
     }
 
+    invariant every done in 0..at {
+      if is_known[done] {
+        is_by_region(
+          stretch_of(cells, done, stretch),
+          starts[done],
+          stretch_of(given, done, stretch),
+          region_height,
+          narrow,
+        )
+      }
+    }
+
+    invariant every done in 0..at {
+      is_known[done] == wiring.are_known(stretch_of(connections, done, stretch), neuron_count)
+    }
+
     part = connections.chunk_up_to(at, stretch)
     is_known[at] = wiring.are_known(part, neuron_count)
     edit own_cells = cells.chunk_up_to(at, stretch)
     if is_known[at] {
+      proof known_cells_are_in_regions(part, neuron_count, region_height)
+      prove cells_of(part) == stretch_of(given, at, stretch)
       starts[at] = sort_by_region(part, region_height, narrow, edit own_cells)
     }
   })
@@ -115,22 +192,61 @@ simd fn sort_by_region<Cell: Plain>(
   edit cells: [Cell],
 ) -> Starts {
   require 1 <= region_height < 32
+  proved require cells.size == stretch.size, are_in_regions(cells_of(stretch), region_height)
+  claim is_by_region(cells, result, cells_of(stretch), region_height, narrow)
 
+  spec given = cells_of(stretch)
   shift = 2 * region_height
   var places = [0; max_regions], starts = [u32(0); max_regions + 1]
-  for each in stretch {
+  for done, each in stretch {
+    invariant every region in 0..max_regions {
+      places[region] == cells_in(given, region_height, region, done).size
+    }
+
+    proof model.ancestor_shifts(given[done], region_height)
     places[Int(z_order.quick_cell(each.source, each.target) >> shift)] += 1
   }
 
+  proof no_cells_before_the_first(given, region_height, given.size)
   for region, edit place in places {
+    invariant every done in 0..region + 1 {
+      starts[done] == cells_before(given, region_height, done, given.size)
+    }
+
+    invariant every each in 0..max_regions {
+      places[each]
+        == if each < region {
+          starts[each]
+        } else {
+          cells_in(given, region_height, each, given.size).size
+        }
+    }
+
+    proof region_follows_region(given, region_height, region, given.size)
     starts[region + 1] = starts[region] + u32(place)
     place = Int(starts[region])
   }
 
-  for each in stretch {
+  for done, each in stretch {
+    invariant every region in 0..max_regions {
+      places[region]
+        == cells_before(given, region_height, region, given.size)
+          + cells_in(given, region_height, region, done).size
+    }
+
+    invariant cells.size == given.size, are_placed(cells, given, region_height, narrow, done)
+
     cell = z_order.quick_cell(each.source, each.target)
+    proof {
+      model.ancestor_shifts(cell, region_height)
+      cell_within_region(cell, region_height)
+      place_is_in_its_region(given, region_height, done)
+    }
+
+    spec before = cells
     edit place = places[Int(cell >> shift)]
     cells[place] = narrow(cell & ((u64(1) << shift) - 1))
+    proof one_cell_is_placed(cells, before, given, region_height, narrow, done)
     place += 1
   }
 
@@ -138,11 +254,16 @@ simd fn sort_by_region<Cell: Plain>(
 }
 
 fn Sorted.collect<Cell: Plain>(self, region: Size) -> List<Cell> {
+  claim identical(result, @collected(region, @starts.size))
+
   size = @starts.sum(starts => Int(starts[region + 1] - starts[region]))
   var cells = List<Cell>()
+  proof collected_size(self, region, @starts.size)
   if size == 0 { return cells }
   cells.reserve_exact(size + short_cells.spare_cells)
   for at, starts in @starts {
+    invariant identical(cells, @collected(region, at))
+
     cells.extend(@cells[at * @stretch..][starts[region]..starts[region + 1]])
   }
 

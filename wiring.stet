@@ -8,6 +8,7 @@ pub module
 
 import ./regions
 import ./tree { Tree }
+import ./z_order
 
 pub type Neuron = u32
 pub type NeuronCount = Int where 0 <= it <= 1 << 32
@@ -96,4 +97,12 @@ internal simd fn are_known(connections: [Connection], neuron_count: NeuronCount)
   var largest: Neuron = 0
   for each in connections { largest = max(largest, max(each.source, each.target)) }
   connections.is_empty() or largest < neuron_count
+}
+
+// The cell of the matrix that each connection marks.
+internal spec fn cells_of(connections: [Connection]) -> [u64] {
+  claim result.size == connections.size
+  claim every at, each in connections { result[at] == z_order.cell(each.source, each.target) }
+
+  connections.map(each => z_order.cell(each.source, each.target))
 }

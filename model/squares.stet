@@ -179,3 +179,40 @@ pub proof fn listed_at_its_node(squares: [Int], cells: [u64], size: Int, at: Int
   no_nodes_between(cells, size, from, to)
   node_is_counted(cells, size, to)
 }
+
+// An occupied square is in a larger one that holds one of the cells.
+pub proof fn occupied_is_inside(cells: [u64], size: Int, square: Int, count: Int, limit: Int) {
+  require size >= 0, count >= 0, every cell in cells { ancestor(cell, size + count) < limit }
+  claim if is_occupied(cells, size, square) { square < limit * area(count) }
+
+  if is_occupied(cells, size, square) {
+    ancestor_is_occupied(cells, size, square, count)
+    unfold is_occupied(cells, size + count, ancestor(square, count))
+    ancestor_divides(square, count)
+    prove ancestor(square, count) + 1 <= limit
+  }
+}
+
+pub proof fn counted_up_to(cells: [u64], size: Int, end: Int) {
+  require every square in end..1 << 64 { not is_occupied(cells, size, square) }
+  claim occupied_count(cells, size) == node_of(cells, size, end)
+
+  node_is_counted(cells, size, max(end, 1 << 64))
+  if end < 1 << 64 { no_nodes_between(cells, size, end, 1 << 64) }
+}
+
+pub proof fn nothing_is_occupied(cells: [u64], size: Int) {
+  require size >= 0
+  claim (occupied_count(cells, size) == 0) == cells.is_empty()
+
+  if cells.is_empty() {
+    prove every square in 0..1 << 64 { not is_occupied(cells, size, square) } by {
+      unfold is_occupied(cells, size, square)
+    }
+
+    counted_up_to(cells, size, 0)
+  } else {
+    unfold is_occupied(cells, size, ancestor(cells[0], size))
+    node_is_counted(cells, size, ancestor(cells[0], size))
+  }
+}

@@ -161,18 +161,6 @@ proof fn one_word_is_squeezed(bitmap: [u64], at: Int, occupied: u64, nodes: u64)
   }
 }
 
-proof fn bits_of_shifted(word: u64, more: u64, shift: Int, place: Int) {
-  require 0 <= shift < 64, 0 <= place < 64
-  claim has_bit(word | (more <<% shift), place)
-      == (has_bit(word, place) or has_bit(more, place - shift)) by {
-    cases shift
-  }
-
-  claim has_bit(quadtree.spill(more, shift), place) == has_bit(more, 64 + place - shift) by {
-    cases shift
-  }
-}
-
 proof fn more_used_bits(parents: u64, bitmap: [u64], at: Int, part: Int, used: u64) {
   require 0 <= part < 4,
     has_used_bits(parents, bitmap, 64 * at, 16 * part),
@@ -183,7 +171,7 @@ proof fn more_used_bits(parents: u64, bitmap: [u64], at: Int, part: Int, used: u
     has_bit(parents | (used <<% (16 * part)), place)
       == (place < 16 * part + 16 and is_used(bitmap, 64 * at + place))
   } by {
-    bits_of_shifted(parents, used, 16 * part, place)
+    quadtree.bits_of_shifted(parents, used, 16 * part, place)
   }
 }
 
@@ -214,8 +202,8 @@ proof fn added_bit(
   claim bit_at(with_nodes(written, unfinished, used, nodes, count), position)
     == (bit_at(written + [unfinished], position) or has_bit(nodes, position - end))
 
-  bits_of_shifted(unfinished, nodes, 4 * used, position % 64)
-  bits_of_shifted(
+  quadtree.bits_of_shifted(unfinished, nodes, 4 * used, position % 64)
+  quadtree.bits_of_shifted(
     unfinished | (nodes <<% (4 * used)),
     quadtree.spill(nodes, 4 * used),
     0,

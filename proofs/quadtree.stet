@@ -368,3 +368,11 @@ proof fn refining_splits_again(
     refined_square(coarse, below, merged, cells, size, count, square)
   }
 }
+
+pub proof fn marked_square(level: Level, cells: [u64], size: Int, square: Int) {
+  require size >= 0, square >= 0, level.marks(cells, size), is_occupied(cells, size + 1, square / 4)
+  claim bit_at(level.words, 4 * node_of(cells, size + 1, square / 4) + square % 4)
+    == is_occupied(cells, size, square)
+
+  model.occupied_by_parts(cells, size, square / 4)
+}
