@@ -32,6 +32,7 @@ pub fn choose_plan(side: Side, square_counts: [Size]) -> Plan {
 
   // The levels lead from the top to single cells, and the top is at least one 8 by 8 tile.
   claim 1 <= result.sum() <= square_counts.size - 1 - top.tile_split
+  claim allows_top(side, square_counts, result.sum())
 
   smallest = cheapest(side, square_counts, 0.0)
   few = F64(few_bits * square_counts[0])
@@ -47,6 +48,13 @@ pub fn choose_plan(side: Side, square_counts: [Size]) -> Plan {
   }
 
   smallest.plan()
+}
+
+// Whether the top may have squares of this size. A single tile always may.
+pub spec fn allows_top(side: Side, square_counts: [Size], size: Int) -> Bool {
+  1 <= size <= min(square_counts.size - 1, 32) - top.tile_split
+    and (size + top.tile_split == square_counts.size - 1
+      or top.can_have(side, size, square_counts[size]))
 }
 
 // The bits that some levels take, with their indexes, and the processor's cycles that they add to
@@ -76,12 +84,15 @@ fn Choice.plan(self) -> Plan {
 
 // Finds the plan that costs least, if a cycle is worth `price` bits.
 fn cheapest(side: Side, square_counts: [Size], price: F64) -> Choice {
-  require square_counts.size > min_height
-  claim 1 <= result.top_size <= square_counts.size - 1 - top.tile_split
+  require min_height < square_counts.size <= 33
+  claim allows_top(side, square_counts, result.top_size)
 
   var below = [Cost {}; 33]
   var best = Choice { top_size: 0, first_splits: [Split(1); 33], cost: Cost {} }
   for size in 1..square_counts.size - top.tile_split {
+    invariant best.top_size == 0 and size < square_counts.size - top.tile_split
+      or allows_top(side, square_counts, best.top_size)
+
     for split in 1..=min(size, max_split) {
       cost = below[size - split].plus(level_cost(side, size, split, square_counts[size]))
       if split == 1 or cost.at(price) <= below[size].at(price) {

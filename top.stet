@@ -5,12 +5,16 @@
 // order, like every other level's. But the patches are stored row after row, so that the padding
 // past the last neuron takes next to no room.
 
+part proofs/top
+
 import masks
 import cpu/filters
 import cpu/simd
 import cpu/simd512
 import ./batch { lanes }
-import ./quadtree { Quadtree }
+import ./model/bits { bit_at, ones_before, ones_below }
+import ./model/squares as model { ancestor, are_inside, area, is_occupied, node_of, occupied_count }
+import ./quadtree { Quadtree, position_in, splits }
 import ./rank { RankedBits }
 import ./visits { Line, Visits }
 import ./z_order
@@ -35,6 +39,55 @@ pub type Top {
   // This is 8, unless there's only part of one patch.
   tiles_across_patch: Int where 1 <= it <= 8,
 }
+  // A batch ranks the top's bits without looking for spans.
+  claim not @bits.has_spans()
+  claim @patches_across >= 1, @tiles_across_patch == 8 or @patches_across == 1
+
+// How many squares across have a bit.
+pub spec fn Top.reach(self) -> Int { 8 * @tiles_across_patch * @patches_across }
+
+// Whether the top has a 1 for just the occupied squares, whose rank is the number of their node.
+pub spec fn Top.holds(self, cells: [u64]) -> Bool {
+  opaque
+
+  every row: u32 {
+    every column: u32 {
+      if row < @reach() and column < @reach() {
+        has_square(
+          @bits,
+          place_of(@patches_across, row, column),
+          cells,
+          @shift,
+          z_order.cell(row, column),
+        )
+      }
+    }
+  }
+}
+
+pub spec fn Top.place(self, row: u32, column: u32) -> Int { place_of(@patches_across, row, column) }
+
+// Where the bit is for the square in this row and column of the grid.
+pub spec fn place_of(patches_across: Int, row: u32, column: u32) -> Int {
+  opaque
+
+  (row / 64 * patches_across + column / 64) * patch_bits + z_order.cell(row % 64, column % 64)
+}
+
+pub spec fn has_square(
+  ranked: RankedBits,
+  position: Int,
+  cells: [u64],
+  size: Int,
+  square: Int,
+) -> Bool {
+  0 <= position < 64 * ranked.words.size
+    and 0 <= ranked.rank_at(position) < rank.span_bits
+    and bit_at(ranked.words, position) == is_occupied(cells, size, square)
+    and if is_occupied(cells, size, square) {
+      ranked.rank_at(position) == node_of(cells, size, square)
+    }
+}
 
 // Whether a top can have squares of this size. Its positions have to fit a batch, and its index
 // can only be rearranged if it has no spans.
@@ -52,44 +105,129 @@ fn tiles_across(side: Side, shift: Shift) -> Int { side.ceil_div(1 << (shift + t
 
 // Makes the top out of the plain tree's levels that are above its squares, and removes those.
 pub fn Top.new(side: Side, shift: Shift, edit plain: Quadtree) -> Top {
+  require shift + tile_split <= plain.levels.size <= 32
+  proved require plain.holds_its_cells(),
+    are_inside(plain.cells, side),
+    side <= 1 << plain.levels.size
+  proved require tiles_across(side, shift) <= 8 * max_patches_across,
+    occupied_count(plain.cells, shift) < rank.span_bits
+  claim result.shift == shift, side <= result.reach() << shift, result.holds(plain.cells)
+  claim plain.levels.size == shift, plain.holds_its_cells()
+  claim plain.cells == old plain.cells, plain.cell_count == old plain.cell_count
+
   across = tiles_across(side, shift)
   patches_across = u32(across.ceil_div(8))
   levels = plain.levels.size - shift
-  bits = if levels > patch_split and plain.cell_count > 0 {
+  proof {
+    tiles_cover_the_side(side, shift, levels)
+    model.nothing_is_occupied(plain.cells, 0)
+  }
+
+  spec reach = 8 * min(across, 8) * patches_across
+  ranked = if levels > patch_split and plain.cell_count > 0 {
     occupied = RankedBits.new(plain.merge_top(levels - patch_split))
-    in_rows(patches_across, occupied, plain.merge_top(patch_split))
+    tiles = plain.merge_top(patch_split)
+    spec merged = tiles
+    proof patches_are_ranked(occupied, merged, plain.cells, side, shift, levels, patches_across)
+    rows = in_rows(patches_across, occupied, tiles)
+    prove every row: u32 {
+      every column: u32 {
+        if row < reach and column < reach {
+          has_square(
+            rows,
+            place_of(patches_across, row, column),
+            plain.cells,
+            shift,
+            z_order.cell(row, column),
+          )
+        }
+      }
+    } by {
+      square_in_rows(
+        rows, occupied, merged, plain.cells, side, shift, levels, patches_across, row, column,
+      )
+    }
+
+    rows
   } else {
     // An empty matrix has no root to merge into, but its top still has every tile.
     var tiles = plain.merge_top(levels)
+    spec merged = tiles
     tiles.grow_to(tile_count(side, shift), 0)
-    RankedBits.new(tiles)
+    proof {
+      bits.zeros_add_nothing(merged, tiles, 64 * tiles.size)
+      bits.ones_are_counted(merged, 64 * tiles.size)
+    }
+
+    whole = RankedBits.new(tiles)
+    prove every row: u32 {
+      every column: u32 {
+        if row < reach and column < reach {
+          has_square(
+            whole,
+            place_of(patches_across, row, column),
+            plain.cells,
+            shift,
+            z_order.cell(row, column),
+          )
+        }
+      }
+    } by {
+      square_in_z_order(whole, merged, plain.cells, side, shift, levels, row, column)
+    }
+
+    whole
   }
 
-  Top { shift, bits, patches_across, tiles_across_patch: min(across, 8) }
+  grid = Top { shift, bits: ranked, patches_across, tiles_across_patch: min(across, 8) }
+  proof unfold grid.holds(plain.cells)
+  grid
 }
 
 // Lays out every patch, given a bit for each in Z order and the tiles of those that are occupied.
 fn in_rows(patches_across: u32, occupied: RankedBits, take tiles: List<u64>) -> RankedBits {
+  proved require patches_across <= max_patches_across,
+    can_be_in_rows(patches_across, occupied, tiles)
+  claim not result.has_spans(), is_in_rows(result, patches_across, occupied, old tiles)
+
   empty_patch = tiles.size / patch_tiles
   tiles.reserve_exact(patch_tiles)
   tiles.grow_by(patch_tiles, 0)
   var patches = List<Size>()
   for row in 0..patches_across {
+    invariant patches.size == row * patches_across,
+      lists_patches(patches, patches_across, occupied, empty_patch)
+
     for column in 0..patches_across {
+      invariant patches.size == row * patches_across + column,
+        lists_patches(patches, patches_across, occupied, empty_patch)
+
       patch = z_order.cell(row, column)
+      proof row_and_column(patches_across, row, column)
       patches.push(
         if rank.is_set(occupied.words, patch) { Int(occupied.rank(patch)) } else { empty_patch }
       )
     }
   }
 
-  RankedBits.new(tiles).rearranged(patches)
+  proof {
+    bits.zeros_add_nothing(old tiles, tiles, 64 * tiles.size)
+    bits.ones_are_counted(old tiles, 64 * tiles.size)
+  }
+
+  in_z_order = RankedBits.new(tiles)
+  rows = in_z_order.rearranged(patches)
+  proof patches_are_in_rows(rows, in_z_order, patches, patches_across, occupied, old tiles)
+  rows
 }
 
 pub fn Top.squares_across(self) -> Size { 64 * Int(@patches_across) }
 
 // Where the bit for a cell's square is. The cell is z_order.cell(row, column).
 pub inline fn Top.position_of(self, row: u32, column: u32, cell: u64) -> u64 {
+  claim if cell == z_order.cell(row, column) { result == @place(row >> @shift, column >> @shift) }
+
+  proof place_of_cell(@patches_across, row, column, @shift)
   patch =
     (u64(row) >> (@shift + patch_split)) * @patches_across + (u64(column) >> (@shift + patch_split))
   patch * patch_bits + (cell >> (2 * @shift)) % patch_bits

@@ -45,6 +45,17 @@ pub proof fn cells_are_distinct(row: u32, column: u32, other_row: u32, other_col
   } by bits
 }
 
+// The cell's square of any size is numbered by the square's own row and column.
+pub proof fn square_of_cell(row: u32, column: u32, size: Int) {
+  require 0 <= size < 32
+  claim cell(row, column) >> (2 * size) == cell(row >> size, column >> size) by { cases size }
+}
+
+pub proof fn cell_is_inside(row: u32, column: u32, size: Int) {
+  require 0 <= size <= 32, row < 1 << size, column < 1 << size
+  claim cell(row, column) < 1 << (2 * size) by { cases size }
+}
+
 test cell {
   0, 1           => 1
   1, 0           => 2

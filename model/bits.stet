@@ -99,3 +99,23 @@ pub proof fn ones_of_part(words: [u64], from: Int, word: u64, count: Int) {
 
   if count > 0 { ones_of_part(words, from, word, count - 1) }
 }
+
+pub proof fn zeros_add_nothing(words: [u64], longer: [u64], position: Int) {
+  require longer.size >= words.size, every at, word in longer { word == word_at(words, at) }
+  claim bit_at(longer, position) == bit_at(words, position)
+  claim ones_before(longer, position) == ones_before(words, position)
+  decreases max(position, 0)
+
+  zero_has_no_bits()
+  if position > 0 { zeros_add_nothing(words, longer, position - 1) }
+}
+
+pub proof fn ones_are_counted(words: [u64], position: Int) {
+  claim ones_before(words, position) <= ones_before(words, 64 * words.size)
+
+  if position < 64 * words.size {
+    ones_only_grow(words, position, 64 * words.size)
+  } else {
+    no_ones_between(words, 64 * words.size, position)
+  }
+}

@@ -3,6 +3,8 @@
 // Cells are numbered by z_order.cell. A square of size n has a side of 2^n, so a cell has size 0.
 // Squares are numbered in Z order too, so the four parts of square q are 4q to 4q + 3.
 
+import ../z_order
+
 // The square that holds this one, and is `count` sizes larger.
 pub spec fn ancestor(square: Int, count: Int) -> Int {
   claim if square >= 0 { 0 <= result <= square }
@@ -27,7 +29,7 @@ pub spec fn is_occupied(cells: [u64], size: Int, square: Int) -> Bool {
 
 // How many occupied squares come before this one. That's the number of its node, if it has one.
 pub spec fn node_of(cells: [u64], size: Int, square: Int) -> Int {
-  claim result >= 0
+  claim 0 <= result <= max(square, 0)
 
   if square <= 0 { return 0 }
   node_of(cells, size, square - 1) + Int(is_occupied(cells, size, square - 1))
@@ -48,6 +50,19 @@ pub spec fn lists_squares(squares: [Int], cells: [u64], size: Int) -> Bool {
     and every square in 0..1 << 64 {
       if is_occupied(cells, size, square) { squares.has(square) }
     }
+}
+
+// Whether every cell is in the first `side` rows and columns.
+pub spec fn are_inside(cells: [u64], side: Int) -> Bool {
+  opaque
+
+  every cell in cells {
+    any row: u32 {
+      any column: u32 {
+        row < side and column < side and cell == z_order.cell(row, column)
+      }
+    }
+  }
 }
 
 pub spec fn is_ascending(numbers: [Int]) -> Bool {
@@ -214,5 +229,60 @@ pub proof fn nothing_is_occupied(cells: [u64], size: Int) {
   } else {
     unfold is_occupied(cells, size, ancestor(cells[0], size))
     node_is_counted(cells, size, ancestor(cells[0], size))
+  }
+}
+
+pub proof fn one_square_holds_all(cells: [u64], side: Int, height: Int) {
+  require 0 <= height <= 32, side <= 1 << height, are_inside(cells, side)
+  claim every cell in cells { ancestor(cell, height) == 0 }
+  claim is_occupied(cells, height, 0) == not cells.is_empty(),
+    occupied_count(cells, height) == Int(not cells.is_empty())
+
+  unfold are_inside(cells, side)
+  area_is_power(height)
+  prove every row: u32 {
+    every column: u32 {
+      if row < side and column < side { z_order.cell(row, column) < area(height) }
+    }
+  } by {
+    z_order.cell_is_inside(row, column, height)
+  }
+
+  prove every cell in cells { ancestor(cell, height) == 0 } by {
+    prove cell < area(height)
+    ancestor_divides(cell, height)
+  }
+
+  unfold is_occupied(cells, height, 0)
+  prove every square in 1..1 << 64 { not is_occupied(cells, height, square) } by {
+    unfold is_occupied(cells, height, square)
+  }
+
+  counted_up_to(cells, height, 1)
+  if cells.size > 0 { prove ancestor(cells[0], height) == 0 }
+}
+
+// An occupied square starts in a row and a column that are in use.
+pub proof fn square_is_inside(cells: [u64], side: Int, size: Int, row: u32, column: u32) {
+  require 0 <= size < 32,
+    side >= 1,
+    are_inside(cells, side),
+    is_occupied(cells, size, z_order.cell(row, column))
+  claim row << size < side, column << size < side
+
+  unfold are_inside(cells, side)
+  unfold is_occupied(cells, size, z_order.cell(row, column))
+  prove every own_row: u32 {
+    every own_column: u32 {
+      if own_row < side
+          and own_column < side
+          and ancestor(z_order.cell(own_row, own_column), size) == z_order.cell(row, column) {
+        row << size < side and column << size < side
+      }
+    }
+  } by {
+    ancestor_shifts(z_order.cell(own_row, own_column), size)
+    z_order.square_of_cell(own_row, own_column, size)
+    z_order.cells_are_distinct(own_row >> size, own_column >> size, row, column)
   }
 }
