@@ -5,8 +5,12 @@
 // order, so the rank of a 1 is the number of its child. The last level's parts are single cells.
 // Each level has its own k, which is 2^split. The first level is one large grid (top.stet).
 
+part proofs/tree
+
 import ./branching { Height, Split }
-import ./quadtree { Quadtree }
+import ./model/bits { bit_at, ones_before }
+import ./model/squares as model { ancestor, are_inside, area, is_occupied, node_of, occupied_count }
+import ./quadtree { Quadtree, position_in, splits }
 import ./rank { RankedBits, is_set }
 import ./top { Side, Top }
 import ./visits { Axis, Line }
@@ -25,7 +29,26 @@ pub type Tree {
   levels: List<Branches>,  // These are the levels between the top and the last, from the top down.
   leaves: Leaves,
   pub readonly cell_count: Size,
-  room: Size,  // A walk starts with room for this many nodes.
+  room: Size,                                // A walk starts with room for this many nodes.
+  pub readonly cells: ProofOnly<List<u64>>,  // The list that it was built from, which isn't stored.
+}
+  // Every cell lies inside the matrix, and the top covers all of that.
+  claim are_inside(@cells, @side), @side <= @top.reach() << @top.shift
+  // The levels divide the top's squares exactly, down to single cells.
+  claim every at, level in @levels { level.shift + level.split == node_size(@top, @levels, at) }
+  claim @leaves.split == node_size(@top, @levels, @levels.size)
+  // Each of them marks just the occupied squares.
+  claim @top.holds(@cells), splits(@leaves.words, @cells, 0, @leaves.split)
+  claim every level in @levels { level.holds(@cells) }
+  claim @cell_count == occupied_count(@cells, 0)
+
+// The nodes of this level have a side of 2^size, as do the parts of the one above.
+spec fn node_size(grid: Top, levels: [Branches], at: Int) -> Int {
+  if 0 < at <= levels.size { levels[at - 1].shift } else { grid.shift }
+}
+
+spec fn Branches.holds(self, cells: [u64]) -> Bool {
+  @bits.counts_its_ones() and splits(@bits.words, cells, @shift, @split)
 }
 
 // The side is padded to 2^height.
@@ -37,27 +60,44 @@ pub fn height_for(side: Side) -> Height {
 
 pub fn Tree.new(side: Side, take plain: Quadtree) -> Tree {
   require plain.levels.size == height_for(side)
-  claim result.side == side
+  proved require plain.holds_its_cells(), are_inside(plain.cells, side)
+  claim result.side == side, result.cells == old plain.cells
 
   plan = branching.choose_plan(side, plain.square_counts())
+  proof plan_fits_the_top(side, plain.cells, plain.square_counts(), plan.sum())
   pack(side, plain, plan)
 }
 
 // Merges the plain tree's levels from the top down, into one for the top and one for each split.
 fn pack(side: Side, take plain: Quadtree, plan: [Split]) -> Tree {
-  claim result.side == side
+  proved require plain.holds_its_cells(),
+    are_inside(plain.cells, side),
+    side <= 1 << plain.levels.size <= 1 << 32
+  proved require 1 <= plan.sum() <= plain.levels.size - top.tile_split
+  proved require top.can_have(
+    side,
+    plan.sum(),
+    min(occupied_count(plain.cells, plan.sum()), rank.span_bits),
+  )
+  claim result.side == side, result.cells == old plain.cells
 
   room = usual_room(side, plain.square_counts(), plan)
   var shift = plan.sum()
   grid = Top.new(side, shift, edit plain)
   var levels = List<Branches>()
-  for split in reverse plan[1..] {
+  for left, split in reverse plan[1..] {
+    invariant plain.holds_its_cells(), plain.cells == old plain.cells, plain.levels.size == shift
+    invariant shift == plan[..left + 1].sum(), shift == node_size(grid, levels, levels.size)
+    invariant every at, level in levels {
+      level.shift + level.split == node_size(grid, levels, at) and level.holds(plain.cells)
+    }
+
     shift -= split
     levels.push(Branches { split, shift, bits: RankedBits.new(plain.merge_top(split)) })
   }
 
   leaves = Leaves { split: plan[0], words: plain.merge_top(plan[0]) }
-  Tree { side, top: grid, levels, leaves, cell_count: plain.cell_count, room }
+  Tree { side, top: grid, levels, leaves, cell_count: plain.cell_count, room, cells: plain.cells }
 }
 
 // How many nodes an average line crosses in its busiest level, with a margin that few lines exceed.
@@ -73,23 +113,32 @@ fn usual_room(side: Side, square_counts: [Size], plan: [Split]) -> Size {
 
 // Where a level keeps the bit for a square, given the node that the square is a part of.
 inline fn position_of(node: u64, split: Split, square: u64) -> u64 {
+  claim result == node * area(split) + square % area(split)
+
+  proof position_by_bits(node, split, square)
   (node << (2 * split)) | (square & ((u64(1) << (2 * split)) - 1))
 }
 
 // `simd` lets this use the processor's instructions for counting and spreading bits.
 pub simd fn Tree.has(self, row: u32, column: u32) -> Bool {
   proved require row < @side, column < @side
+  claim result == @cells.has(z_order.cell(row, column))
 
   cell = z_order.quick_cell(row, column)
+  proof cell_in_the_top(self, row, column)
   square = @top.position_of(row, column, cell)
   if not is_set(@top.bits.words, square) { return false }
   var node = @top.bits.rank(square)
-  for level in @levels {
+  for at, level in @levels {
+    invariant is_in_node(@cells, cell, node_size(@top, @levels, at), node)
+
+    proof cell_in_a_level(level.bits.words, @cells, level.shift, level.split, node, cell)
     position = position_of(node, level.split, cell >> (2 * level.shift))
     if not is_set(level.bits.words, position) { return false }
     node = level.bits.rank(position)
   }
 
+  proof cell_in_a_level(@leaves.words, @cells, 0, @leaves.split, node, cell)
   is_set(@leaves.words, position_of(node, @leaves.split, cell))
 }
 

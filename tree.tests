@@ -1,4 +1,6 @@
 import random
+import ./regions
+import ./wiring { Connection }
 import ./z_order
 
 fn with_plan(side: Side, ones: [(u32, u32)], plan: [Split]) -> Tree {
@@ -72,4 +74,17 @@ test "the largest top holds the far corners of the matrix" {
   }
 
   expect tree.has(last, last) and not tree.has(last, last - 1)
+}
+
+fn of_list(neuron_count: Side, connections: [Connection]) -> Tree {
+  Tree.new(neuron_count, regions.quadtree_of(height_for(neuron_count), neuron_count, connections))
+}
+
+test "the order of the list and its repeats leave no trace" (seed: Int) {
+  var rng = random.new(seed)
+  connections =
+    List.filled_by(120, _ => Connection { source: u32(rng.below(20)), target: u32(rng.below(20)) })
+  (one, other) = (of_list(20, connections), of_list(20, connections.reversed() + connections))
+  expect one.top == other.top and one.levels == other.levels and one.leaves == other.leaves
+  expect (one.side, one.cell_count, one.room) == (other.side, other.cell_count, other.room)
 }

@@ -6,6 +6,9 @@
 
 pub module
 
+part proofs/wiring
+
+import ./model/squares as model { are_inside, is_occupied, node_of, occupied_count }
 import ./regions
 import ./tree { Tree }
 import ./z_order
@@ -26,21 +29,31 @@ UnknownNeuron is Shown {
 }
 
 // The matrix has a row for each source and a column for each target, padded to a power of two.
-pub type Wiring { pub readonly neuron_count: NeuronCount, matrix: Tree }
-  // Every neuron has a row and a column of its own.
+pub type Wiring {
+  pub readonly neuron_count: NeuronCount,
+  matrix: Tree,
+
+  // The list that the brain was built from. Claims can read it, but it takes no memory.
+  pub readonly connections: ProofOnly<List<Connection>>,
+}
+  // The list names only the brain's neurons, and each of those has a row and a column of its own.
+  claim every each in @connections { each.source < @neuron_count and each.target < @neuron_count }
   claim @neuron_count <= @matrix.side
+  // The matrix holds the list, and nothing else.
+  claim @matrix.cells == cells_of(@connections)
 
 // The connections may come in any order, and one that's repeated counts once.
 pub fn Wiring.new(neuron_count: NeuronCount, connections: [Connection]) -> Wiring
     fails UnknownNeuron {
   claim fails == connections.any(each => each.source >= neuron_count or each.target >= neuron_count)
-  claim if succeeds { result.neuron_count == neuron_count }
+  claim if succeeds {
+    result.neuron_count == neuron_count and result.connections == connections
+  }
 
   side = max(neuron_count, 1)
-  Wiring {
-    neuron_count,
-    matrix: Tree.new(side, regions.quadtree_of(tree.height_for(side), neuron_count, connections)),
-  }
+  plain = regions.quadtree_of(tree.height_for(side), neuron_count, connections)
+  proof known_cells_are_inside(connections, side)
+  Wiring { neuron_count, matrix: Tree.new(side, plain), connections: proof_only(connections) }
 }
 
 // Returns the neurons that this one feeds, in ascending order and once each.
@@ -62,14 +75,22 @@ pub fn Wiring.inputs(self, neuron: Neuron) -> List<Neuron> fails UnknownNeuron {
 // Whether the source feeds the target directly.
 pub fn Wiring.has_connection(self, source: Neuron, target: Neuron) -> Bool fails UnknownNeuron {
   claim fails == (source >= @neuron_count or target >= @neuron_count)
+  claim if succeeds { result == @connections.has(Connection { source, target }) }
 
   check_neuron(source, @neuron_count)
   check_neuron(target, @neuron_count)
+  proof cell_is_the_connection(@connections, source, target)
   @matrix.has(source, target)
 }
 
 // The number of distinct connections.
-pub fn Wiring.connection_count(self) -> Size { @matrix.cell_count }
+pub fn Wiring.connection_count(self) -> Size {
+  claim result
+    == range_list(0, @connections.size).count(at => not @connections[..at].has(@connections[at]))
+
+  proof cells_count_the_connections(@connections, @connections.size)
+  @matrix.cell_count
+}
 
 // The memory that the tree's bits and its counting index take. It leaves out the fixed-size records
 // that point to them, which come to about a hundred bytes for each level.

@@ -85,11 +85,6 @@ test "the corners of the largest brain take next to no memory" {
   expect Wiring.new(1 << 32, corners).size_in_bytes() <= 512
 }
 
-test "the order of the list and its repeats leave no trace" (seed: Int) {
-  connections = random_wiring(20, 0.3, seed)
-  expect Wiring.new(20, connections) == Wiring.new(20, connections.reversed() + connections)
-}
-
 test "the padding has no neurons" {
   neuron: Neuron = each(5, 7, 8, u32.max_value())
   expect Wiring.new(5, [link(0, 1), link(neuron, 0)]) fails UnknownNeuron {

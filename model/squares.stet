@@ -56,13 +56,20 @@ pub spec fn lists_squares(squares: [Int], cells: [u64], size: Int) -> Bool {
 pub spec fn are_inside(cells: [u64], side: Int) -> Bool {
   opaque
 
-  every cell in cells {
-    any row: u32 {
-      any column: u32 {
-        row < side and column < side and cell == z_order.cell(row, column)
-      }
+  every cell in cells { is_inside(cell, side) }
+}
+
+pub spec fn is_inside(cell: u64, side: Int) -> Bool {
+  any row: u32 {
+    any column: u32 {
+      row < side and column < side and cell == z_order.cell(row, column)
     }
   }
+}
+
+pub proof fn cell_is_inside(row: u32, column: u32, side: Int) {
+  require row < side, column < side
+  claim is_inside(z_order.cell(row, column), side)
 }
 
 pub spec fn is_ascending(numbers: [Int]) -> Bool {
@@ -285,4 +292,24 @@ pub proof fn square_is_inside(cells: [u64], side: Int, size: Int, row: u32, colu
     z_order.square_of_cell(own_row, own_column, size)
     z_order.cells_are_distinct(own_row >> size, own_column >> size, row, column)
   }
+}
+
+proof fn one_more_cell(cells: [u64], cell: u64, end: Int) {
+  claim node_of(cells + [cell], 0, end)
+    == node_of(cells, 0, end) + Int(cell < end and not cells.has(cell))
+  decreases max(end, 0)
+
+  if end > 0 {
+    one_more_cell(cells, cell, end - 1)
+    occupied_cell(cells, end - 1)
+    occupied_cell(cells + [cell], end - 1)
+  }
+}
+
+pub proof fn a_repeat_counts_once(cells: [u64], cell: u64) {
+  claim occupied_count(cells + [cell], 0) == occupied_count(cells, 0) + Int(not cells.has(cell))
+
+  one_more_cell(cells, cell, 1 << 64)
+  node_is_counted(cells, 0, 1 << 64)
+  node_is_counted(cells + [cell], 0, 1 << 64)
 }

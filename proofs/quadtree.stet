@@ -376,3 +376,22 @@ pub proof fn marked_square(level: Level, cells: [u64], size: Int, square: Int) {
 
   model.occupied_by_parts(cells, size, square / 4)
 }
+
+// How to find a square's bit in a level, given the node that it's a part of.
+pub proof fn square_in_a_level(words: [u64], cells: [u64], size: Int, count: Int, square: u64) {
+  parent = square / area(count)
+  position = node_of(cells, size + count, parent) * area(count) + square % area(count)
+
+  require size >= 0,
+    1 <= count <= 3,
+    splits(words, cells, size, count),
+    is_occupied(cells, size + count, parent)
+
+  claim 0 <= position < 64 * words.size, bit_at(words, position) == is_occupied(cells, size, square)
+  claim ones_before(words, position) == node_of(cells, size, square)
+
+  model.ancestor_divides(square, count)
+  position_is_in_its_node(cells, size, count, square)
+  position_is_in_the_level(cells, size, count, square)
+  prove position_in(cells, size, count, square) == position
+}

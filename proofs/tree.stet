@@ -1,0 +1,102 @@
+part of tree
+
+proof fn plan_fits_the_top(side: Side, cells: [u64], square_counts: [Size], shift: Int) {
+  height = square_counts.size - 1
+
+  require 0 <= height <= 32,
+    side <= 1 << height,
+    are_inside(cells, side),
+    branching.allows_top(side, square_counts, shift)
+  require square_counts[shift] == occupied_count(cells, shift)
+
+  claim top.can_have(side, shift, square_counts[shift])
+
+  if shift + top.tile_split == height {
+    model.one_square_holds_all(cells, side, height)
+    model.area_is_power(top.tile_split)
+    prove every square in 64..1 << 64 { not is_occupied(cells, shift, square) } by {
+      model.occupied_is_inside(cells, shift, square, top.tile_split, 1)
+    }
+
+    model.counted_up_to(cells, shift, 64)
+  }
+}
+
+proof fn position_by_bits(node: u64, split: Split, square: u64) {
+  claim if node << (2 * split) < 1 << 64 {
+    (node <<% (2 * split)) | (square & ((u64(1) << (2 * split)) - 1))
+      == node * area(split) + square % area(split)
+  }
+
+  model.area_is_power(split)
+  cases split
+}
+
+// Whether the cell's square of this size is occupied, and has this node.
+spec fn is_in_node(cells: [u64], cell: u64, size: Int, node: Int) -> Bool {
+  is_occupied(cells, size, ancestor(cell, size))
+    and node == node_of(cells, size, ancestor(cell, size))
+}
+
+proof fn squares_of_a_listed_cell(cells: [u64], cell: u64, size: Int) {
+  claim if cells.has(cell) { is_occupied(cells, size, ancestor(cell, size)) }
+  claim cells.has(cell) == is_occupied(cells, 0, cell)
+
+  unfold is_occupied(cells, size, ancestor(cell, size))
+  model.occupied_cell(cells, cell)
+}
+
+proof fn line_is_in_the_top(tree: Tree, number: u32) {
+  require number < tree.side
+  claim number >> tree.top.shift < tree.top.reach()
+}
+
+proof fn cell_in_the_top(tree: Tree, row: u32, column: u32) {
+  (cell, shift) = (z_order.cell(row, column), tree.top.shift)
+
+  require row < tree.side, column < tree.side
+
+  claim top.has_square(
+    tree.top.bits,
+    tree.top.place(row >> shift, column >> shift),
+    tree.cells,
+    shift,
+    ancestor(cell, shift),
+  )
+  claim if tree.cells.has(cell) { is_occupied(tree.cells, shift, ancestor(cell, shift)) }
+
+  line_is_in_the_top(tree, row)
+  line_is_in_the_top(tree, column)
+  top.holds_square(tree.top, tree.cells, row >> shift, column >> shift)
+  model.ancestor_shifts(cell, shift)
+  z_order.square_of_cell(row, column, shift)
+  squares_of_a_listed_cell(tree.cells, cell, shift)
+}
+
+proof fn cell_in_a_level(
+  words: [u64],
+  cells: [u64],
+  size: Shift,
+  split: Split,
+  node: Int,
+  cell: u64,
+) {
+  position = node * area(split) + (cell >> (2 * size)) % area(split)
+
+  require splits(words, cells, size, split), is_in_node(cells, cell, size + split, node)
+
+  claim 0 <= position < 64 * words.size
+  claim if bit_at(words, position) {
+    is_in_node(cells, cell, size, ones_before(words, position))
+  } else {
+    not cells.has(cell)
+  }
+
+  claim if size == 0 { bit_at(words, position) == cells.has(cell) }
+
+  model.ancestor_shifts(cell, size)
+  model.ancestors_add_up(cell, size, split)
+  model.ancestor_divides(cell >> (2 * size), split)
+  quadtree.square_in_a_level(words, cells, size, split, cell >> (2 * size))
+  squares_of_a_listed_cell(cells, cell, size)
+}
