@@ -5,7 +5,7 @@
 // order, like every other level's. But the patches are stored row after row, so that the padding
 // past the last neuron takes next to no room.
 
-part proofs/top
+part proofs/crossing, proofs/top
 
 import masks
 import cpu/filters
@@ -13,7 +13,10 @@ import cpu/simd
 import cpu/simd512
 import ./batch { lanes }
 import ./model/bits { bit_at, ones_before, ones_below }
-import ./model/squares as model { ancestor, are_inside, area, is_occupied, node_of, occupied_count }
+import ./model/lines { are_visited, is_crossed, is_start, square_on }
+import ./model/squares as model {
+  is_ascending, ancestor, are_inside, area, is_occupied, node_of, occupied_count,
+}
 import ./quadtree { Quadtree, position_in, splits }
 import ./rank { RankedBits }
 import ./visits { Line, Visits }
@@ -42,6 +45,7 @@ pub type Top {
   // A batch ranks the top's bits without looking for spans.
   claim not @bits.has_spans()
   claim @patches_across >= 1, @tiles_across_patch == 8 or @patches_across == 1
+  claim @reach() << @shift <= 1 << 32
 
 // How many squares across have a bit.
 pub spec fn Top.reach(self) -> Int { 8 * @tiles_across_patch * @patches_across }

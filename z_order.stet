@@ -51,6 +51,15 @@ pub proof fn square_of_cell(row: u32, column: u32, size: Int) {
   claim cell(row, column) >> (2 * size) == cell(row >> size, column >> size) by { cases size }
 }
 
+pub proof fn part_of_square(row: u32, column: u32, split: Int) {
+  require 1 <= split <= 6
+  claim cell(row, column)
+      == (cell(row >> split, column >> split) << (2 * split))
+        + cell(row % u32(1 << split), column % u32(1 << split)) by {
+    cases split
+  }
+}
+
 pub proof fn cell_is_inside(row: u32, column: u32, size: Int) {
   require 0 <= size <= 32, row < 1 << size, column < 1 << size
   claim cell(row, column) < 1 << (2 * size) by { cases size }
