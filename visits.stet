@@ -23,8 +23,21 @@ pub fn Line.cell(self, along: u32) -> u64 {
 // their numbers, followed by a batch of zeros. The second has how far along the line each starts.
 pub data Visits { slots: List<u32>, count: Size }
 
+pub spec fn Visits.half(self) -> Int { @slots.size / 2 }
+
+pub spec fn Visits.is_ready(self) -> Bool {
+  @half() >= 2 * lanes
+    and @count + lanes <= @half()
+    and every at in @count..@count + lanes { @slots[at] == 0 }
+}
+
+pub spec fn Visits.nodes(self) -> [Int] { @slots[..min(@count, @half())] }
+pub spec fn Visits.starts(self) -> [Int] { @slots[@half()..@half() + min(@count, @half())] }
+
 // Each half has two batches to spare: one that a write may run into, and one for the zeros.
 pub fn Visits.with_room(room: Size) -> Visits {
+  claim result.half() == room + 2 * lanes
+
   Visits { slots: List.filled(2 * (room + 2 * lanes), 0), count: 0 }
 }
 

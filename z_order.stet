@@ -60,6 +60,11 @@ pub proof fn part_of_square(row: u32, column: u32, split: Int) {
   }
 }
 
+pub proof fn small_cell(row: u32, column: u32) {
+  require row < 8, column < 8
+  claim cell(row, column) == (spread_3(row) << 1) | spread_3(column) by { cases row, column }
+}
+
 pub proof fn cell_is_inside(row: u32, column: u32, size: Int) {
   require 0 <= size <= 32, row < 1 << size, column < 1 << size
   claim cell(row, column) < 1 << (2 * size) by { cases size }

@@ -232,6 +232,13 @@ pub proof fn nothing_is_past_the_end(step: Step, count: Int) {
   }
 }
 
+pub proof fn finds_at_most_every_part(step: Step, count: Int) {
+  require step.is_valid()
+  claim step.starts_found(count).size <= step.part_count()
+
+  if count >= step.part_count() { nothing_is_past_the_end(step, count) }
+}
+
 // At the end of a walk, the squares are single cells.
 pub proof fn crossed_cell(cells: [u64], line: Line, along: u32) {
   claim is_crossed(cells, line, 0, along) == cells.has(line.cell(along))
