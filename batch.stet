@@ -47,18 +47,21 @@ pub inline fn append(batch: Batch, selected: u16, edit numbers: [u32], end: Size
   claim numbers[end..result] == picked(batch, selected, lanes)
   claim every at, number in numbers { end <= at < end + lanes or number == (old numbers)[at] }
 
-  new_end = filters.append_selected_u32(batch, u64(selected), edit numbers, end)
-  prove new_end == end + ones_below(selected, lanes)
-  prove every lane in 0..lanes {
-    if has_bit(selected, lane) { numbers[end + ones_below(selected, lane)] == batch[lane] }
-  }
+  proof filters_pick_the_same(batch, selected, lanes)
+  filters.append_selected_u32(batch, u64(selected), edit numbers, end)
+}
 
-  proof picked_in_order(numbers[end..end + lanes], batch, selected, lanes)
-  new_end
+// Writes the selected ones of 64 bytes to the start of `to`, and returns how many there are.
+pub inline fn pick_bytes(bytes: [u8; 64], selected: u64, edit to: [u8]) -> Size {
+  require to.size >= 64
+  claim result <= 64, to[..result] == picked(bytes, selected, 64)
+
+  proof filters_pick_the_same(bytes, selected, 64)
+  filters.append_selected_u8(bytes, selected, edit to, 0)
 }
 
 // The selected ones of the first `count` values.
-pub spec fn picked(values: [Int], selected: u64, count: Int) -> [Int] {
+pub spec fn picked<T: Exact>(values: [T], selected: u64, count: Int) -> [T] {
   require count <= values.size
   claim result.size == ones_below(selected, count)
 
@@ -67,16 +70,9 @@ pub spec fn picked(values: [Int], selected: u64, count: Int) -> [Int] {
     + if has_bit(selected, count - 1) { [values[count - 1]] } else { [] }
 }
 
-pub proof fn picked_in_order(written: [Int], values: [Int], selected: u64, count: Int) {
-  require 0 <= count <= values.size, count <= written.size
-  require every at in 0..count {
-    if has_bit(selected, at) { written[ones_below(selected, at)] == values[at] }
-  }
-
-  claim written[..ones_below(selected, count)] == picked(values, selected, count)
-  decreases count
-
-  if count > 0 { picked_in_order(written, values, selected, count - 1) }
+proof fn filters_pick_the_same<T: Plain>(values: [T], selected: u64, count: Int) {
+  require 0 <= count <= min(values.size, 64)
+  claim filters.selected(values, selected, count) == picked(values, selected, count)
 }
 
 // Sixteen 64-bit words, as their low and high halves.

@@ -8,7 +8,6 @@
 part proofs/crossing, proofs/top
 
 import masks
-import cpu/filters
 import cpu/simd
 import cpu/simd512
 import ./batch { lanes }
@@ -46,9 +45,25 @@ pub type Top {
   claim not @bits.has_spans()
   claim @patches_across >= 1, @tiles_across_patch == 8 or @patches_across == 1
   claim @reach() << @shift <= 1 << 32
+  claim has_places(@bits, @patches_across, 8 * @tiles_across_patch * @patches_across)
 
 // How many squares across have a bit.
 pub spec fn Top.reach(self) -> Int { 8 * @tiles_across_patch * @patches_across }
+
+// Whether each of those has a bit, with a rank that a batch can hold.
+spec fn has_places(ranked: RankedBits, patches_across: Int, reach: Int) -> Bool {
+  opaque
+
+  every row: u32 {
+    every column: u32 {
+      if row < reach and column < reach { is_place(ranked, place_of(patches_across, row, column)) }
+    }
+  }
+}
+
+pub spec fn is_place(ranked: RankedBits, position: Int) -> Bool {
+  0 <= position < 64 * ranked.words.size and 0 <= ranked.rank_at(position) < rank.span_bits
+}
 
 // Whether the top has a 1 for just the occupied squares, whose rank is the number of their node.
 pub spec fn Top.holds(self, cells: [u64]) -> Bool {
@@ -85,8 +100,7 @@ pub spec fn has_square(
   size: Int,
   square: Int,
 ) -> Bool {
-  0 <= position < 64 * ranked.words.size
-    and 0 <= ranked.rank_at(position) < rank.span_bits
+  is_place(ranked, position)
     and bit_at(ranked.words, position) == is_occupied(cells, size, square)
     and if is_occupied(cells, size, square) {
       ranked.rank_at(position) == node_of(cells, size, square)
@@ -183,6 +197,7 @@ pub fn Top.new(side: Side, shift: Shift, edit plain: Quadtree) -> Top {
     whole
   }
 
+  proof unfold has_places(ranked, patches_across, reach)
   grid = Top { shift, bits: ranked, patches_across, tiles_across_patch: min(across, 8) }
   proof unfold grid.holds(plain.cells)
   grid
@@ -241,6 +256,14 @@ pub inline fn Top.position_of(self, row: u32, column: u32, cell: u64) -> u64 {
 // little room. Most squares are empty, so the occupied ones are listed first, and only they are
 // ranked.
 pub simd fn Top.cross(self, line: Line, edit found: Visits) -> Bool {
+  proved require line.number >> @shift < @reach(), found.half() >= 2 * lanes
+  claim found.half() == (old found).half()
+  claim if result {
+    found.is_ready() and @crosses(line, @reach(), found.nodes(), found.starts())
+  } else {
+    found.half() < @squares_across() + 2 * lanes
+  }
+
   simd512.enable()
   simd.enable_gathers()
 
@@ -248,13 +271,31 @@ pub simd fn Top.cross(self, line: Line, edit found: Visits) -> Bool {
   edit slots = found.slots[..]
   half = slots.size / 2
   count = @list_occupied(track, edit slots[..half - lanes]) else return false
+  spec ones = @ones_on(line, @reach())
+  prove count == ones.size, every at, along in ones { slots[at] == along }
   batch.store([0; lanes], edit slots, count)
   for at in 0..count by lanes {
+    invariant every later in at..count + lanes { slots[later] == (ones.get(later) else 0) }
+    invariant every done in 0..min(at, count) {
+      slots[done] == @bits.rank_at(@place_on(line, ones[done]))
+        and slots[half + done] == ones[done] << @shift
+    }
+
     along = batch.load(slots, at)
+    prove every lane in 0..lanes {
+      along[lane] < @reach()
+        and along[lane] << @shift < 1 << 32
+        and track.at(along[lane]) == @place_on(line, along[lane])
+        and is_place(@bits, track.at(along[lane]))
+    } by {
+      square_on_the_track(self, track, along[lane])
+    }
+
     positions = batch.of(lane => track.position(along[lane]))
     words = batch.gather(@bits.words, lane => positions[lane] / 64)
     ranks =
       @bits.ranks(lane => positions[lane] / rank.block_bits, positions, words, with_spans: false)
+    prove every lane in 0..lanes { ranks[lane] == @bits.rank_at(@place_on(line, along[lane])) }
     batch.store(batch.of(lane => ranks[lane]), edit slots, at)
     batch.store(batch.of(lane => along[lane] << @shift), edit slots, half + at)
   }
@@ -270,29 +311,54 @@ data Track {
   first: u32 where it < 1 << 31,
   stride: u32 where it <= max_patches_across * patch_bits,
   along_shift: Int where 0 <= it <= 1,
+  line: ProofOnly<Line>,
 }
 
 inline fn Top.track_of(self, line: Line) -> Track {
+  proved require line.number >> @shift < @reach()
+  claim result.line == line, result.runs_over(self)
+
   own = line.number >> @shift
   (patch, in_patch) = (own / 64, z_order.spread_6(own))
   patch_row = @patches_across * patch_bits
   match line.axis {
-    :row => Track { first: patch * patch_row + 2 * in_patch, stride: patch_bits, along_shift: 0 }
-    :column => Track { first: patch * patch_bits + in_patch, stride: patch_row, along_shift: 1 }
+    :row => Track {
+      first: patch * patch_row + 2 * in_patch,
+      stride: patch_bits,
+      along_shift: 0,
+      line: proof_only(line),
+    }
+    :column => Track {
+      first: patch * patch_bits + in_patch,
+      stride: patch_row,
+      along_shift: 1,
+      line: proof_only(line),
+    }
   }
 }
 
 inline fn Track.position(self, along: u32) -> u32 {
   require along < 64 * max_patches_across
+  claim if @is_aligned() { result == @at(along) }
 
+  proof if @is_aligned() { position_by_or(self, along) }
   (@first + along / 64 * @stride) | (z_order.spread_6(along) << @along_shift)
 }
 
 // Writes how many squares along the line each occupied one is, and returns how many there are, or
 // none if they leave no room for another batch.
 inline fn Top.list_occupied(self, track: Track, edit occupied: [u32]) -> Size? {
+  proved require track.runs_over(self), occupied.size >= lanes
+  claim if result is some(count) {
+    count <= occupied.size - lanes and occupied[..count] == @ones_on(track.line, @reach())
+  } else {
+    occupied.size < @squares_across() + lanes
+  }
+
   var tiles = [u32(0); 8]
   for at in 0..8 {
+    invariant every done in 0..at { tiles[done] == track.tile(@tiles_across_patch, done) }
+
     tile = (track.first / 64) | (z_order.spread_3(u32(at)) << track.along_shift)
     tiles[at] = if u32(at) < u32(@tiles_across_patch) { tile } else { 0 }
   }
@@ -302,25 +368,45 @@ inline fn Top.list_occupied(self, track: Track, edit occupied: [u32]) -> Size? {
   var squares = [u8(0); 64], picked = [u8(0); 64 + lanes], count = 0
   for at in 0..64 { squares[at] = u8(at) }
   for patch in 0..@patches_across {
+    invariant 0 <= count <= occupied.size - lanes,
+      occupied[..count] == @ones_on(track.line, min(64 * patch, @reach()))
+
     if @bits.words.size > rank.cached_words {
       ahead = Int(patch + lookahead) * Int(step)
       @bits.prefetch(ahead + tiles[0])
       for at in 2..8 by 2 { @bits.words.prefetch(ahead + tiles[at]) }
     }
 
+    prove every at in 0..8 { tiles[at] + patch * step < @bits.words.size } by {
+      tile_is_stored(self, track, patch, at)
+    }
+
     var words = [u64(0); 8]
     for at in 0..8 { words[at] = @bits.words[tiles[at] + patch * step] }
     for at in 0..8 { words[at] >>= Int(track.first % 64) }
     mask = if track.along_shift == 0 { first_line(words, 0) } else { first_line(words, 1) }
-    in_patch = filters.append_selected_u8(squares, mask & in_matrix, edit picked, 0)
+    prove every square in 0..64 {
+      has_bit(mask & in_matrix, square)
+        == (64 * patch + square < @reach()
+          and bit_at(@bits.words, @place_on(track.line, 64 * patch + square)))
+    } by {
+      square_of_a_patch(self, track, patch, square, words[square / 8], mask)
+    }
+
+    in_patch = batch.pick_bytes(squares, mask & in_matrix, edit picked)
+    proof ones_of_a_patch(self, track.line, patch, mask & in_matrix, squares, 64)
+    spec ones = @ones_on(track.line, min(64 * patch + 64, @reach()))
     if count + in_patch > occupied.size - lanes { return none }
 
     // One batch is nearly always enough, and writing it regardless saves a branch.
     batch.store(batch.of(lane => patch * 64 + picked[lane]), edit occupied, count)
     for at in lanes..in_patch by lanes {
+      invariant every done in 0..count + min(at, in_patch) { occupied[done] == ones[done] }
+
       batch.store(batch.of(lane => patch * 64 + picked[at + lane]), edit occupied, count + at)
     }
 
+    prove every done in 0..count + in_patch { occupied[done] == ones[done] }
     count += in_patch
   }
 
@@ -332,6 +418,17 @@ const lookahead = 6
 
 // Returns the first row of eight tiles, or with a shift of 1 their first column, as a bit a square.
 inline fn first_line(tiles: [u64; 8], along_shift: Int) -> u64 {
+  proved require 0 <= along_shift <= 1
+  claim every square in 0..64 {
+    has_bit(result, square) == has_bit(tiles[square / 8], bit_in_tile(square % 8, along_shift))
+  }
+
+  prove every square in 0..64 {
+    is_in_its_byte(tiles[square / 8], bit_in_tile(square % 8, along_shift))
+  } by {
+    bit_in_a_byte(tiles[square / 8], bit_in_tile(square % 8, along_shift))
+  }
+
   var bytes = [u8(0); 64]
   for at in 0..64 { bytes[at] = u8.wrap(tiles[at / 8] >> (8 * (at % 8))) }
   masks.bitmask_x64(square => {

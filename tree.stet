@@ -10,7 +10,9 @@ part proofs/tree
 import ./branching { Height, Split }
 import ./model/bits { bit_at, ones_before }
 import ./model/lines { Step, are_crossed, are_visited, is_crossed, square_on }
-import ./model/squares as model { ancestor, are_inside, area, is_occupied, node_of, occupied_count }
+import ./model/squares as model {
+  is_ascending, ancestor, are_inside, area, is_occupied, node_of, occupied_count,
+}
 import ./quadtree { Quadtree, position_in, splits }
 import ./rank { RankedBits, is_set }
 import ./top { Side, Top }
@@ -145,13 +147,61 @@ pub simd fn Tree.has(self, row: u32, column: u32) -> Bool {
 
 // Returns where a row or a column has its ones, in ascending order.
 pub fn Tree.line(self, axis: Axis, number: u32) -> List<u32> {
+  spec asked = Line { axis, number }
+
   proved require number < @side
+  claim is_ascending(result),
+    every along: u32 { result.has(along) == @cells.has(asked.cell(along)) }
 
   line = Line { axis, number }
+  proof model.nothing_is_occupied(@cells, 0)
   if @cell_count == 0 { return [] }
-  if @cell_count >= rank.batch_limit { return @line_by_nodes(line) }
+  ones = if @cell_count >= rank.batch_limit { @line_by_nodes(line) } else { @line_by_batches(line) }
+  prove every along: u32 { ones.has(along) == @cells.has(line.cell(along)) } by {
+    lines.crossed_cell(@cells, line, along)
+  }
+
+  ones
+}
+
+inline fn Tree.line_by_batches(self, line: Line) -> List<u32> {
+  proved require line.number < @side, 0 < @cell_count < rank.batch_limit
+  claim are_crossed(result, @cells, line, 0)
+
+  proof line_is_in_the_top(self, line.number)
   var path = Walk.new(line, @top, @room)
-  for level in @levels { path.descend(level.bits, level.split, level.shift) }
+  proof top.crossing_starts_the_walk(
+    @top,
+    @cells,
+    @side,
+    line,
+    @top.reach(),
+    path.visits.nodes(),
+    path.visits.starts(),
+  )
+  for at, level in @levels {
+    invariant path.line == line,
+      are_visited(
+        path.visits.nodes(),
+        path.visits.starts(),
+        @cells,
+        line,
+        node_size(@top, @levels, at),
+      )
+
+    proof batch_takes_the_step(
+      walk.step_from(path.visits, line, level.bits.words, level.shift, 1 << level.split),
+      @cells,
+      level.split,
+    )
+    path.descend(level.bits, level.split, level.shift)
+  }
+
+  proof batch_takes_the_step(
+    walk.step_from(path.visits, line, @leaves.words, 0, 1 << @leaves.split),
+    @cells,
+    @leaves.split,
+  )
   path.finish(@leaves.words, @leaves.split)
 }
 

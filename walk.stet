@@ -44,6 +44,10 @@ pub spec fn ends_at(step: Step, visits: Visits) -> Bool {
 // Starts below the top. The room is a guess at the most nodes that the line will cross in a level.
 // Making room for every part of every node would often take longer than the walk itself.
 pub fn Walk.new(line: Line, grid: Top, room: Size) -> Walk {
+  proved require line.number >> grid.shift < grid.reach()
+  claim result.line == line,
+    grid.crosses(line, grid.reach(), result.visits.nodes(), result.visits.starts())
+
   var visits = Visits.with_room(room)
   if not grid.cross(line, edit visits) {
     visits = Visits.with_room(grid.squares_across())

@@ -59,16 +59,44 @@ pub fn Wiring.new(neuron_count: NeuronCount, connections: [Connection]) -> Wirin
 // Returns the neurons that this one feeds, in ascending order and once each.
 pub fn Wiring.outputs(self, neuron: Neuron) -> List<Neuron> fails UnknownNeuron {
   claim fails == (neuron >= @neuron_count)
+  claim if succeeds {
+    every target: Neuron {
+      result.has(target) == @connections.has(Connection { source: neuron, target })
+    }
+  }
+
+  claim if succeeds {
+    every at in 1..result.size { result[at - 1] < result[at] }
+  }
+
+  claim if succeeds {
+    every target in result { target < @neuron_count }
+  }
 
   check_neuron(neuron, @neuron_count)
+  proof cells_are_the_connections(@connections)
   @matrix.line(:row, neuron)
 }
 
 // Returns the neurons that feed this one, in ascending order and once each.
 pub fn Wiring.inputs(self, neuron: Neuron) -> List<Neuron> fails UnknownNeuron {
   claim fails == (neuron >= @neuron_count)
+  claim if succeeds {
+    every source: Neuron {
+      result.has(source) == @connections.has(Connection { source, target: neuron })
+    }
+  }
+
+  claim if succeeds {
+    every at in 1..result.size { result[at - 1] < result[at] }
+  }
+
+  claim if succeeds {
+    every source in result { source < @neuron_count }
+  }
 
   check_neuron(neuron, @neuron_count)
+  proof cells_are_the_connections(@connections)
   @matrix.line(:column, neuron)
 }
 

@@ -119,3 +119,8 @@ pub proof fn ones_are_counted(words: [u64], position: Int) {
     no_ones_between(words, 64 * words.size, position)
   }
 }
+
+pub proof fn bit_of_shifted(word: u64, shift: Int, place: Int) {
+  require 0 <= shift < 64, 0 <= place < 64
+  claim has_bit(word >> shift, place) == has_bit(word, shift + place) by { cases shift }
+}

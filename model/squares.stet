@@ -313,3 +313,28 @@ pub proof fn a_repeat_counts_once(cells: [u64], cell: u64) {
   node_is_counted(cells, 0, 1 << 64)
   node_is_counted(cells + [cell], 0, 1 << 64)
 }
+
+proof fn fewer_parents_before(cells: [u64], size: Int, square: Int) {
+  require size >= 0, square >= 0
+  claim node_of(cells, size + 1, square) <= node_of(cells, size, 4 * square)
+  decreases square
+
+  if square > 0 {
+    fewer_parents_before(cells, size, square - 1)
+    occupied_by_parts(cells, size, square - 1)
+    unfold node_of(cells, size, 4 * square) 4
+  }
+}
+
+pub proof fn fewer_squares_than_cells(cells: [u64], size: Int) {
+  require size >= 0
+  claim occupied_count(cells, size) <= occupied_count(cells, 0)
+  decreases size
+
+  if size > 0 {
+    fewer_squares_than_cells(cells, size - 1)
+    fewer_parents_before(cells, size - 1, 1 << 64)
+    node_is_counted(cells, size, 1 << 64)
+    node_is_counted(cells, size - 1, 1 << 66)
+  }
+}

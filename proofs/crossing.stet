@@ -121,3 +121,187 @@ pub proof fn crossing_starts_the_walk(
     prove ones.has(along)
   }
 }
+
+// The position of the square that's this far along the track.
+spec fn Track.at(self, along: Int) -> Int {
+  @first + along / 64 * @stride + (z_order.spread_6(u32.wrap(along)) << @along_shift)
+}
+
+// Whether the bits that count along the line are clear, so that | adds to them.
+spec fn Track.is_aligned(self) -> Bool {
+  @stride % patch_bits == 0 and u32(@first % patch_bits) & (u32(0x555) << @along_shift) == 0
+}
+
+spec fn Track.runs_over(self, grid: Top) -> Bool {
+  own = @line.number >> grid.shift
+  own < grid.reach() and @is_aligned() and match @line.axis {
+    :row => @along_shift == 0
+      and @stride == patch_bits
+      and @first == own / 64 * grid.patches_across * patch_bits + 2 * z_order.spread_6(own)
+    :column => @along_shift == 1
+      and @stride == grid.patches_across * patch_bits
+      and @first == own / 64 * patch_bits + z_order.spread_6(own)
+  }
+}
+
+// The word for one of the tiles that the track crosses in its first patch.
+spec fn Track.tile(self, tiles_across: Int, at: Int) -> Int {
+  if 0 <= at < min(tiles_across, 8) {
+    (@first / 64) | u32(z_order.spread_3(u32(at)) << @along_shift)
+  } else {
+    0
+  }
+}
+
+spec fn bit_in_tile(square: Int, along_shift: Int) -> Int {
+  claim 0 <= result < 64
+
+  z_order.spread_3(u32.wrap(square)) * if along_shift == 0 { 1 } else { 2 }
+}
+
+spec fn is_in_its_byte(word: u64, bit: Int) -> Bool {
+  0 <= bit < 64
+    and (u8.wrap(word >> (8 * (bit / 8))) & (u8(1) << (bit % 8)) != 0) == has_bit(word, bit)
+}
+
+proof fn bit_in_a_byte(word: u64, bit: Int) {
+  require 0 <= bit < 64
+  claim is_in_its_byte(word, bit) by { cases bit }
+}
+
+proof fn or_adds(start: u32, along: u32, along_shift: Int) {
+  require 0 <= along_shift <= 1, (start % 4096) & (u32(0x555) << along_shift) == 0
+  claim start | u32(z_order.spread_6(along) << along_shift)
+      == start + (z_order.spread_6(along) << along_shift) by {
+    cases along_shift, along % 64
+  }
+}
+
+proof fn position_by_or(track: Track, along: u32) {
+  require track.is_aligned(), along < 64 * max_patches_across
+  claim u32(track.first + along / 64 * track.stride)
+      | u32(z_order.spread_6(along) << track.along_shift)
+    == track.at(along)
+
+  prove along / 64 * track.stride == along / 64 * (track.stride / 4096) * 4096
+  prove (track.first + along / 64 * track.stride) % 4096 == track.first % 4096
+
+  or_adds(u32(track.first + along / 64 * track.stride), along, track.along_shift)
+}
+
+proof fn cell_in_a_patch(row: u32, column: u32) {
+  claim z_order.cell(row % 64, column % 64) == 2 * z_order.spread_6(row) + z_order.spread_6(column)
+
+  z_order.part_of_square(row % 64, column % 64, 3)
+  z_order.small_cell(row % 8, column % 8)
+  z_order.small_cell(row % 64 / 8, column % 64 / 8)
+}
+
+proof fn square_on_the_track(grid: Top, track: Track, along: u32) {
+  require track.runs_over(grid), along < grid.reach()
+  claim track.at(along) == grid.place_on(track.line, along), is_place(grid.bits, track.at(along))
+  claim along << grid.shift < 1 << 32, along < 64 * max_patches_across
+
+  (row, column) =
+    Line { axis: track.line.axis, number: track.line.number >> grid.shift }.crossing(along)
+  cell_in_a_patch(row, column)
+  unfold place_of(grid.patches_across, row, column)
+  unfold has_places(grid.bits, grid.patches_across, grid.reach())
+  prove is_place(grid.bits, place_of(grid.patches_across, row, column))
+  cases track.line.axis
+}
+
+proof fn tile_by_or(first: u32, square: u32, along_shift: Int) {
+  require 0 <= along_shift <= 1, square < 64, (first % 4096) & (u32(0x555) << along_shift) == 0
+  claim first + (z_order.spread_6(square) << along_shift)
+      == 64 * ((first / 64) | u32(z_order.spread_3(square / 8) << along_shift))
+        + first % 64
+        + bit_in_tile(square % 8, along_shift) by {
+    cases along_shift, square
+  }
+
+  claim first % 64 + bit_in_tile(square % 8, along_shift) < 64 by { cases along_shift, square % 8 }
+}
+
+proof fn square_in_its_tile(grid: Top, track: Track, patch: u32, square: Int) {
+  tile = track.tile(grid.tiles_across_patch, square / 8) + patch * (track.stride / 64)
+  bit = track.first % 64 + bit_in_tile(square % 8, track.along_shift)
+
+  require track.runs_over(grid),
+    patch < grid.patches_across,
+    0 <= square < 8 * grid.tiles_across_patch
+
+  claim 64 * patch + square < grid.reach(), 0 <= tile < grid.bits.words.size, bit < 64
+  claim grid.place_on(track.line, 64 * patch + square) == 64 * tile + bit
+
+  prove 64 * patch + square < grid.reach() by { cases grid.tiles_across_patch == 8 }
+  square_on_the_track(grid, track, u32(64 * patch + square))
+  tile_by_or(track.first, u32(square), track.along_shift)
+  prove z_order.spread_6(u32(64 * patch + square)) == z_order.spread_6(u32(square))
+  prove (64 * patch + square) / 64 == patch, track.stride == 64 * (track.stride / 64)
+}
+
+proof fn tile_is_stored(grid: Top, track: Track, patch: u32, at: Int) {
+  require track.runs_over(grid), patch < grid.patches_across, 0 <= at < 8
+  claim track.tile(grid.tiles_across_patch, at) + patch * (track.stride / 64) < grid.bits.words.size
+
+  square_in_its_tile(grid, track, patch, if at < grid.tiles_across_patch { 8 * at } else { 0 })
+}
+
+proof fn square_of_a_patch(grid: Top, track: Track, patch: u32, square: Int, word: u64, mask: u64) {
+  tile = track.tile(grid.tiles_across_patch, square / 8) + patch * (track.stride / 64)
+  in_matrix = u64.max_value() >> (64 - 8 * grid.tiles_across_patch)
+
+  require track.runs_over(grid), patch < grid.patches_across, 0 <= square < 64
+  require word == bits.word_at(grid.bits.words, tile) >> Int(track.first % 64)
+  require has_bit(mask, square) == has_bit(word, bit_in_tile(square % 8, track.along_shift))
+
+  claim has_bit(mask & in_matrix, square)
+    == (64 * patch + square < grid.reach()
+      and bit_at(grid.bits.words, grid.place_on(track.line, 64 * patch + square)))
+
+  prove has_bit(mask & in_matrix, square)
+      == (has_bit(mask, square) and square < 8 * grid.tiles_across_patch) by {
+    cases grid.tiles_across_patch
+  }
+
+  if square < 8 * grid.tiles_across_patch {
+    square_in_its_tile(grid, track, patch, square)
+    bits.bit_of_shifted(
+      grid.bits.words[tile],
+      track.first % 64,
+      bit_in_tile(square % 8, track.along_shift),
+    )
+  }
+}
+
+proof fn ones_of_a_patch(
+  grid: Top,
+  line: Line,
+  patch: u32,
+  mask: u64,
+  squares: [u8; 64],
+  count: Int,
+) {
+  earlier = grid.ones_on(line, min(64 * patch, grid.reach()))
+  ones = grid.ones_on(line, min(64 * patch + count, grid.reach()))
+
+  require 0 <= count <= 64, every square in 0..64 { squares[square] == square }
+  require every square in 0..64 {
+    has_bit(mask, square)
+      == (64 * patch + square < grid.reach()
+        and bit_at(grid.bits.words, grid.place_on(line, 64 * patch + square)))
+  }
+
+  claim ones.size == earlier.size + ones_below(mask, count), ones[..earlier.size] == earlier
+  claim every at, square in batch.picked(squares, mask, count) {
+    ones[earlier.size + at] == 64 * patch + square
+  }
+
+  decreases count
+
+  if count > 0 {
+    ones_of_a_patch(grid, line, patch, mask, squares, count - 1)
+    cases 64 * patch + count <= grid.reach(), has_bit(mask, count - 1)
+  }
+}

@@ -149,3 +149,30 @@ proof fn part_of_a_node(step: Step, split: Split, at: Int, along: Int) {
   unfold square_on(step.line, step.size, step.start(part))
   cases split
 }
+
+proof fn batch_takes_the_step(step: Step, cells: [u64], split: Split) {
+  require step.k == 1 << split,
+    step.size >= 0,
+    step.size + split < 32,
+    splits(step.words, cells, step.size, split)
+  require are_visited(step.nodes, step.starts, cells, step.line, step.size + split),
+    0 < occupied_count(cells, 0) < rank.batch_limit
+  claim walk.can_batch(step)
+  claim are_visited(
+    step.ranks_found(step.part_count()),
+    step.starts_found(step.part_count()),
+    cells,
+    step.line,
+    step.size,
+  )
+
+  prove lines.split_of(step.k) == split, step.k == 2 or step.k == 4 or step.k == 8 by {
+    cases split
+  }
+
+  lines.step_is_valid(step, cells)
+  lines.step_finds_the_parts(step, cells)
+  model.fewer_squares_than_cells(cells, step.size)
+  model.nothing_is_occupied(cells, 0)
+  model.nothing_is_occupied(cells, step.size)
+}

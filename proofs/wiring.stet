@@ -39,3 +39,14 @@ proof fn cells_count_the_connections(connections: [Connection], count: Int) {
       == cells_of(earlier) + [z_order.cell(last.source, last.target)]
   }
 }
+
+proof fn cells_are_the_connections(connections: [Connection]) {
+  claim every source: Neuron {
+    every target: Neuron {
+      cells_of(connections).has(z_order.cell(source, target))
+        == connections.has(Connection { source, target })
+    }
+  } by {
+    cell_is_the_connection(connections, source, target)
+  }
+}
