@@ -96,23 +96,33 @@ cells. That only matters if most of the list falls in a few regions.
   vector (walk.stet).
 
 ## What's proved, and what's tested
-Proved, for calls that return:
+Proved of the code that runs, vector code included, for every brain and every call that returns:
+- A neuron's outputs and its inputs are exactly those that a plain search of your list finds. They
+  come in ascending order and once each, and every one is a neuron that the brain has.
+- A check is true exactly when your list has that connection, in that direction.
+- `connection_count()` is the number of distinct connections in your list. So neither repeats nor
+  the list's order change any of these answers.
 - A build or a question is refused exactly when it names a neuron that the brain doesn't have, so
   the padding can't be connected to or asked about.
-- The padded matrix has a row and a column for every neuron, and no two pairs of neurons share a
-  cell.
-- The chosen branching factors fit within the matrix, and leave room for the first level.
+
+Those claims are in wiring.stet. They rest on these, which are proved too:
+- Every neuron has a row and a column of its own, every connection lies inside the matrix, and the
+  top and the levels divide that exactly, down to single cells.
+- Each level marks just the occupied squares, whichever way it was built, and the counting index
+  gives the number of each one's node.
+
+model/ defines the terms that those use, and proofs/ has the lemmas. The proofs rely on the claims
+of Stet's own libraries, and on parallel work giving a plain loop's result. Indexes and arithmetic
+that aren't proved safe are checked at run time.
 
 Only tested:
-- Inputs, outputs and checks agree with a plain search of the list, so repeats count once and no
-  answer holds a neuron or a link from the padding. The tests try every brain of three neurons,
-  generated brains of up to 2^32, and every mix of branching factors over three levels.
-  test/full_size.sh compares every neuron of three brains of 100,000 with adjacency lists, and
-  samples of three unusual ones with a plain search, both with AVX-512 and without.
-- A build by regions gives the same tree as a plain sort, and a refusal names the first unknown
-  neuron.
-- The counting index, the layout of the first level, the size of the chosen mix, the generator's
-  shape, the bits per connection and the time that a build takes.
+- The bits per connection, the size of the chosen mix of branching factors, and the time that a
+  build takes (test/full_size.sh).
+- A build's peak memory, and so that the full matrix is never formed (test/memory.sh).
+- Which neuron a refusal names.
+- The generator, apart from the length of its list.
 
-A brain with 2^31 connections or more is listed a node at a time. That code is only tested on small
-trees. Indexes and arithmetic that aren't proved safe are checked at run time.
+The answers are also compared with a plain search on real vector instructions, with AVX-512 and
+without. test/full_size.sh does that for large brains, and test/limits.sh for those that are empty,
+tiny, lopsided, refused, or at a limit of the top or the regions. A brain with 2^31 connections or
+more is listed a node at a time. That code is proved, but has only been run on small trees.
