@@ -70,11 +70,19 @@ fn Cost.at(self, price: F64) -> F64 { @bits + price * @cycles }
 // Item n of `first_splits` starts the best way to split a square whose side is 2^n down to cells.
 data Choice { top_size: Size, first_splits: [Split; 33], cost: Cost }
 
+// Whether no split goes past single cells.
+spec fn stop_at_cells(first_splits: [Split; 33]) -> Bool {
+  every size in 1..33 { first_splits[size] <= size }
+}
+
 fn Choice.plan(self) -> Plan {
+  proved require @top_size <= 32, stop_at_cells(@first_splits)
   claim result.sum() == @top_size
 
   var splits = List<Split>(), size: Size = @top_size
   while size > 0 {
+    invariant size <= 32, splits.sum() + size == @top_size
+
     splits.insert(0, @first_splits[size])
     size -= @first_splits[size]
   }
@@ -85,15 +93,18 @@ fn Choice.plan(self) -> Plan {
 // Finds the plan that costs least, if a cycle is worth `price` bits.
 fn cheapest(side: Side, square_counts: [Size], price: F64) -> Choice {
   require min_height < square_counts.size <= 33
-  claim allows_top(side, square_counts, result.top_size)
+  claim allows_top(side, square_counts, result.top_size), stop_at_cells(result.first_splits)
 
   var below = [Cost {}; 33]
   var best = Choice { top_size: 0, first_splits: [Split(1); 33], cost: Cost {} }
   for size in 1..square_counts.size - top.tile_split {
     invariant best.top_size == 0 and size < square_counts.size - top.tile_split
       or allows_top(side, square_counts, best.top_size)
+    invariant stop_at_cells(best.first_splits)
 
     for split in 1..=min(size, max_split) {
+      invariant stop_at_cells(best.first_splits)
+
       cost = below[size - split].plus(level_cost(side, size, split, square_counts[size]))
       if split == 1 or cost.at(price) <= below[size].at(price) {
         below[size] = cost
@@ -120,6 +131,8 @@ const cycles_for_node: [F64; max_split] = [4.0, 5.5, 9.0]
 
 // The cost of a level whose nodes have a side of 2^size.
 fn level_cost(side: Side, size: Int, split: Split, node_count: Int) -> Cost {
+  proved require 0 <= size <= 32
+
   // The counting index adds an eighth to each level but the last.
   bits = F64(node_count) * F64(1 << (2 * split)) * if size == split { 1.0 } else { 1.125 }
   crossed = F64(node_count) / F64(side.ceil_div(1 << size))

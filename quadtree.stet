@@ -13,6 +13,9 @@ import ./model/squares as model {
 // A level has four bits for each node, in Z order. The last word is padded with zeros.
 pub data Level { words: List<u64>, node_count: Size }
 
+// A word has sixteen nodes, and no list has more than 2^48 items.
+pub const most_nodes = 16 << 48
+
 pub spec fn Level.is_whole(self) -> Bool {
   @words.size == @node_count.ceil_div(16)
     and every position in 4 * @node_count..64 * @words.size { not bit_at(@words, position) }
@@ -185,26 +188,21 @@ pub spec fn position_in(cells: [u64], size: Int, count: Int, square: Int) -> Int
 // highest, and have 4^count bits each.
 pub fn Quadtree.merge_top(edit self, count: Size) -> List<u64> {
   require 1 <= count <= @levels.size
+  proved require @holds_its_cells()
   claim @levels.size == old @levels.size - count,
     @cell_count == old @cell_count,
     @cells == old @cells
-  claim if (old self).holds_its_cells() {
-    @holds_its_cells() and splits(result, @cells, @levels.size, count)
-  }
+  claim @holds_its_cells(), splits(result, @cells, @levels.size, count)
 
   var merged = @levels.remove(@levels.size - 1)
-  proof if (old self).holds_its_cells() { a_level_splits_once(merged, @cells, @levels.size) }
+  proof a_level_splits_once(merged, @cells, @levels.size)
   for done in 1..count {
     invariant @levels.size == old @levels.size - done
-    invariant if (old self).holds_its_cells() {
-      @holds_its_cells() and merged.is_merged(@cells, @levels.size, done)
-    }
+    invariant @holds_its_cells(), merged.is_merged(@cells, @levels.size, done)
 
     spec (coarse, below) = (merged, @levels[@levels.size - 1])
     merged = refined(merged, @levels.remove(@levels.size - 1))
-    proof if (old self).holds_its_cells() {
-      refining_splits_again(coarse, below, merged, @cells, @levels.size, done)
-    }
+    proof refining_splits_again(coarse, below, merged, @cells, @levels.size, done)
   }
 
   merged.words.shrink_to_fit()
@@ -213,6 +211,7 @@ pub fn Quadtree.merge_top(edit self, count: Size) -> List<u64> {
 
 // Replaces each bit of `coarse` with four: zeros for a 0, and the next node of `below` for a 1.
 simd fn refined(coarse: Level, below: Level) -> Level {
+  proved require coarse.words.size == coarse.node_count.ceil_div(16)
   claim result.node_count == 4 * coarse.node_count,
     result.words.size == result.node_count.ceil_div(16)
   claim refines(result.words, coarse.words, below.words, 64 * result.words.size)

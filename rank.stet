@@ -242,4 +242,4 @@ pub inline fn RankedBits.prefetch(self, at: Size) {
 }
 
 // The memory that the bits and their index take.
-pub fn RankedBits.size_in_bytes(self) -> Int { 8 * (@words.size + @spans.size) + 4 * @index.size }
+pub fn RankedBits.size_in_bytes(self) -> Size { 8 * (@words.size + @spans.size) + 4 * @index.size }

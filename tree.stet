@@ -39,7 +39,7 @@ pub type Tree {
   claim are_inside(@cells, @side), @side <= @top.reach() << @top.shift
   // The levels divide the top's squares exactly, down to single cells.
   claim every at, level in @levels { level.shift + level.split == node_size(@top, @levels, at) }
-  claim @leaves.split == node_size(@top, @levels, @levels.size)
+  claim @leaves.split == node_size(@top, @levels, @levels.size), @levels.size <= 32
   // Each of them marks just the occupied squares.
   claim @top.holds(@cells), splits(@leaves.words, @cells, 0, @leaves.split)
   claim every level in @levels { level.holds(@cells) }
@@ -91,6 +91,7 @@ fn pack(side: Side, take plain: Quadtree, plan: [Split]) -> Tree {
   for left, split in reverse plan[1..] {
     invariant plain.holds_its_cells(), plain.cells == old plain.cells, plain.levels.size == shift
     invariant shift == plan[..left + 1].sum(), shift == node_size(grid, levels, levels.size)
+    invariant levels.size + shift <= 32
     invariant every at, level in levels {
       level.shift + level.split == node_size(grid, levels, at) and level.holds(plain.cells)
     }
@@ -105,8 +106,14 @@ fn pack(side: Side, take plain: Quadtree, plan: [Split]) -> Tree {
 
 // How many nodes an average line crosses in its busiest level, with a margin that few lines exceed.
 fn usual_room(side: Side, square_counts: [Size], plan: [Split]) -> Size {
+  proved require plan.sum() < square_counts.size <= 33
+  proved require every size in 1..square_counts.size { square_counts[size] <= quadtree.most_nodes }
+
   var size = 0, crossed = 0
-  for split in plan {
+  for at, split in plan {
+    invariant size == plan[..at].sum(), size >= 0, 0 <= crossed <= quadtree.most_nodes
+
+    prove plan[..at + 1].sum() <= plan.sum()
     size += split
     crossed = max(crossed, square_counts[size] / side.ceil_div(1 << size))
   }
@@ -306,6 +313,7 @@ fn ones_on(line: Line, words: [u64], split: Split, shift: Shift, nodes: [Visit])
 
 // The memory that the levels and their indexes take.
 pub fn Tree.size_in_bytes(self) -> Int {
+  prove 0 <= @levels.sum(level => level.bits.size_in_bytes()) <= @levels.size * (1 << 56)
   @top.bits.size_in_bytes()
     + @levels.sum(level => level.bits.size_in_bytes())
     + 8 * @leaves.words.size
