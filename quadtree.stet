@@ -110,10 +110,11 @@ fn next_level(edit squares: List<u64>) -> Level {
 // Returns one level of several trees, end to end.
 pub simd fn joined(trees: [Quadtree], level: Size) -> Level {
   proved require every tree in trees { level < tree.levels.size and tree.levels[level].is_whole() }
+  proved require nodes_before(trees, level, trees.size) <= most_nodes
   claim result.joins(trees, level)
 
-  total = trees.sum(tree => tree.levels[level].node_count)
   proof nodes_add_up(trees, level, trees.size)
+  total = trees.sum(tree => tree.levels[level].node_count)
   var words = List.filled(total.ceil_div(16) + 1, u64(0)), node_count = 0
   for done, tree in trees {
     invariant node_count == nodes_before(trees, level, done), words.size == total.ceil_div(16) + 1

@@ -49,7 +49,7 @@ fn by_regions(
   stretch: Size,
 ) -> Quadtree fails UnknownNeuron {
   require stretch > 0
-  proved require neuron_count <= 1 << height
+  proved require stretch < 1 << 32, neuron_count <= 1 << height
   claim fails == connections.any(each => each.source >= neuron_count or each.target >= neuron_count)
   claim if succeeds {
     result.levels.size == height
@@ -66,6 +66,7 @@ fn by_regions(
     sorted =
       sort_stretches(connections, stretch, neuron_count, region_height, cell => u32.wrap(cell))
     parallel.filled_by(max_regions, region => {
+      proof region_is_in_every_stretch(sorted, cells, region_height, cell => u32.wrap(cell), region)
       own = sorted.collect(region)
       proof {
         region_is_collected(
@@ -84,6 +85,7 @@ fn by_regions(
   } else {
     sorted = sort_stretches(connections, stretch, neuron_count, region_height, cell => cell)
     parallel.filled_by(max_regions, region => {
+      proof region_is_in_every_stretch(sorted, cells, region_height, cell => cell, region)
       own = sorted.collect(region)
       proof region_is_collected(
         sorted,
@@ -108,6 +110,7 @@ fn by_regions(
     if tree.cell_count > 0 { occupied.push(u64(region)) }
   }
 
+  proof regions_have_few_nodes(trees, cells, region_height)
   var levels = parallel.filled_by(region_height, level => quadtree.joined(trees, level))
   prove every size, level in levels { level.marks(cells, size) } by {
     joined_regions_mark_the_squares(level, trees, cells, region_height, size)
@@ -137,6 +140,7 @@ fn sort_stretches<Cell: Plain>(
   narrow: pure fn(u64) -> Cell,
 ) -> Sorted<Cell> fails UnknownNeuron {
   require stretch > 0
+  proved require stretch < 1 << 32
   proved require 1 <= region_height < 32, neuron_count <= 1 << (region_height + max_grid_height)
   claim fails == connections.any(each => each.source >= neuron_count or each.target >= neuron_count)
   claim if succeeds {
@@ -192,7 +196,8 @@ simd fn sort_by_region<Cell: Plain>(
   edit cells: [Cell],
 ) -> Starts {
   require 1 <= region_height < 32
-  proved require cells.size == stretch.size, are_in_regions(cells_of(stretch), region_height)
+  proved require cells.size == stretch.size < 1 << 32,
+    are_in_regions(cells_of(stretch), region_height)
   claim is_by_region(cells, result, cells_of(stretch), region_height, narrow)
 
   spec given = cells_of(stretch)
@@ -254,11 +259,12 @@ simd fn sort_by_region<Cell: Plain>(
 }
 
 fn Sorted.collect<Cell: Plain>(self, region: Size) -> List<Cell> {
+  proved require @has_region(region)
   claim identical(result, @collected(region, @starts.size))
 
+  proof collected_size(self, region, @starts.size)
   size = @starts.sum(starts => Int(starts[region + 1] - starts[region]))
   var cells = List<Cell>()
-  proof collected_size(self, region, @starts.size)
   if size == 0 { return cells }
   cells.reserve_exact(size + short_cells.spare_cells)
   for at, starts in @starts {

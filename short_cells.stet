@@ -18,6 +18,7 @@ pub type Height = Int where 1 <= it <= 16
 pub const spare_cells = lanes + 3
 
 pub fn quadtree_of(height: Height, take cells: List<u32>) -> Quadtree {
+  proved require every cell in cells { cell < area(height) }
   claim result.levels.size == height, result.cells == old cells, result.holds_its_cells()
 
   // Where cells are crowded, it's quicker to mark them in a bitmap than to sort them. The bitmap
@@ -198,9 +199,14 @@ simd fn packed(edit nodes: [u32], node_count: Size) -> Level {
 }
 
 // A bitmap is read four words at a time, which make one word of the next.
-fn bitmap_words(height: Height) -> Size { 1 << max(2 * height - 6, 2) }
+fn bitmap_words(height: Height) -> Size {
+  claim area(height) <= 64 * result by { model.area_is_power(height) }
+
+  1 << max(2 * height - 6, 2)
+}
 
 simd fn by_marking(height: Height, cells: [u32]) -> Quadtree {
+  proved require every cell in cells { cell < area(height) }
   claim result.levels.size == height, result.cells == cells, result.holds_its_cells()
 
   var bitmap = List.filled(bitmap_words(height), u64(0))
@@ -224,9 +230,11 @@ simd fn by_marking(height: Height, cells: [u32]) -> Quadtree {
     invariant bitmap.size == area(max(height - 3 - size, 1)),
       is_bitmap(bitmap, cells, size),
       levels.size == size
+    invariant bitmap.size <= bitmap_words(height)
     invariant every below, level in levels { level.marks(cells, below) }
 
     spec before = bitmap
+    proof few_nodes_are_used(bitmap, cells, size)
     node_count = squeeze(edit bitmap, edit words)
     levels.push(Level { words: copy words[..node_count.ceil_div(16)], node_count })
     proof squeezing_marks_the_squares(
@@ -251,7 +259,7 @@ simd fn by_marking(height: Height, cells: [u32]) -> Quadtree {
 // Writes the bitmap's nodes that aren't empty to `words`, and returns how many there are. Replaces
 // it with a bitmap of those nodes' squares.
 inline fn squeeze(edit bitmap: List<u64>, edit words: [u64]) -> Size {
-  proved require bitmap.size % 4 == 0
+  proved require bitmap.size % 4 == 0, used_before(bitmap, 16 * bitmap.size) / 16 < words.size
   claim bitmap.size == max(old bitmap.size / 4, 4), is_bitmap_of_nodes(bitmap, old bitmap)
   claim result == used_before(old bitmap, 16 * old bitmap.size), result / 16 < words.size
   claim has_used_nodes(words[..result / 16 + 1], old bitmap, 16 * old bitmap.size)
@@ -261,7 +269,7 @@ inline fn squeeze(edit bitmap: List<u64>, edit words: [u64]) -> Size {
     invariant bitmap.size == old bitmap.size,
       every later in at..bitmap.size { bitmap[later] == (old bitmap)[later] }
     invariant every done in 0..at { has_used_bits(bitmap[done], old bitmap, 64 * done, 64) }
-    invariant node_count == used_before(old bitmap, 64 * at), node_count / 16 <= words.size
+    invariant node_count == used_before(old bitmap, 64 * at), node_count / 16 < words.size
     invariant has_used_nodes(words[..node_count / 16] + [unfinished], old bitmap, 64 * at)
 
     four = bitmap[4 * at..][..4]
@@ -270,7 +278,7 @@ inline fn squeeze(edit bitmap: List<u64>, edit words: [u64]) -> Size {
       for part in 0..4 {
         invariant has_used_bits(parents, old bitmap, 64 * at, 16 * part)
         invariant node_count == used_before(old bitmap, 64 * at + 16 * part),
-          node_count / 16 <= words.size
+          node_count / 16 < words.size
         invariant has_used_nodes(
           words[..node_count / 16] + [unfinished],
           old bitmap,
@@ -298,6 +306,7 @@ inline fn squeeze(edit bitmap: List<u64>, edit words: [u64]) -> Size {
         has_room = u64.wrap((used + occupied.count_ones()) / 16 - 1)
         unfinished = (unfinished & has_room) | quadtree.spill(nodes, 4 * used)
         node_count += occupied.count_ones()
+        proof used_nodes_only_grow(old bitmap, 64 * at + 16 * part + 16, 16 * bitmap.size)
         proof nodes_are_added(
           written,
           first,

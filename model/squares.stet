@@ -338,3 +338,19 @@ pub proof fn fewer_squares_than_cells(cells: [u64], size: Int) {
     node_is_counted(cells, size - 1, 1 << 66)
   }
 }
+
+pub proof fn no_more_squares_than_items(cells: [u64], size: Int) {
+  require size >= 0
+  claim occupied_count(cells, size) <= cells.size
+  decreases cells.size
+
+  fewer_squares_than_cells(cells, size)
+  if cells.last() is some(last) {
+    earlier = cells[..cells.size - 1]
+    no_more_squares_than_items(earlier, 0)
+    a_repeat_counts_once(earlier, last)
+    prove cells == earlier + [last]
+  } else {
+    nothing_is_occupied(cells, 0)
+  }
+}

@@ -69,6 +69,13 @@ proof fn used_nodes_are_in_order(bitmap: [u64], node: Int, later: Int) {
   if node + 1 < later { used_nodes_are_in_order(bitmap, node, later - 1) }
 }
 
+proof fn used_nodes_only_grow(bitmap: [u64], node: Int, later: Int) {
+  require 0 <= node <= later
+  claim used_before(bitmap, node) <= used_before(bitmap, later)
+
+  if node < later { used_nodes_are_in_order(bitmap, node, later) }
+}
+
 proof fn used_in_word(bitmap: [u64], first: Int, used: u64, count: Int) {
   require first >= 0,
     count >= 0,
@@ -306,6 +313,15 @@ proof fn used_nodes_are_occupied(bitmap: [u64], cells: [u64], size: Int, node: I
   if node > 0 { used_nodes_are_occupied(bitmap, cells, size, node - 1) }
   model.occupied_by_parts(cells, size, node)
   unfold is_used(bitmap, node)
+}
+
+proof fn few_nodes_are_used(bitmap: [u64], cells: [u64], size: Int) {
+  require size >= 0, bitmap.size <= 1 << 56, is_bitmap(bitmap, cells, size)
+  claim used_before(bitmap, 16 * bitmap.size) <= cells.size
+
+  used_nodes_are_occupied(bitmap, cells, size, 16 * bitmap.size)
+  model.node_is_counted(cells, size + 1, 16 * bitmap.size)
+  model.no_more_squares_than_items(cells, size + 1)
 }
 
 proof fn squeezing_marks_the_squares(

@@ -142,10 +142,22 @@ proof fn cells_of_earlier_regions(trees: [Quadtree], cells: [u64], height: Int, 
 
 proof fn regions_count_the_cells(trees: [Quadtree], cells: [u64], height: Int) {
   require are_regions(trees, cells, height)
-  claim trees.sum(tree => tree.cell_count) == occupied_count(cells, 0)
+  claim trees.sum(tree => tree.cell_count) == occupied_count(cells, 0) <= cells.size
 
   cells_of_earlier_regions(trees, cells, height, max_regions)
   regions_have_every_square(cells, height, 0)
+  model.no_more_squares_than_items(cells, 0)
+}
+
+proof fn regions_have_few_nodes(trees: [Quadtree], cells: [u64], height: Int) {
+  require are_regions(trees, cells, height)
+  claim every size in 0..height {
+    quadtree.nodes_before(trees, size, trees.size) <= cells.size
+  } by {
+    nodes_of_earlier_regions(trees, cells, height, size, max_regions)
+    regions_have_every_square(cells, height, size + 1)
+    model.no_more_squares_than_items(cells, size + 1)
+  }
 }
 
 proof fn joined_bit(

@@ -223,17 +223,53 @@ spec fn Sorted.collected<Cell: Plain>(self, region: Int, count: Int) -> [Cell] {
   @collected(region, count - 1) + if from <= to <= @cells.size { @cells[from..to] } else { [] }
 }
 
-proof fn collected_size<Cell: Plain>(sorted: Sorted<Cell>, region: Int, count: Int) {
-  require 0 <= count <= sorted.starts.size
-  claim if 0 <= region < max_regions
-      and (every starts in sorted.starts { starts[region] <= starts[region + 1] }) {
-    sorted.collected(region, count).size
-      <= sorted.starts[..count].sum(starts => starts[region + 1] - starts[region])
-  }
+// Whether each stretch's part of this region lies inside that stretch.
+spec fn Sorted.has_region<Cell: Plain>(self, region: Int) -> Bool {
+  0 <= region < max_regions and every at in 0..@starts.size { @has_part(region, at) }
+}
 
+spec fn Sorted.has_part<Cell: Plain>(self, region: Int, at: Int) -> Bool {
+  require 0 <= region < max_regions, 0 <= at < @starts.size
+
+  (from, to) = (@starts[at][region], @starts[at][region + 1])
+  from <= to <= @stretch and at * @stretch + to <= @cells.size
+}
+
+proof fn region_is_in_every_stretch<Cell: Plain>(
+  sorted: Sorted<Cell>,
+  cells: [u64],
+  height: Int,
+  narrow: fn(u64) -> Cell,
+  region: Int,
+) {
+  require sorted.has_stretches(cells, height, narrow), 0 <= region < max_regions
+  claim sorted.has_region(region)
+
+  prove every at in 0..sorted.starts.size { sorted.has_part(region, at) } by {
+    part = stretch_of(cells, at, sorted.stretch)
+    prove at * sorted.stretch < cells.size
+    unfold is_by_region(
+      stretch_of(sorted.cells, at, sorted.stretch),
+      sorted.starts[at],
+      part,
+      height,
+      narrow,
+    )
+    region_follows_region(part, height, region, part.size)
+  }
+}
+
+proof fn collected_size<Cell: Plain>(sorted: Sorted<Cell>, region: Int, count: Int) {
+  require sorted.has_region(region), 0 <= count <= sorted.starts.size
+  claim sorted.collected(region, count).size
+    == sorted.starts[..count].sum(starts => starts[region + 1] - starts[region])
+  claim sorted.collected(region, count).size <= min(count * sorted.stretch, sorted.cells.size)
   decreases count
 
-  if count > 0 { collected_size(sorted, region, count - 1) }
+  if count > 0 {
+    collected_size(sorted, region, count - 1)
+    prove sorted.has_part(region, count - 1)
+  }
 }
 
 proof fn cells_in_two_parts(
@@ -309,7 +345,7 @@ proof fn short_cells_are_whole(short: [u32], cells: [u64], height: Int, region: 
     short.size == wanted.size,
     every at, cell in wanted { short[at] == u32.wrap(cell) }
 
-  claim short == wanted
+  claim short == wanted, every cell in short { cell < area(height) }
 
   cells_are_within_their_region(cells, height, region, cells.size)
   model.area_is_power(height)
