@@ -120,6 +120,7 @@ pub simd fn RankedBits.new(take words: List<u64>) -> RankedBits {
 // with its block, so every bit keeps its rank.
 pub fn RankedBits.rearranged(self, pieces: [Size]) -> RankedBits {
   require @spans.is_empty()
+  proved require every piece in pieces { (piece + 1) * piece_words <= @words.size }
   claim result.words.size == pieces.size * piece_words, not result.has_spans()
   claim every at, piece in pieces {
     every place in 0..64 * piece_words {
@@ -133,7 +134,6 @@ pub fn RankedBits.rearranged(self, pieces: [Size]) -> RankedBits {
   index.reserve_exact(pieces.size * piece_blocks)
   for done, piece in pieces {
     invariant words.size == done * piece_words, index.size == done * piece_blocks
-    invariant every at in 0..done { (pieces[at] + 1) * piece_words <= @words.size }
     invariant every at, word in words {
       word == @words[pieces[at / piece_words] * piece_words + at % piece_words]
     }
@@ -151,6 +151,7 @@ pub fn RankedBits.rearranged(self, pieces: [Size]) -> RankedBits {
 
 // Bit 0 of the first word is at position 0.
 pub inline fn is_set(words: [u64], position: u64) -> Bool {
+  proved require position < 64 * words.size
   claim result == bit_at(words, position)
 
   (words[Int(position / 64)] >> Int(position % 64)) & 1 == 1
@@ -158,6 +159,7 @@ pub inline fn is_set(words: [u64], position: u64) -> Bool {
 
 // Counts the ones at positions below this one.
 pub inline fn RankedBits.rank(self, position: u64) -> u64 {
+  proved require position < 64 * @words.size, @rank_at(position) >= 0
   claim result == @rank_at(position)
 
   word = @words[Int(position / 64)]

@@ -234,6 +234,7 @@ fn in_rows(patches_across: u32, occupied: RankedBits, take tiles: List<u64>) -> 
     bits.ones_are_counted(old tiles, 64 * tiles.size)
   }
 
+  proof patches_are_stored(patches, patches_across, occupied, empty_patch)
   in_z_order = RankedBits.new(tiles)
   rows = in_z_order.rearranged(patches)
   proof patches_are_in_rows(rows, in_z_order, patches, patches_across, occupied, old tiles)

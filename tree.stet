@@ -123,6 +123,7 @@ fn usual_room(side: Side, square_counts: [Size], plan: [Split]) -> Size {
 
 // Where a level keeps the bit for a square, given the node that the square is a part of.
 inline fn position_of(node: u64, split: Split, square: u64) -> u64 {
+  proved require node * area(split) < 1 << 64
   claim result == node * area(split) + square % area(split)
 
   proof position_by_bits(node, split, square)

@@ -181,6 +181,17 @@ spec fn lists_patches(
   }
 }
 
+proof fn patches_are_stored(patches: [Int], patches_across: u32, occupied: RankedBits, empty: Int) {
+  require lists_patches(patches, patches_across, occupied, empty)
+  require empty == ones_before(occupied.words, 64 * occupied.words.size)
+  claim every at, patch in patches { patch <= empty } by {
+    bits.ones_are_counted(
+      occupied.words,
+      z_order.cell(u32.wrap(at / patches_across), u32.wrap(at % patches_across)),
+    )
+  }
+}
+
 proof fn row_and_column(across: u32, row: u32, column: u32) {
   require row < across, column < across
   claim (row * across + column) / across == row,

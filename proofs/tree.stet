@@ -23,10 +23,10 @@ proof fn plan_fits_the_top(side: Side, cells: [u64], square_counts: [Size], shif
 }
 
 proof fn position_by_bits(node: u64, split: Split, square: u64) {
-  claim if node << (2 * split) < 1 << 64 {
-    (node <<% (2 * split)) | (square & ((u64(1) << (2 * split)) - 1))
-      == node * area(split) + square % area(split)
-  }
+  require node * area(split) < 1 << 64
+  claim node << (2 * split) < 1 << 64
+  claim (node <<% (2 * split)) | (square & ((u64(1) << (2 * split)) - 1))
+    == node * area(split) + square % area(split)
 
   model.area_is_power(split)
   cases split
