@@ -17,14 +17,15 @@ pub inline fn of(value: fn(masks.Lane16) -> u32) -> Batch {
 }
 
 pub inline fn load(numbers: [u32], at: Size) -> Batch {
-  claim at + lanes <= numbers.size, every lane in 0..lanes { result[lane] == numbers[at + lane] }
+  proved require at + lanes <= numbers.size
+  claim every lane in 0..lanes { result[lane] == numbers[at + lane] }
 
   from = numbers[at..at + lanes]
   of(lane => from[lane])
 }
 
 pub inline fn store(batch: Batch, edit numbers: [u32], at: Size) {
-  claim at + lanes <= numbers.size
+  proved require at + lanes <= numbers.size
   claim every place, number in numbers {
     number == if at <= place < at + lanes { batch[place - at] } else { (old numbers)[place] }
   }
@@ -43,7 +44,8 @@ pub inline fn select(is_selected: fn(masks.Lane16) -> Bool) -> u16 {
 // Writes the selected lanes to `numbers` from `end` on, and returns their new end. It needs room
 // for a whole batch, and what it leaves past the new end means nothing.
 pub inline fn append(batch: Batch, selected: u16, edit numbers: [u32], end: Size) -> Size {
-  claim end <= result <= end + lanes <= numbers.size, result == end + ones_below(selected, lanes)
+  proved require end + lanes <= numbers.size
+  claim end <= result <= end + lanes, result == end + ones_below(selected, lanes)
   claim numbers[end..result] == picked(batch, selected, lanes)
   claim every at, number in numbers { end <= at < end + lanes or number == (old numbers)[at] }
 
@@ -83,9 +85,8 @@ pub spec fn Words.holds(self, lane: masks.Lane16, word: u64) -> Bool {
 }
 
 pub inline fn gather(words: [u64], at: fn(masks.Lane16) -> u32) -> Words {
-  claim every lane in 0..lanes {
-    at(lane) < words.size and result.holds(lane, words[at(lane)])
-  }
+  proved require every lane in 0..lanes { at(lane) < words.size }
+  claim every lane in 0..lanes { result.holds(lane, words[at(lane)]) }
 
   var whole = [u64(0); lanes]
   for lane in 0..lanes { whole[lane] = words[at(lane)] }

@@ -33,6 +33,13 @@ pub type BatchRank = u32 where it < batch_limit
 pub type RankedBits { pub readonly words: List<u64>, index: List<u32>, spans: List<Size> }
   claim @index.size == @words.size.ceil_div(block_words)
   claim @spans.is_empty() or @spans.size == @index.size.ceil_div(span_blocks)
+  claim are_spans_of(@spans, @words)
+
+spec fn are_spans_of(spans: [Size], words: [u64]) -> Bool {
+  opaque
+
+  every span, before in spans { before == ones_before(words, span * span_bits) }
+}
 
 // The rank that the index holds for a position. It's the number of ones before that position, until
 // the row is rearranged.
@@ -56,6 +63,12 @@ pub spec fn RankedBits.counts_its_ones(self) -> Bool {
   every position in 0..64 * @words.size { @rank_at(position) == ones_before(@words, position) }
 }
 
+// Whether a batch can hold the rank of this position, and the part of it that's within its span.
+pub spec fn RankedBits.fits_a_batch(self, position: Int) -> Bool {
+  0 <= position < 64 * @words.size
+    and (@spans.get(position / span_bits) else 0) <= @rank_at(position) < batch_limit
+}
+
 pub simd fn RankedBits.new(take words: List<u64>) -> RankedBits {
   claim result.words == old words, result.counts_its_ones()
   claim result.has_spans() == (ones_before(old words, 64 * old words.size) >= span_bits)
@@ -68,6 +81,7 @@ pub simd fn RankedBits.new(take words: List<u64>) -> RankedBits {
     invariant before_span + in_span == ones_before(words, block_bits * block)
     invariant spans.size == if needs_spans { block.ceil_div(span_blocks) } else { 0 }
     invariant before_span == (spans.last() else 0)
+    invariant every span, before in spans { before == ones_before(words, span * span_bits) }
     invariant 0
       <= in_span
       <= if needs_spans and block > 0 {
@@ -186,33 +200,34 @@ pub inline fn RankedBits.ranks(
   words: Words,
   with_spans: Bool,
 ) -> [BatchRank; lanes] {
-  spec is_asked_rightly = with_spans == @has_spans() and every lane in 0..lanes {
+  proved require with_spans == @has_spans()
+  proved require every lane in 0..lanes {
     at = block(lane) * block_words + places[lane] % block_bits / 64
     at < @words.size and words.holds(lane, @words[at])
   }
 
-  claim if is_asked_rightly {
-    every lane in 0..lanes {
-      result[lane] == @rank_at(block(lane) * block_bits + places[lane] % block_bits)
-    }
+  proved require every lane in 0..lanes {
+    @fits_a_batch(block(lane) * block_bits + places[lane] % block_bits)
   }
 
-  entries = batch.of(lane => @index[block(lane)])
+  claim every lane in 0..lanes {
+    result[lane] == @rank_at(block(lane) * block_bits + places[lane] % block_bits)
+  }
+
+  var entries = [u32(0); lanes]
+  for lane in 0..lanes { entries[lane] = @index[block(lane)] }
   rest = words.bits_from(places)
   var ranks = [BatchRank(0); lanes]
   for lane in 0..lanes {
-    invariant if is_asked_rightly {
-      every done in 0..lane {
-        ranks[done] + (@spans.get(block(done) / span_blocks) else 0)
-          == @rank_at(block(done) * block_bits + places[done] % block_bits)
-      }
+    invariant every done in 0..lane {
+      ranks[done] + (@spans.get(block(done) / span_blocks) else 0)
+        == @rank_at(block(done) * block_bits + places[done] % block_bits)
     }
 
     place = places[lane]
-    proof if is_asked_rightly {
-      rank_by_halves(self, block(lane), place, words.low[lane], words.high[lane])
-    }
-
+    proof rank_by_halves(self, block(lane), place, words.low[lane], words.high[lane])
+    prove @fits_a_batch(block(lane) * block_bits + place % block_bits)
+    prove (block(lane) * block_bits + place % block_bits) / span_bits == block(lane) / span_blocks
     middle = (entries[lane] >> 8) + if place & 128 == 0 { 0 } else { entries[lane] & 255 }
     (low, high) = (u32(words.low[lane].count_ones()), u32(words.high[lane].count_ones()))
     word_end = middle + if place & 64 == 0 { 0 } else { low + high }

@@ -285,6 +285,7 @@ pub simd fn Top.cross(self, line: Line, edit found: Visits) -> Bool {
     along = batch.load(slots, at)
     prove every lane in 0..lanes {
       along[lane] < @reach()
+        and along[lane] < 64 * max_patches_across
         and along[lane] << @shift < 1 << 32
         and track.at(along[lane]) == @place_on(line, along[lane])
         and is_place(@bits, track.at(along[lane]))
@@ -292,13 +293,15 @@ pub simd fn Top.cross(self, line: Line, edit found: Visits) -> Bool {
       square_on_the_track(self, track, along[lane])
     }
 
-    positions = batch.of(lane => track.position(along[lane]))
+    var positions = [u32(0); lanes], starts = [u32(0); lanes]
+    for lane in 0..lanes { positions[lane] = track.position(along[lane]) }
     words = batch.gather(@bits.words, lane => positions[lane] / 64)
     ranks =
       @bits.ranks(lane => positions[lane] / rank.block_bits, positions, words, with_spans: false)
     prove every lane in 0..lanes { ranks[lane] == @bits.rank_at(@place_on(line, along[lane])) }
     batch.store(batch.of(lane => ranks[lane]), edit slots, at)
-    batch.store(batch.of(lane => along[lane] << @shift), edit slots, half + at)
+    for lane in 0..lanes { starts[lane] = along[lane] << @shift }
+    batch.store(starts, edit slots, half + at)
   }
 
   batch.store([0; lanes], edit slots, count)

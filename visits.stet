@@ -41,5 +41,14 @@ pub fn Visits.with_room(room: Size) -> Visits {
   Visits { slots: List.filled(2 * (room + 2 * lanes), 0), count: 0 }
 }
 
-pub inline fn Visits.nodes_at(self, at: Size) -> Batch { batch.load(@slots, at) }
-pub inline fn Visits.starts_at(self, at: Size) -> Batch { batch.load(@slots, @slots.size / 2 + at) }
+pub inline fn Visits.nodes_at(self, at: Size) -> Batch {
+  proved require at + lanes <= @half()
+
+  batch.load(@slots, at)
+}
+
+pub inline fn Visits.starts_at(self, at: Size) -> Batch {
+  proved require at + lanes <= @half()
+
+  batch.load(@slots, @slots.size / 2 + at)
+}

@@ -166,6 +166,10 @@ inline fn follow<k>(
     prove is_batch_of(step, at, nodes, starts)
     prefetch_ahead<k>(level.words, visits, at, word => level.prefetch(word))
     grids = read_grids<k>(level.words, nodes, course, visits.count - at)
+    prove every lane in 0..lanes { level.fits_a_batch(nodes[lane] * k * k + course.near) } by {
+      rank.few_ones_fit_a_batch(level, nodes[lane] * k * k + course.near)
+    }
+
     near_ranks = level.ranks(
       lane => nodes[lane] / u32(rank.block_bits / (k * k)),
       grids.places,
@@ -233,7 +237,10 @@ simd fn find_ones<k>(leaves: [u64], line: Line, visits: Visits, edit ones: [u32]
   var found = 0
   spec var done = 0
   for at in 0..visits.count by lanes {
-    invariant done == at, 0 <= found <= ones.size, ones[..found] == step.starts_found(k * at)
+    invariant done == at,
+      at % lanes == 0,
+      0 <= found <= ones.size,
+      ones[..found] == step.starts_found(k * at)
 
     nodes = visits.nodes_at(at)
     starts = visits.starts_at(at)
@@ -253,6 +260,7 @@ simd fn find_ones<k>(leaves: [u64], line: Line, visits: Visits, edit ones: [u32]
       }
 
       proof starts_by_batch(step, k * at + group * lanes, along, occupied, lanes)
+      prove found <= k * at + group * lanes, at + lanes <= visits.count.round_up(lanes)
       found = batch.append(along, occupied, edit ones, found)
     }
 

@@ -6,6 +6,8 @@
 
 pub module
 
+must only panic explicitly
+
 part proofs/wiring
 
 import ./model/squares as model { are_inside, is_occupied, node_of, occupied_count }

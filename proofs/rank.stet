@@ -62,3 +62,13 @@ proof fn rank_by_halves(ranked: RankedBits, block: u32, place: u32, low: u32, hi
   prove (place & 128 == 0) == (place % 256 < 128) by bits
   prove (place & 64 == 0) == (place % 256 / 64 % 2 == 0) by bits
 }
+
+pub proof fn few_ones_fit_a_batch(ranked: RankedBits, position: Int) {
+  require ranked.counts_its_ones(), 0 <= position < 64 * ranked.words.size
+  require ones_before(ranked.words, 64 * ranked.words.size) < batch_limit
+  claim ranked.fits_a_batch(position)
+
+  unfold are_spans_of(ranked.spans, ranked.words)
+  bits.ones_only_grow(ranked.words, position / span_bits * span_bits, position)
+  bits.ones_are_counted(ranked.words, position)
+}
