@@ -50,8 +50,9 @@ pub fn Walk.new(line: Line, grid: Top, room: Size) -> Walk {
 
   var visits = Visits.with_room(room)
   if not grid.cross(line, edit visits) {
+    // A line has at most one node in each square.
     visits = Visits.with_room(grid.squares_across())
-    if not grid.cross(line, edit visits) { panic("a line has at most one node in each square") }
+    if not grid.cross(line, edit visits) { never }
   }
 
   Walk { line, visits, next: Visits.with_room(room) }
@@ -65,8 +66,9 @@ pub fn Walk.descend(edit self, level: RankedBits, split: Split, shift: Shift) {
   claim @line == old @line, ends_at(step, @visits)
 
   if not @try_descend(level, split, shift) {
+    // A node has at most k children on a line.
     @next = Visits.with_room(@visits.count << split)
-    if not @try_descend(level, split, shift) { panic("a node has at most k children on a line") }
+    if not @try_descend(level, split, shift) { never }
   }
 
   swap(edit @visits, edit @next)

@@ -6,7 +6,8 @@
 
 pub module
 
-must only panic explicitly
+// This covers every module below this one, so no list or question can crash a caller.
+must not panic
 
 part proofs/wiring
 
