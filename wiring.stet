@@ -48,6 +48,7 @@ pub type Wiring {
 // The connections may come in any order, and one that's repeated counts once.
 pub fn Wiring.new(neuron_count: NeuronCount, connections: [Connection]) -> Wiring
     fails UnknownNeuron {
+  claim terminates
   claim fails == connections.any(each => each.source >= neuron_count or each.target >= neuron_count)
   claim if succeeds {
     result.neuron_count == neuron_count and result.connections == connections
@@ -61,6 +62,7 @@ pub fn Wiring.new(neuron_count: NeuronCount, connections: [Connection]) -> Wirin
 
 // Returns the neurons that this one feeds, in ascending order and once each.
 pub fn Wiring.outputs(self, neuron: Neuron) -> List<Neuron> fails UnknownNeuron {
+  claim terminates
   claim fails == (neuron >= @neuron_count)
   claim if succeeds {
     every target: Neuron {
@@ -83,6 +85,7 @@ pub fn Wiring.outputs(self, neuron: Neuron) -> List<Neuron> fails UnknownNeuron 
 
 // Returns the neurons that feed this one, in ascending order and once each.
 pub fn Wiring.inputs(self, neuron: Neuron) -> List<Neuron> fails UnknownNeuron {
+  claim terminates
   claim fails == (neuron >= @neuron_count)
   claim if succeeds {
     every source: Neuron {
@@ -105,6 +108,7 @@ pub fn Wiring.inputs(self, neuron: Neuron) -> List<Neuron> fails UnknownNeuron {
 
 // Whether the source feeds the target directly.
 pub fn Wiring.has_connection(self, source: Neuron, target: Neuron) -> Bool fails UnknownNeuron {
+  claim terminates
   claim fails == (source >= @neuron_count or target >= @neuron_count)
   claim if succeeds { result == @connections.has(Connection { source, target }) }
 
