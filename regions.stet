@@ -28,6 +28,7 @@ pub fn quadtree_of(height: Height, neuron_count: NeuronCount, connections: [Conn
     fails UnknownNeuron {
   require neuron_count <= 1 << height
   claim fails == connections.any(each => each.source >= neuron_count or each.target >= neuron_count)
+  claim if fails UnknownNeuron(refusal) { refusal.names_first_unknown(connections, neuron_count) }
   claim if succeeds {
     result.levels.size == height
       and result.cells == cells_of(connections)
@@ -51,6 +52,7 @@ fn by_regions(
   require stretch > 0
   proved require stretch < 1 << 32, neuron_count <= 1 << height
   claim fails == connections.any(each => each.source >= neuron_count or each.target >= neuron_count)
+  claim if fails UnknownNeuron(refusal) { refusal.names_first_unknown(connections, neuron_count) }
   claim if succeeds {
     result.levels.size == height
       and result.cells == cells_of(connections)
@@ -143,6 +145,7 @@ fn sort_stretches<Cell: Plain>(
   proved require stretch < 1 << 32
   proved require 1 <= region_height < 32, neuron_count <= 1 << (region_height + max_grid_height)
   claim fails == connections.any(each => each.source >= neuron_count or each.target >= neuron_count)
+  claim if fails UnknownNeuron(refusal) { refusal.names_first_unknown(connections, neuron_count) }
   claim if succeeds {
     result.has_stretches(cells_of(connections), region_height, narrow)
   }

@@ -31,6 +31,18 @@ UnknownNeuron is Shown {
   }
 }
 
+// A connection's source is taken before its target.
+pub spec fn UnknownNeuron.names_first_unknown(
+  self,
+  connections: [Connection],
+  neuron_count: Int,
+) -> Bool {
+  at = connections.find_where(each => max(each.source, each.target) >= neuron_count)
+    else return false
+  Connection { source, target } = connections[at]
+  @neuron_count == neuron_count and @neuron == if source >= neuron_count { source } else { target }
+}
+
 // The matrix has a row for each source and a column for each target, padded to a power of two.
 pub type Wiring {
   pub readonly neuron_count: NeuronCount,
@@ -50,6 +62,7 @@ pub fn Wiring.new(neuron_count: NeuronCount, connections: [Connection]) -> Wirin
     fails UnknownNeuron {
   claim terminates
   claim fails == connections.any(each => each.source >= neuron_count or each.target >= neuron_count)
+  claim if fails UnknownNeuron(refusal) { refusal.names_first_unknown(connections, neuron_count) }
   claim if succeeds {
     result.neuron_count == neuron_count and result.connections == connections
   }
@@ -64,6 +77,7 @@ pub fn Wiring.new(neuron_count: NeuronCount, connections: [Connection]) -> Wirin
 pub fn Wiring.outputs(self, neuron: Neuron) -> List<Neuron> fails UnknownNeuron {
   claim terminates
   claim fails == (neuron >= @neuron_count)
+  claim if fails UnknownNeuron(refusal) { refusal.neuron == neuron }
   claim if succeeds {
     every target: Neuron {
       result.has(target) == @connections.has(Connection { source: neuron, target })
@@ -87,6 +101,7 @@ pub fn Wiring.outputs(self, neuron: Neuron) -> List<Neuron> fails UnknownNeuron 
 pub fn Wiring.inputs(self, neuron: Neuron) -> List<Neuron> fails UnknownNeuron {
   claim terminates
   claim fails == (neuron >= @neuron_count)
+  claim if fails UnknownNeuron(refusal) { refusal.neuron == neuron }
   claim if succeeds {
     every source: Neuron {
       result.has(source) == @connections.has(Connection { source, target: neuron })
@@ -110,6 +125,10 @@ pub fn Wiring.inputs(self, neuron: Neuron) -> List<Neuron> fails UnknownNeuron {
 pub fn Wiring.has_connection(self, source: Neuron, target: Neuron) -> Bool fails UnknownNeuron {
   claim terminates
   claim fails == (source >= @neuron_count or target >= @neuron_count)
+  claim if fails UnknownNeuron(refusal) {
+    refusal.neuron == if source >= @neuron_count { source } else { target }
+  }
+
   claim if succeeds { result == @connections.has(Connection { source, target }) }
 
   check_neuron(source, @neuron_count)
@@ -139,6 +158,7 @@ fn check_neuron(neuron: Neuron, neuron_count: NeuronCount) fails UnknownNeuron {
 internal fn check_connections(connections: [Connection], neuron_count: NeuronCount)
     fails UnknownNeuron {
   claim fails == connections.any(each => each.source >= neuron_count or each.target >= neuron_count)
+  claim if fails UnknownNeuron(refusal) { refusal.names_first_unknown(connections, neuron_count) }
 
   for connection in connections {
     check_neuron(connection.source, neuron_count)
