@@ -7,6 +7,8 @@
 
 pub module
 
+must not panic
+
 import random
 import ./wiring { Connection, Neuron, NeuronCount }
 
@@ -23,14 +25,28 @@ pub data Anatomy {
   stray_share: Share = 0.02,
 } where neuron_count >= 1, cluster_size >= 1, tract_share + stray_share <= 1.0
 
-data Cluster { first: Int, size: Int }
+data Cluster { first: Size, size: Size } where size >= 1, first + size <= 1 << 32
+
+spec fn are_inside(clusters: [Cluster], neuron_count: Int) -> Bool {
+  every cluster in clusters { cluster.first + cluster.size <= neuron_count }
+}
 
 // A neuron that can be drawn as a synapse's source, with the position of its cluster.
 data Source { neuron: Neuron, cluster: u32 }
 
+spec fn are_members(sources: [Source], clusters: [Cluster]) -> Bool {
+  every source in sources {
+    clusters.get(source.cluster) is some(own) and own.first <= source.neuron < own.first + own.size
+  }
+}
+
 // Returns a connection for each synapse, in no particular order. The same seed gives the same list.
 pub fn connections(anatomy: Anatomy, seed: Int) -> List<Connection> {
+  claim terminates
   claim result.size == anatomy.synapse_count
+
+  // A build never refuses the list.
+  claim every each in result { max(each.source, each.target) < anatomy.neuron_count }
 
   var rng = random.new(seed)
   clusters = draw_clusters(anatomy, edit rng)
@@ -38,7 +54,12 @@ pub fn connections(anatomy: Anatomy, seed: Int) -> List<Connection> {
   sources = draw_sources(clusters, edit rng)
   whole_brain = Cluster { first: 0, size: anatomy.neuron_count }
 
-  List.filled_by(anatomy.synapse_count, _ => {
+  var synapses = List<Connection>()
+  synapses.reserve_exact(anatomy.synapse_count)
+  for done in 0..anatomy.synapse_count {
+    invariant synapses.size == done
+    invariant every each in synapses { max(each.source, each.target) < anatomy.neuron_count }
+
     Source { neuron, cluster } = sources[rng.below(sources.size)]
     kind = rng.float()
     reach = if kind < anatomy.stray_share {
@@ -49,14 +70,20 @@ pub fn connections(anatomy: Anatomy, seed: Int) -> List<Connection> {
       clusters[cluster]
     }
 
-    Connection { source: neuron, target: u32(reach.first + rng.below(reach.size)) }
-  })
+    synapses.push(Connection { source: neuron, target: u32(reach.first + rng.below(reach.size)) })
+  }
+
+  synapses
 }
 
 fn draw_clusters(anatomy: Anatomy, edit rng: random.Rng) -> List<Cluster> {
+  claim 1 <= result.size <= anatomy.neuron_count, are_inside(result, anatomy.neuron_count)
+
   var clusters = List<Cluster>(), first = 0
   spread = anatomy.cluster_size / 2
   while first < anatomy.neuron_count {
+    invariant min(first, 1) <= clusters.size <= first <= anatomy.neuron_count
+    invariant are_inside(clusters, anatomy.neuron_count)
     decreases anatomy.neuron_count - first
 
     drawn = rng.between(anatomy.cluster_size - spread, anatomy.cluster_size + spread)
@@ -71,9 +98,16 @@ fn draw_clusters(anatomy: Anatomy, edit rng: random.Rng) -> List<Cluster> {
 // Lists half of the neurons once, a quarter twice, an eighth three times and so on, which makes a
 // few of them hubs.
 fn draw_sources(clusters: [Cluster], edit rng: random.Rng) -> List<Source> {
+  require clusters.size <= 1 << 32
+  claim result.size >= clusters.size, are_members(result, clusters)
+
   var sources = List<Source>()
   for at, cluster in clusters {
+    invariant sources.size >= at, are_members(sources, clusters)
+
     for neuron in cluster.first..cluster.first + cluster.size {
+      invariant sources.size >= at + neuron - cluster.first, are_members(sources, clusters)
+
       weight = 1 + rng.next().trailing_zeros()
       sources.grow_by(weight, Source { neuron: u32(neuron), cluster: u32(at) })
     }

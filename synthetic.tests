@@ -29,6 +29,16 @@ test "a seed decides the brain" {
   expect connections(small, 1) != connections(small, 2)
 }
 
+// A study that only recorded its seed has to get the same brain from a later version.
+test "a seed gives the list that it always has" {
+  var digest: u64 = 0
+  for each in connections(small, 1) {
+    digest = (digest *% 31 +% u64(each.source)) *% 31 +% u64(each.target)
+  }
+
+  expect digest == 8_296_801_051_664_225_441
+}
+
 test "only tracts and strays leave a cluster" {
   expect count_long(Anatomy { ..small, tract_share: 0.0, stray_share: 0.0 }) == 0
 
