@@ -81,8 +81,6 @@ fn Choice.plan(self) -> Plan {
 
   var splits = List<Split>(), size: Size = @top_size
   while size > 0 {
-    invariant size <= 32, splits.sum() + size == @top_size
-
     splits.insert(0, @first_splits[size])
     size -= @first_splits[size]
   }
@@ -103,8 +101,6 @@ fn cheapest(side: Side, square_counts: [Size], price: F64) -> Choice {
     invariant stop_at_cells(best.first_splits)
 
     for split in 1..=min(size, max_split) {
-      invariant stop_at_cells(best.first_splits)
-
       cost = below[size - split].plus(level_cost(side, size, split, square_counts[size]))
       if split == 1 or cost.at(price) <= below[size].at(price) {
         below[size] = cost

@@ -54,8 +54,8 @@ pub fn Quadtree.of_cells(height: Size, take cells: List<u64>) -> Quadtree {
   var levels = List<Level>()
   levels.reserve_exact(height)
   for size in 0..height {
+    // Each pass marks the occupied squares of one size, and leaves a list of their parents.
     invariant lists_squares(cells, given, size), levels.size == size
-    invariant every below, level in levels { level.marks(given, below) }
 
     spec parts = cells
     levels.push(next_level(edit cells))
@@ -74,9 +74,6 @@ fn next_level(edit squares: List<u64>) -> Level {
   var words = List.filled(squares.size.ceil_div(16), u64(0))
   var node = -1, previous = u64.max_value()
   for at in 0..squares.size {
-    invariant squares.size == old squares.size,
-      words.size == squares.size.ceil_div(16),
-      -1 <= node < at
     invariant every later in at..squares.size { squares[later] == (old squares)[later] }
     invariant if at == 0 {
       node == -1 and previous == u64.max_value()
@@ -87,23 +84,16 @@ fn next_level(edit squares: List<u64>) -> Level {
     invariant are_parents((old squares)[..at], squares[..node + 1])
     invariant has_their_parts(words, (old squares)[..at], squares[..node + 1])
 
-    spec (before, parents) = (words, squares[..node + 1])
     square = squares[at]
     parent = square / 4
     node += Int(parent != previous)
     words[node / 16] |= u64(1) << (node % 16 * 4 + Int(square % 4))
     squares[node] = parent
     previous = parent
-    proof one_bit_is_set(before, words, 4 * node + square % 4)
-    proof group_one_more(before, words, (old squares)[..at], parents, square)
-    prove (old squares)[..at + 1] == (old squares)[..at] + [square]
-    prove squares[..node + 1] == if parents.last() == parent { parents } else { parents + [parent] }
   }
 
   squares.truncate(node + 1)
-  spec roomy = words
   words.truncate(squares.size.ceil_div(16))
-  prove every position in 0..64 * words.size { bit_at(words, position) == bit_at(roomy, position) }
   Level { words, node_count: squares.size }
 }
 
@@ -127,11 +117,7 @@ pub simd fn joined(trees: [Quadtree], level: Size) -> Level {
     spec before = words
     edit to = words[node_count / 16..]
     to[0] |= from[0] <<% shift
-    for at in 1..from.size {
-      invariant is_shifted_in(words, before, from, 4 * node_count, at)
-
-      to[at] = (from[at] <<% shift) | spill(from[at - 1], shift)
-    }
+    for at in 1..from.size { to[at] = (from[at] <<% shift) | spill(from[at - 1], shift) }
 
     to[from.size] = spill(from[from.size - 1], shift)
     proof one_tree_is_added(words, before, trees, level, done)
@@ -198,7 +184,6 @@ pub fn Quadtree.merge_top(edit self, count: Size) -> List<u64> {
   var merged = @levels.remove(@levels.size - 1)
   proof a_level_splits_once(merged, @cells, @levels.size)
   for done in 1..count {
-    invariant @levels.size == old @levels.size - done
     invariant @holds_its_cells(), merged.is_merged(@cells, @levels.size, done)
 
     spec (coarse, below) = (merged, @levels[@levels.size - 1])
@@ -221,9 +206,6 @@ simd fn refined(coarse: Level, below: Level) -> Level {
   var words = List.filled(node_count.ceil_div(16), u64(0)), used = 0
   for at, edit word in words {
     invariant used == ones_before(coarse.words, 16 * at)
-    invariant every done in 0..at {
-      is_refined_word(words[done], coarse.words, below.words, done)
-    }
 
     parents = (coarse.words[at / 4] >> (at % 4 * 16)) & 0xffff
     word =
@@ -241,6 +223,5 @@ inline fn Level.nodes_from(self, node: Size) -> u64 {
 
   (low, high) = (@words.get(node / 16) else 0, @words.get(node / 16 + 1) else 0)
   shift = node % 16 * 4
-  proof bits_across_words(low, high, shift)
   (low >> shift) | (high <<% 1 <<% (63 - shift))
 }

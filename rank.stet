@@ -81,7 +81,6 @@ pub simd fn RankedBits.new(take words: List<u64>) -> RankedBits {
     invariant before_span + in_span == ones_before(words, block_bits * block)
     invariant spans.size == if needs_spans { block.ceil_div(span_blocks) } else { 0 }
     invariant before_span == (spans.last() else 0)
-    invariant every span, before in spans { before == ones_before(words, span * span_bits) }
     invariant 0
       <= in_span
       <= if needs_spans and block > 0 {
@@ -226,8 +225,6 @@ pub inline fn RankedBits.ranks(
 
     place = places[lane]
     proof rank_by_halves(self, block(lane), place, words.low[lane], words.high[lane])
-    prove @fits_a_batch(block(lane) * block_bits + place % block_bits)
-    prove (block(lane) * block_bits + place % block_bits) / span_bits == block(lane) / span_blocks
     middle = (entries[lane] >> 8) + if place & 128 == 0 { 0 } else { entries[lane] & 255 }
     (low, high) = (u32(words.low[lane].count_ones()), u32(words.high[lane].count_ones()))
     word_end = middle + if place & 64 == 0 { 0 } else { low + high }

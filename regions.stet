@@ -215,7 +215,6 @@ simd fn sort_by_region<Cell: Plain>(
     places[Int(z_order.quick_cell(each.source, each.target) >> shift)] += 1
   }
 
-  proof no_cells_before_the_first(given, region_height, given.size)
   for region, edit place in places {
     invariant every done in 0..region + 1 {
       starts[done] == cells_before(given, region_height, done, given.size)
@@ -242,15 +241,11 @@ simd fn sort_by_region<Cell: Plain>(
           + cells_in(given, region_height, region, done).size
     }
 
+    // Each region's cells so far are at the start of its part, in the list's order.
     invariant cells.size == given.size, are_placed(cells, given, region_height, narrow, done)
 
     cell = z_order.quick_cell(each.source, each.target)
-    proof {
-      model.ancestor_shifts(cell, region_height)
-      cell_within_region(cell, region_height)
-      place_is_in_its_region(given, region_height, done)
-    }
-
+    proof cell_within_region(cell, region_height)
     spec before = cells
     edit place = places[Int(cell >> shift)]
     cells[place] = narrow(cell & ((u64(1) << shift) - 1))

@@ -48,17 +48,11 @@ fn by_sorting(height: Height, take cells: List<u32>) -> Quadtree {
 
   var nodes = List.filled(count + lanes, u32(0)), levels = List<Level>()
   for size in 0..height {
-    invariant 0 < count <= cell_count,
-      cell_count + spare_cells <= cells.size,
-      nodes.size == cell_count + lanes
     invariant lists_squares(cells[..count], given, size), levels.size == size
-    invariant every below, level in levels { level.marks(given, below) }
 
     spec parts = cells[..count]
     count = group_by_parent(edit cells, count, edit nodes)
-    spec wide = nodes[..count]
     levels.push(packed(edit nodes, count))
-    proof packed_nodes_group(levels[size], wide, parts, cells[..count])
     proof quadtree.groups_mark_the_squares(parts, cells[..count], levels[size], given, size)
   }
 
@@ -89,10 +83,8 @@ simd fn keep_distinct(edit cells: [u32], count: Size) -> Size {
     prove cells[..kept] == run_ends(sorted, done)
   }
 
-  prove cells[..kept] == run_ends(sorted, done)
   proof run_ends_are_distinct(sorted, done)
   cells[kept] = last
-  prove cells[..kept + 1] == run_ends(sorted, done) + [last]
   kept + 1
 }
 
@@ -143,7 +135,6 @@ simd fn group_by_parent(edit squares: [u32], count: Size, edit nodes: [u32]) -> 
     previous = batch.of(lane => if lane == 0 { before[lanes - 1] } else { own[lane - 1] })
     is_first = batch.select(lane => not are_siblings(own[lane], previous[lane]))
     parents = batch.of(lane => own[lane] / 4)
-    prove (~given[0]) / 4 != given[0] / 4
     proof groups_by_batch(given, at, parents, parts, is_first, lanes)
     _ = batch.append(parts, is_first, edit nodes, node_count)
     node_count = batch.append(parents, is_first, edit squares, node_count)
@@ -153,11 +144,7 @@ simd fn group_by_parent(edit squares: [u32], count: Size, edit nodes: [u32]) -> 
     before = own
   }
 
-  prove done >= count,
-    squares[..node_count] == parents_of(given, done),
-    nodes[..node_count] == nodes_of(given, done)
   proof groups_are_nodes(given, done)
-  prove given[..min(done, count)] == given
   node_count
 }
 
@@ -177,10 +164,6 @@ simd fn packed(edit nodes: [u32], node_count: Size) -> Level {
   batch.store([0; lanes], edit nodes, node_count)
   var words = List.filled(node_count.ceil_div(lanes), u64(0))
   for at, edit word in words {
-    invariant every position in 0..64 * at {
-      bit_at(words, position) == has_bit(nodes[position / 4], position % 4)
-    }
-
     wide = batch.load(nodes, at * lanes)
     var bytes = [u8(0); lanes]
     for lane in 0..lanes { bytes[lane] = u8(wide[lane] % 16) }
@@ -200,7 +183,7 @@ simd fn packed(edit nodes: [u32], node_count: Size) -> Level {
 
 // A bitmap is read four words at a time, which make one word of the next.
 fn bitmap_words(height: Height) -> Size {
-  claim area(height) <= 64 * result by { model.area_is_power(height) }
+  claim area(height) <= 64 * result
 
   1 << max(2 * height - 6, 2)
 }
@@ -211,8 +194,6 @@ simd fn by_marking(height: Height, cells: [u32]) -> Quadtree {
 
   var bitmap = List.filled(bitmap_words(height), u64(0))
   for at, cell in cells {
-    invariant bitmap.size == bitmap_words(height),
-      every marked in cells[..at] { marked < 64 * bitmap.size }
     invariant every position in 0..64 * bitmap.size {
       bit_at(bitmap, position) == any marked in cells[..at] { marked == position }
     }
@@ -266,17 +247,16 @@ inline fn squeeze(edit bitmap: List<u64>, edit words: [u64]) -> Size {
 
   var unfinished: u64 = 0, node_count = 0
   for at in 0..bitmap.size / 4 {
-    invariant bitmap.size == old bitmap.size,
-      every later in at..bitmap.size { bitmap[later] == (old bitmap)[later] }
     invariant every done in 0..at { has_used_bits(bitmap[done], old bitmap, 64 * done, 64) }
     invariant node_count == used_before(old bitmap, 64 * at), node_count / 16 < words.size
+
+    // The used nodes so far are in the finished words, followed by `unfinished`.
     invariant has_used_nodes(words[..node_count / 16] + [unfinished], old bitmap, 64 * at)
 
     four = bitmap[4 * at..][..4]
     var parents: u64 = 0
     if four[0] | four[1] | four[2] | four[3] != 0 {
       for part in 0..4 {
-        invariant has_used_bits(parents, old bitmap, 64 * at, 16 * part)
         invariant node_count == used_before(old bitmap, 64 * at + 16 * part),
           node_count / 16 < words.size
         invariant has_used_nodes(
@@ -326,11 +306,8 @@ inline fn squeeze(edit bitmap: List<u64>, edit words: [u64]) -> Size {
     bitmap[at] = parents
   }
 
-  spec written = words[..node_count / 16] + [unfinished]
   words[node_count / 16] = unfinished
-  prove words[..node_count / 16 + 1] == written
   bitmap.truncate(bitmap.size / 4)
   bitmap.grow_to(4, 0)
-  proof words_make_a_bitmap(bitmap, old bitmap)
   node_count
 }

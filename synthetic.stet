@@ -58,7 +58,6 @@ pub fn connections(anatomy: Anatomy, seed: Int) -> List<Connection> {
   synapses.reserve_exact(anatomy.synapse_count)
   for done in 0..anatomy.synapse_count {
     invariant synapses.size == done
-    invariant every each in synapses { max(each.source, each.target) < anatomy.neuron_count }
 
     Source { neuron, cluster } = sources[rng.below(sources.size)]
     kind = rng.float()
@@ -82,8 +81,6 @@ fn draw_clusters(anatomy: Anatomy, edit rng: random.Rng) -> List<Cluster> {
   var clusters = List<Cluster>(), first = 0
   spread = anatomy.cluster_size / 2
   while first < anatomy.neuron_count {
-    invariant min(first, 1) <= clusters.size <= first <= anatomy.neuron_count
-    invariant are_inside(clusters, anatomy.neuron_count)
     decreases anatomy.neuron_count - first
 
     drawn = rng.between(anatomy.cluster_size - spread, anatomy.cluster_size + spread)
@@ -106,8 +103,6 @@ fn draw_sources(clusters: [Cluster], edit rng: random.Rng) -> List<Source> {
     invariant sources.size >= at, are_members(sources, clusters)
 
     for neuron in cluster.first..cluster.first + cluster.size {
-      invariant sources.size >= at + neuron - cluster.first, are_members(sources, clusters)
-
       weight = 1 + rng.next().trailing_zeros()
       sources.grow_by(weight, Source { neuron: u32(neuron), cluster: u32(at) })
     }

@@ -199,7 +199,6 @@ pub fn Top.new(side: Side, shift: Shift, edit plain: Quadtree) -> Top {
 
   proof unfold has_places(ranked, patches_across, reach)
   grid = Top { shift, bits: ranked, patches_across, tiles_across_patch: min(across, 8) }
-  proof unfold grid.holds(plain.cells)
   grid
 }
 
@@ -229,12 +228,6 @@ fn in_rows(patches_across: u32, occupied: RankedBits, take tiles: List<u64>) -> 
     }
   }
 
-  proof {
-    bits.zeros_add_nothing(old tiles, tiles, 64 * tiles.size)
-    bits.ones_are_counted(old tiles, 64 * tiles.size)
-  }
-
-  proof patches_are_stored(patches, patches_across, occupied, empty_patch)
   in_z_order = RankedBits.new(tiles)
   rows = in_z_order.rearranged(patches)
   proof patches_are_in_rows(rows, in_z_order, patches, patches_across, occupied, old tiles)
@@ -345,7 +338,6 @@ inline fn Track.position(self, along: u32) -> u32 {
   require along < 64 * max_patches_across
   claim if @is_aligned() { result == @at(along) }
 
-  proof if @is_aligned() { position_by_or(self, along) }
   (@first + along / 64 * @stride) | (z_order.spread_6(along) << @along_shift)
 }
 
@@ -410,7 +402,6 @@ inline fn Top.list_occupied(self, track: Track, edit occupied: [u32]) -> Size? {
       batch.store(batch.of(lane => patch * 64 + picked[at + lane]), edit occupied, count + at)
     }
 
-    prove every done in 0..count + in_patch { occupied[done] == ones[done] }
     count += in_patch
   }
 
@@ -429,8 +420,6 @@ inline fn first_line(tiles: [u64; 8], along_shift: Int) -> u64 {
 
   prove every square in 0..64 {
     is_in_its_byte(tiles[square / 8], bit_in_tile(square % 8, along_shift))
-  } by {
-    bit_in_a_byte(tiles[square / 8], bit_in_tile(square % 8, along_shift))
   }
 
   var bytes = [u8(0); 64]

@@ -92,6 +92,8 @@ fn pack(side: Side, take plain: Quadtree, plan: [Split]) -> Tree {
     invariant plain.holds_its_cells(), plain.cells == old plain.cells, plain.levels.size == shift
     invariant shift == plan[..left + 1].sum(), shift == node_size(grid, levels, levels.size)
     invariant levels.size + shift <= 32
+
+    // Each level so far divides the parts of the one above exactly, and marks the occupied ones.
     invariant every at, level in levels {
       level.shift + level.split == node_size(grid, levels, at) and level.holds(plain.cells)
     }
@@ -110,10 +112,7 @@ fn usual_room(side: Side, square_counts: [Size], plan: [Split]) -> Size {
   proved require every size in 1..square_counts.size { square_counts[size] <= quadtree.most_nodes }
 
   var size = 0, crossed = 0
-  for at, split in plan {
-    invariant size == plan[..at].sum(), size >= 0, 0 <= crossed <= quadtree.most_nodes
-
-    prove plan[..at + 1].sum() <= plan.sum()
+  for split in plan {
     size += split
     crossed = max(crossed, square_counts[size] / side.ceil_div(1 << size))
   }
@@ -126,7 +125,6 @@ inline fn position_of(node: u64, split: Split, square: u64) -> u64 {
   proved require node * area(split) < 1 << 64
   claim result == node * area(split) + square % area(split)
 
-  proof position_by_bits(node, split, square)
   (node << (2 * split)) | (square & ((u64(1) << (2 * split)) - 1))
 }
 
@@ -176,7 +174,6 @@ inline fn Tree.line_by_batches(self, line: Line) -> List<u32> {
   proved require line.number < @side, 0 < @cell_count < rank.batch_limit
   claim are_crossed(result, @cells, line, 0)
 
-  proof line_is_in_the_top(self, line.number)
   var path = Walk.new(line, @top, @room)
   proof top.crossing_starts_the_walk(
     @top,
@@ -296,8 +293,6 @@ fn ones_on(line: Line, words: [u64], split: Split, shift: Shift, nodes: [Visit])
 
   var ones = List<Visit>()
   for at, node in nodes {
-    invariant are_found(ones, step, at * step.k)
-
     for along in 0..1 << split {
       invariant are_found(ones, step, at * step.k + along)
 

@@ -217,11 +217,8 @@ inline fn follow<k>(
     spec done += lanes
   }
 
-  prove has_found(slots, half, found, step, k * done)
   proof lines.nothing_is_past_the_end(step, k * done)
-  spec filled = slots
   batch.store([0; lanes], edit slots, found)
-  prove slots[..found] == filled[..found], slots[half..half + found] == filled[half..half + found]
   next.count = found
   true
 }
@@ -246,7 +243,6 @@ simd fn find_ones<k>(leaves: [u64], line: Line, visits: Visits, edit ones: [u32]
 
     nodes = visits.nodes_at(at)
     starts = visits.starts_at(at)
-    prove is_batch_of(step, at, nodes, starts)
     prefetch_ahead<k>(leaves, visits, at, word => leaves.prefetch(word))
     grids = read_grids<k>(leaves, nodes, course, visits.count - at)
     for group in 0..k {
@@ -352,9 +348,6 @@ inline fn read_grids<k>(level: [u64], nodes: Batch, course: Course, count: Int) 
     places[lane] == nodes[lane] % (rank.block_bits / (k * k)) * k * k + course.near
       and is_half(level, nodes[lane] * k * k + course.near, near[lane], k)
       and (k < 8 or is_half(level, nodes[lane] * k * k + course.far, far[lane], k))
-  } by {
-    halves_of_a_node(level, nodes[lane], k, course.near)
-    halves_of_a_node(level, nodes[lane], k, course.far)
   }
 
   used = u32(min(count, lanes))

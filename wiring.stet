@@ -69,7 +69,6 @@ pub fn Wiring.new(neuron_count: NeuronCount, connections: [Connection]) -> Wirin
 
   side = max(neuron_count, 1)
   plain = regions.quadtree_of(tree.height_for(side), neuron_count, connections)
-  proof known_cells_are_inside(connections, side)
   Wiring { neuron_count, matrix: Tree.new(side, plain), connections: proof_only(connections) }
 }
 

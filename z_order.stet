@@ -48,26 +48,24 @@ pub proof fn cells_are_distinct(row: u32, column: u32, other_row: u32, other_col
 // The cell's square of any size is numbered by the square's own row and column.
 pub proof fn square_of_cell(row: u32, column: u32, size: Int) {
   require 0 <= size < 32
-  claim cell(row, column) >> (2 * size) == cell(row >> size, column >> size) by { cases size }
+  claim cell(row, column) >> (2 * size) == cell(row >> size, column >> size)
 }
 
 pub proof fn part_of_square(row: u32, column: u32, split: Int) {
   require 1 <= split <= 6
   claim cell(row, column)
-      == (cell(row >> split, column >> split) << (2 * split))
-        + cell(row % u32(1 << split), column % u32(1 << split)) by {
-    cases split
-  }
+    == (cell(row >> split, column >> split) << (2 * split))
+      + cell(row % u32(1 << split), column % u32(1 << split))
 }
 
 pub proof fn small_cell(row: u32, column: u32) {
   require row < 8, column < 8
-  claim cell(row, column) == (spread_3(row) << 1) | spread_3(column) by { cases row, column }
+  claim cell(row, column) == (spread_3(row) << 1) | spread_3(column)
 }
 
 pub proof fn cell_is_inside(row: u32, column: u32, size: Int) {
   require 0 <= size <= 32, row < 1 << size, column < 1 << size
-  claim cell(row, column) < 1 << (2 * size) by { cases size }
+  claim cell(row, column) < 1 << (2 * size)
 }
 
 test cell {

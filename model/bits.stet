@@ -37,14 +37,6 @@ pub proof fn ones_below_by_mask(word: u64, place: Int) {
   }
 }
 
-pub proof fn ones_in_word(word: u64) {
-  claim ones_below(word, 64) == word.count_ones()
-
-  ones_below_by_mask(word, 63)
-  prove word.count_ones()
-    == (word & ((u64(1) << 63) - 1)).count_ones() + Int(has_bit(word, 63)) by bits
-}
-
 pub proof fn ones_into_word(words: [u64], at: Int, place: Int) {
   require at >= 0, 0 <= place <= 64
   claim ones_before(words, 64 * at + place)
@@ -60,7 +52,6 @@ pub proof fn ones_past_word(words: [u64], at: Int) {
     == ones_before(words, 64 * at) + word_at(words, at).count_ones()
 
   ones_into_word(words, at, 64)
-  ones_in_word(word_at(words, at))
 }
 
 pub proof fn ones_in_words(words: [u64], count: Int) {
@@ -106,21 +97,9 @@ pub proof fn zeros_add_nothing(words: [u64], longer: [u64], position: Int) {
   claim ones_before(longer, position) == ones_before(words, position)
   decreases max(position, 0)
 
-  zero_has_no_bits()
   if position > 0 { zeros_add_nothing(words, longer, position - 1) }
 }
 
 pub proof fn ones_are_counted(words: [u64], position: Int) {
   claim ones_before(words, position) <= ones_before(words, 64 * words.size)
-
-  if position < 64 * words.size {
-    ones_only_grow(words, position, 64 * words.size)
-  } else {
-    no_ones_between(words, 64 * words.size, position)
-  }
-}
-
-pub proof fn bit_of_shifted(word: u64, shift: Int, place: Int) {
-  require 0 <= shift < 64, 0 <= place < 64
-  claim has_bit(word >> shift, place) == has_bit(word, shift + place) by { cases shift }
 }

@@ -78,12 +78,6 @@ pub spec fn is_ascending(numbers: [Int]) -> Bool {
   }
 }
 
-pub proof fn occupied_cell(cells: [u64], cell: Int) {
-  claim is_occupied(cells, 0, cell) == any each in cells { each == cell }
-
-  unfold is_occupied(cells, 0, cell)
-}
-
 pub proof fn occupied_by_parts(cells: [u64], size: Int, square: Int) {
   require size >= 0
   claim is_occupied(cells, size + 1, square)
@@ -91,14 +85,6 @@ pub proof fn occupied_by_parts(cells: [u64], size: Int, square: Int) {
       or is_occupied(cells, size, 4 * square + 1)
       or is_occupied(cells, size, 4 * square + 2)
       or is_occupied(cells, size, 4 * square + 3))
-
-  prove every cell in cells { ancestor(cell, size + 1) == ancestor(cell, size) / 4 }
-
-  unfold is_occupied(cells, size + 1, square)
-  unfold is_occupied(cells, size, 4 * square)
-  unfold is_occupied(cells, size, 4 * square + 1)
-  unfold is_occupied(cells, size, 4 * square + 2)
-  unfold is_occupied(cells, size, 4 * square + 3)
 }
 
 pub proof fn ancestor_is_occupied(cells: [u64], size: Int, square: Int, count: Int) {
@@ -109,10 +95,7 @@ pub proof fn ancestor_is_occupied(cells: [u64], size: Int, square: Int, count: I
 
   decreases count
 
-  if count > 0 {
-    ancestor_is_occupied(cells, size, square, count - 1)
-    occupied_by_parts(cells, size + count - 1, ancestor(square, count))
-  }
+  if count > 0 { ancestor_is_occupied(cells, size, square, count - 1) }
 }
 
 pub proof fn ancestors_add_up(square: Int, first: Int, then: Int) {
@@ -147,40 +130,13 @@ pub proof fn ancestor_shifts(cell: u64, count: Int) {
   claim ancestor(cell, count) == cell >> (2 * count)
   decreases count
 
-  if count > 0 {
-    ancestor_shifts(cell, count - 1)
-    prove cell >> (2 * count) == (cell >> (2 * (count - 1))) / 4 by bits
-  }
-}
-
-pub proof fn nodes_are_in_order(cells: [u64], size: Int, square: Int, later: Int) {
-  require square < later
-  claim node_of(cells, size, square) + Int(is_occupied(cells, size, square))
-    <= node_of(cells, size, later)
-  decreases later - square
-
-  if square + 1 < later { nodes_are_in_order(cells, size, square, later - 1) }
-}
-
-pub proof fn no_nodes_between(cells: [u64], size: Int, from: Int, to: Int) {
-  require from <= to, every square in from..to { not is_occupied(cells, size, square) }
-  claim node_of(cells, size, to) == node_of(cells, size, from)
-  decreases to - from
-
-  if from < to { no_nodes_between(cells, size, from, to - 1) }
+  if count > 0 { ancestor_shifts(cell, count - 1) }
 }
 
 pub proof fn node_is_counted(cells: [u64], size: Int, square: Int) {
   claim node_of(cells, size, square) + Int(is_occupied(cells, size, square))
     <= occupied_count(cells, size)
   claim if square >= 1 << 64 { node_of(cells, size, square) == occupied_count(cells, size) }
-
-  unfold occupied_count(cells, size)
-  if square < 1 << 64 {
-    nodes_are_in_order(cells, size, square, 1 << 64)
-  } else {
-    no_nodes_between(cells, size, 1 << 64, square)
-  }
 }
 
 // A square's place in the list is the number of its node.
@@ -194,12 +150,7 @@ pub proof fn listed_at_its_node(squares: [Int], cells: [u64], size: Int, at: Int
 
   decreases at
 
-  from = if at > 0 { squares[at - 1] + 1 } else { 0 }
-  to = if at < squares.size { squares[at] } else { 1 << 64 }
   if at > 0 { listed_at_its_node(squares, cells, size, at - 1) }
-  prove every square in squares { square < from or square >= to }
-  no_nodes_between(cells, size, from, to)
-  node_is_counted(cells, size, to)
 }
 
 // An occupied square is in a larger one that holds one of the cells.
@@ -209,18 +160,13 @@ pub proof fn occupied_is_inside(cells: [u64], size: Int, square: Int, count: Int
 
   if is_occupied(cells, size, square) {
     ancestor_is_occupied(cells, size, square, count)
-    unfold is_occupied(cells, size + count, ancestor(square, count))
     ancestor_divides(square, count)
-    prove ancestor(square, count) + 1 <= limit
   }
 }
 
 pub proof fn counted_up_to(cells: [u64], size: Int, end: Int) {
   require every square in end..1 << 64 { not is_occupied(cells, size, square) }
   claim occupied_count(cells, size) == node_of(cells, size, end)
-
-  node_is_counted(cells, size, max(end, 1 << 64))
-  if end < 1 << 64 { no_nodes_between(cells, size, end, 1 << 64) }
 }
 
 pub proof fn nothing_is_occupied(cells: [u64], size: Int) {
@@ -231,11 +177,8 @@ pub proof fn nothing_is_occupied(cells: [u64], size: Int) {
     prove every square in 0..1 << 64 { not is_occupied(cells, size, square) } by {
       unfold is_occupied(cells, size, square)
     }
-
-    counted_up_to(cells, size, 0)
   } else {
     unfold is_occupied(cells, size, ancestor(cells[0], size))
-    node_is_counted(cells, size, ancestor(cells[0], size))
   }
 }
 
@@ -245,28 +188,11 @@ pub proof fn one_square_holds_all(cells: [u64], side: Int, height: Int) {
   claim is_occupied(cells, height, 0) == not cells.is_empty(),
     occupied_count(cells, height) == Int(not cells.is_empty())
 
-  unfold are_inside(cells, side)
   area_is_power(height)
-  prove every row: u32 {
-    every column: u32 {
-      if row < side and column < side { z_order.cell(row, column) < area(height) }
-    }
-  } by {
-    z_order.cell_is_inside(row, column, height)
-  }
 
-  prove every cell in cells { ancestor(cell, height) == 0 } by {
-    prove cell < area(height)
-    ancestor_divides(cell, height)
-  }
-
-  unfold is_occupied(cells, height, 0)
-  prove every square in 1..1 << 64 { not is_occupied(cells, height, square) } by {
-    unfold is_occupied(cells, height, square)
-  }
+  prove every cell in cells { ancestor(cell, height) == 0 } by { prove cell < area(height) }
 
   counted_up_to(cells, height, 1)
-  if cells.size > 0 { prove ancestor(cells[0], height) == 0 }
 }
 
 // An occupied square starts in a row and a column that are in use.
@@ -277,7 +203,6 @@ pub proof fn square_is_inside(cells: [u64], side: Int, size: Int, row: u32, colu
     is_occupied(cells, size, z_order.cell(row, column))
   claim row << size < side, column << size < side
 
-  unfold are_inside(cells, side)
   unfold is_occupied(cells, size, z_order.cell(row, column))
   prove every own_row: u32 {
     every own_column: u32 {
@@ -299,19 +224,13 @@ proof fn one_more_cell(cells: [u64], cell: u64, end: Int) {
     == node_of(cells, 0, end) + Int(cell < end and not cells.has(cell))
   decreases max(end, 0)
 
-  if end > 0 {
-    one_more_cell(cells, cell, end - 1)
-    occupied_cell(cells, end - 1)
-    occupied_cell(cells + [cell], end - 1)
-  }
+  if end > 0 { one_more_cell(cells, cell, end - 1) }
 }
 
 pub proof fn a_repeat_counts_once(cells: [u64], cell: u64) {
   claim occupied_count(cells + [cell], 0) == occupied_count(cells, 0) + Int(not cells.has(cell))
 
   one_more_cell(cells, cell, 1 << 64)
-  node_is_counted(cells, 0, 1 << 64)
-  node_is_counted(cells + [cell], 0, 1 << 64)
 }
 
 proof fn fewer_parents_before(cells: [u64], size: Int, square: Int) {
@@ -319,11 +238,7 @@ proof fn fewer_parents_before(cells: [u64], size: Int, square: Int) {
   claim node_of(cells, size + 1, square) <= node_of(cells, size, 4 * square)
   decreases square
 
-  if square > 0 {
-    fewer_parents_before(cells, size, square - 1)
-    occupied_by_parts(cells, size, square - 1)
-    unfold node_of(cells, size, 4 * square) 4
-  }
+  if square > 0 { fewer_parents_before(cells, size, square - 1) }
 }
 
 pub proof fn fewer_squares_than_cells(cells: [u64], size: Int) {
@@ -334,8 +249,6 @@ pub proof fn fewer_squares_than_cells(cells: [u64], size: Int) {
   if size > 0 {
     fewer_squares_than_cells(cells, size - 1)
     fewer_parents_before(cells, size - 1, 1 << 64)
-    node_is_counted(cells, size, 1 << 64)
-    node_is_counted(cells, size - 1, 1 << 66)
   }
 }
 
@@ -349,8 +262,5 @@ pub proof fn no_more_squares_than_items(cells: [u64], size: Int) {
     earlier = cells[..cells.size - 1]
     no_more_squares_than_items(earlier, 0)
     a_repeat_counts_once(earlier, last)
-    prove cells == earlier + [last]
-  } else {
-    nothing_is_occupied(cells, 0)
   }
 }

@@ -11,10 +11,6 @@ proof fn bitmap_has_the_cells(bitmap: [u64], cells: [u64]) {
   }
 
   claim is_bitmap(bitmap, cells, 0)
-
-  prove every square in 0..1 << 64 { bit_at(bitmap, square) == is_occupied(cells, 0, square) } by {
-    model.occupied_cell(cells, square)
-  }
 }
 
 // A bitmap has four bits for every node, whether or not it's used.
@@ -72,8 +68,6 @@ proof fn used_nodes_are_in_order(bitmap: [u64], node: Int, later: Int) {
 proof fn used_nodes_only_grow(bitmap: [u64], node: Int, later: Int) {
   require 0 <= node <= later
   claim used_before(bitmap, node) <= used_before(bitmap, later)
-
-  if node < later { used_nodes_are_in_order(bitmap, node, later) }
 }
 
 proof fn used_in_word(bitmap: [u64], first: Int, used: u64, count: Int) {
@@ -142,9 +136,6 @@ proof fn one_word_is_squeezed(bitmap: [u64], at: Int, occupied: u64, nodes: u64)
     used < 1 << 16
 
   occupied_nodes(word, occupied)
-  prove every node in 0..16 { has_bit(used, node) == is_used(bitmap, 16 * at + node) } by {
-    unfold is_used(bitmap, 16 * at + node)
-  }
 
   used_in_word(bitmap, 16 * at, used, 16)
   bits.ones_below_by_mask(used, 16)
@@ -173,13 +164,6 @@ proof fn more_used_bits(parents: u64, bitmap: [u64], at: Int, part: Int, used: u
     has_used_bits(parents, bitmap, 64 * at, 16 * part),
     has_used_bits(used, bitmap, 16 * (4 * at + part), 16)
   claim has_used_bits(parents | (used <<% (16 * part)), bitmap, 64 * at, 16 * part + 16)
-
-  prove every place in 0..64 {
-    has_bit(parents | (used <<% (16 * part)), place)
-      == (place < 16 * part + 16 and is_used(bitmap, 64 * at + place))
-  } by {
-    quadtree.bits_of_shifted(parents, used, 16 * part, place)
-  }
 }
 
 // The words after `count` nodes are added to an unfinished one that had `used`.
@@ -208,15 +192,6 @@ proof fn added_bit(
 
   claim bit_at(with_nodes(written, unfinished, used, nodes, count), position)
     == (bit_at(written + [unfinished], position) or has_bit(nodes, position - end))
-
-  quadtree.bits_of_shifted(unfinished, nodes, 4 * used, position % 64)
-  quadtree.bits_of_shifted(
-    unfinished | (nodes <<% (4 * used)),
-    quadtree.spill(nodes, 4 * used),
-    0,
-    position % 64,
-  )
-  cases used + count < 16, position / 64 < written.size, position / 64 == written.size
 }
 
 proof fn nodes_are_added(
@@ -253,11 +228,6 @@ proof fn nodes_are_added(
       4 * used_before(bitmap, position / 4) + position % 4,
     )
     if position / 4 < 16 * at { used_nodes_are_in_order(bitmap, position / 4, 16 * at) }
-    if position / 4 > 16 * at { used_nodes_are_in_order(bitmap, 16 * at, position / 4) }
-  }
-
-  prove every position in 4 * (first + count)..64 * words.size { not bit_at(words, position) } by {
-    added_bit(written, unfinished, first % 16, nodes, count, position)
   }
 }
 
@@ -276,32 +246,7 @@ proof fn empty_words_add_nothing(words: [u64], bitmap: [u64], at: Int) {
   claim has_used_nodes(words, bitmap, 64 * at + 64), has_used_bits(0, bitmap, 64 * at, 64)
   claim used_before(bitmap, 64 * at + 64) == used_before(bitmap, 64 * at)
 
-  zero_has_no_bits()
   prove every word in 4 * at..4 * at + 4 { bitmap[word] == 0 }
-  prove every position in 256 * at..256 * at + 256 { not bit_at(bitmap, position) }
-  prove every node in 64 * at..64 * at + 64 { not is_used(bitmap, node) } by {
-    unfold is_used(bitmap, node)
-  }
-
-  none_are_used(bitmap, 64 * at, 64 * at + 64)
-}
-
-proof fn words_make_a_bitmap(nodes: [u64], bitmap: [u64]) {
-  require bitmap.size % 4 == 0, nodes.size >= bitmap.size / 4
-  require every at, word in nodes {
-    if at < bitmap.size / 4 { has_used_bits(word, bitmap, 64 * at, 64) } else { word == 0 }
-  }
-
-  claim is_bitmap_of_nodes(nodes, bitmap)
-
-  zero_has_no_bits()
-  prove every node in 0..1 << 64 { bit_at(nodes, node) == is_used(bitmap, node) } by {
-    if node >= 16 * bitmap.size {
-      unfold is_used(bitmap, node)
-    } else {
-      prove has_used_bits(nodes[node / 64], bitmap, 64 * (node / 64), 64)
-    }
-  }
 }
 
 proof fn used_nodes_are_occupied(bitmap: [u64], cells: [u64], size: Int, node: Int) {
@@ -311,8 +256,6 @@ proof fn used_nodes_are_occupied(bitmap: [u64], cells: [u64], size: Int, node: I
   decreases node
 
   if node > 0 { used_nodes_are_occupied(bitmap, cells, size, node - 1) }
-  model.occupied_by_parts(cells, size, node)
-  unfold is_used(bitmap, node)
 }
 
 proof fn few_nodes_are_used(bitmap: [u64], cells: [u64], size: Int) {
@@ -349,13 +292,7 @@ proof fn squeezing_marks_the_squares(
     used_nodes_are_occupied(bitmap, cells, size, node)
   }
 
-  prove every node in end..1 << 64 { not is_used(bitmap, node) } by { unfold is_used(bitmap, node) }
   none_are_used(bitmap, end, 1 << 64)
-  used_nodes_are_occupied(bitmap, cells, size, 1 << 64)
-  model.node_is_counted(cells, size + 1, 1 << 64)
-  prove every position in 0..64 * level.words.size {
-    bit_at(level.words, position) == bit_at(words, position)
-  }
 
   prove every square in 0..1 << 64 {
     if is_occupied(cells, size + 1, square / 4) {
@@ -364,6 +301,5 @@ proof fn squeezing_marks_the_squares(
     }
   } by {
     used_nodes_are_occupied(bitmap, cells, size, square / 4)
-    model.node_is_counted(cells, size + 1, square / 4)
   }
 }

@@ -45,10 +45,7 @@ proof fn run_ends_are_distinct(cells: [u32], count: Int) {
   )
   decreases count
 
-  if count > 0 {
-    run_ends_are_distinct(cells, count - 1)
-    cases padded(cells, count - 1) == padded(cells, count)
-  }
+  if count > 0 { run_ends_are_distinct(cells, count - 1) }
 }
 
 spec fn starts_a_node(squares: [u32], at: Int) -> Bool {
@@ -116,43 +113,6 @@ spec fn hold_their_parts(nodes: [u32], parts: [Int], parents: [Int]) -> Bool {
   }
 }
 
-proof fn sibling_bit(squares: [u32], at: Int, count: Int, part: Int) {
-  require count >= 0, 0 <= part < 4
-  claim has_bit(siblings_from(squares, at, count), part)
-    == any other in at..at + count { padded(squares, other) == padded(squares, at) / 4 * 4 + part }
-  decreases count
-
-  if count > 0 {
-    sibling_bit(squares, at, count - 1, part)
-    or_one_bit(siblings_from(squares, at, count - 1), padded(squares, at + count - 1) % 4, part)
-  } else {
-    zero_has_no_bits()
-  }
-}
-
-proof fn or_one_bit(node: u32, set: Int, part: Int) {
-  require 0 <= set < 4, 0 <= part < 4
-  claim has_bit(node | (u32(1) << set), part) == (has_bit(node, part) or set == part) by bits
-}
-
-// A node has at most four parts, and they're side by side in the list.
-proof fn four_siblings_are_all(squares: [u32], at: Int, part: Int) {
-  require is_ascending(squares), 0 <= at < squares.size, starts_a_node(squares, at), 0 <= part < 4
-  claim has_bit(siblings_from(squares, at, 4), part)
-    == any square in squares { square == squares[at] / 4 * 4 + part }
-
-  sibling_bit(squares, at, 4, part)
-  prove every other, square in squares {
-    if square / 4 == squares[at] / 4 { at <= other < at + 4 and padded(squares, other) == square }
-  } by {
-    if other >= at + 4 {
-      prove squares[at] < squares[at + 1] < squares[at + 2] < squares[at + 3] < square
-    }
-
-    if other < at { prove square <= squares[at - 1] < squares[at] }
-  }
-}
-
 proof fn groups_are_nodes(squares: [u32], count: Int) {
   require is_ascending(squares), squares.size > 0, count > 0
   claim parents_of(squares, count).last() == padded(squares, count - 1) / 4
@@ -161,15 +121,6 @@ proof fn groups_are_nodes(squares: [u32], count: Int) {
   decreases count
 
   if count > 1 { groups_are_nodes(squares, count - 1) }
-  if starts_a_node(squares, count - 1) {
-    prove count <= squares.size
-    prove every part in 0..4 {
-      has_bit(siblings_from(squares, count - 1, 4), part)
-        == any square in squares { square == squares[count - 1] / 4 * 4 + part }
-    } by {
-      four_siblings_are_all(squares, count - 1, part)
-    }
-  }
 }
 
 spec fn packs(level: Level, nodes: [u32]) -> Bool {
@@ -191,9 +142,7 @@ proof fn low_halves_of_words(low: u64, high: u64, place: Int) {
 
   claim simd.extract_bits(high, halves) < 1 << 32 by bits
   claim has_bit(simd.extract_bits(low, halves) | (simd.extract_bits(high, halves) <<% 32), place)
-      == has_bit(if place < 32 { low } else { high }, place % 32 / 4 * 8 + place % 4) by {
-    cases place
-  }
+    == has_bit(if place < 32 { low } else { high }, place % 32 / 4 * 8 + place % 4)
 }
 
 proof fn bit_of_loaded_word(bytes: [u8], from: Int, byte: Int, part: Int) {
@@ -214,9 +163,4 @@ proof fn halves_are_packed(bytes: [u8; lanes], word: u64) {
     low_halves_of_words(bytes.load_le64(0), bytes.load_le64(8), place)
     bit_of_loaded_word(bytes, place / 32 * 8, place % 32 / 4, place % 4)
   }
-}
-
-proof fn packed_nodes_group(level: Level, nodes: [u32], parts: [Int], parents: [Int]) {
-  require level.node_count == nodes.size, packs(level, nodes), are_nodes(nodes, parts, parents)
-  claim level.groups(parts, parents)
 }

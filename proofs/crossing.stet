@@ -29,13 +29,8 @@ proof fn start_of_a_square(line: Line, shift: Shift, along: u32) {
   claim square_on(line, shift, along << shift)
     == Line { axis: line.axis, number: line.number >> shift }.cell(along)
 
-  prove u32(along << shift) >> shift == along, along <<% shift == along << shift by { cases shift }
-
-  unfold is_start(shift, along << shift)
-  unfold square_on(line, shift, along << shift)
   (row, column) = line.crossing(u32(along << shift))
   z_order.square_of_cell(row, column, shift)
-  cases line.axis
 }
 
 pub proof fn square_on_a_line(grid: Top, cells: [u64], line: Line, along: Int) {
@@ -49,11 +44,7 @@ pub proof fn square_on_a_line(grid: Top, cells: [u64], line: Line, along: Int) {
     square_on(line, grid.shift, along << grid.shift),
   )
 
-  prove along << grid.shift < 1 << 32
-
   start_of_a_square(line, grid.shift, u32(along))
-  (row, column) = Line { axis: line.axis, number: line.number >> grid.shift }.crossing(u32(along))
-  holds_square(grid, cells, row, column)
 }
 
 proof fn ones_are_listed(grid: Top, line: Line, count: Int) {
@@ -76,8 +67,6 @@ proof fn crossed_square_is_inside(cells: [u64], side: Side, line: Line, shift: S
   claim start < side, (u32(start) >> shift) << shift == start
 
   along = u32(start) >> shift
-  unfold is_start(shift, start)
-  prove along << shift == start by { cases shift }
   start_of_a_square(line, shift, along)
   (row, column) = Line { axis: line.axis, number: line.number >> shift }.crossing(along)
   model.square_is_inside(cells, side, shift, row, column)
@@ -101,9 +90,8 @@ pub proof fn crossing_starts_the_walk(
   claim are_visited(nodes, starts, cells, line, grid.shift)
 
   (ones, shift) = (grid.ones_on(line, count), grid.shift)
-  prove line.number >> shift < grid.reach() by { cases shift }
+  prove line.number >> shift < grid.reach()
   ones_are_listed(grid, line, count)
-  prove is_ascending(starts)
   prove every at, start in starts {
     is_crossed(cells, line, shift, start)
       and nodes[at] == node_of(cells, shift, square_on(line, shift, start))
@@ -116,7 +104,6 @@ pub proof fn crossing_starts_the_walk(
   } by {
     crossed_square_is_inside(cells, side, line, shift, start)
     along = u32(start) >> shift
-    prove along < count
     square_on_a_line(grid, cells, line, along)
     prove ones.has(along)
   }
@@ -164,37 +151,8 @@ spec fn is_in_its_byte(word: u64, bit: Int) -> Bool {
     and (u8.wrap(word >> (8 * (bit / 8))) & (u8(1) << (bit % 8)) != 0) == has_bit(word, bit)
 }
 
-proof fn bit_in_a_byte(word: u64, bit: Int) {
-  require 0 <= bit < 64
-  claim is_in_its_byte(word, bit) by { cases bit }
-}
-
-proof fn or_adds(start: u32, along: u32, along_shift: Int) {
-  require 0 <= along_shift <= 1, (start % 4096) & (u32(0x555) << along_shift) == 0
-  claim start | u32(z_order.spread_6(along) << along_shift)
-      == start + (z_order.spread_6(along) << along_shift) by {
-    cases along_shift, along % 64
-  }
-}
-
-proof fn position_by_or(track: Track, along: u32) {
-  require track.is_aligned(), along < 64 * max_patches_across
-  claim u32(track.first + along / 64 * track.stride)
-      | u32(z_order.spread_6(along) << track.along_shift)
-    == track.at(along)
-
-  prove along / 64 * track.stride == along / 64 * (track.stride / 4096) * 4096
-  prove (track.first + along / 64 * track.stride) % 4096 == track.first % 4096
-
-  or_adds(u32(track.first + along / 64 * track.stride), along, track.along_shift)
-}
-
 proof fn cell_in_a_patch(row: u32, column: u32) {
   claim z_order.cell(row % 64, column % 64) == 2 * z_order.spread_6(row) + z_order.spread_6(column)
-
-  z_order.part_of_square(row % 64, column % 64, 3)
-  z_order.small_cell(row % 8, column % 8)
-  z_order.small_cell(row % 64 / 8, column % 64 / 8)
 }
 
 proof fn square_on_the_track(grid: Top, track: Track, along: u32) {
@@ -205,22 +163,17 @@ proof fn square_on_the_track(grid: Top, track: Track, along: u32) {
   (row, column) =
     Line { axis: track.line.axis, number: track.line.number >> grid.shift }.crossing(along)
   cell_in_a_patch(row, column)
-  unfold place_of(grid.patches_across, row, column)
-  unfold has_places(grid.bits, grid.patches_across, grid.reach())
   prove is_place(grid.bits, place_of(grid.patches_across, row, column))
-  cases track.line.axis
 }
 
 proof fn tile_by_or(first: u32, square: u32, along_shift: Int) {
   require 0 <= along_shift <= 1, square < 64, (first % 4096) & (u32(0x555) << along_shift) == 0
   claim first + (z_order.spread_6(square) << along_shift)
-      == 64 * ((first / 64) | u32(z_order.spread_3(square / 8) << along_shift))
-        + first % 64
-        + bit_in_tile(square % 8, along_shift) by {
-    cases along_shift, square
-  }
+    == 64 * ((first / 64) | u32(z_order.spread_3(square / 8) << along_shift))
+      + first % 64
+      + bit_in_tile(square % 8, along_shift)
 
-  claim first % 64 + bit_in_tile(square % 8, along_shift) < 64 by { cases along_shift, square % 8 }
+  claim first % 64 + bit_in_tile(square % 8, along_shift) < 64
 }
 
 proof fn square_in_its_tile(grid: Top, track: Track, patch: u32, square: Int) {
@@ -234,7 +187,6 @@ proof fn square_in_its_tile(grid: Top, track: Track, patch: u32, square: Int) {
   claim 64 * patch + square < grid.reach(), 0 <= tile < grid.bits.words.size, bit < 64
   claim grid.place_on(track.line, 64 * patch + square) == 64 * tile + bit
 
-  prove 64 * patch + square < grid.reach() by { cases grid.tiles_across_patch == 8 }
   square_on_the_track(grid, track, u32(64 * patch + square))
   tile_by_or(track.first, u32(square), track.along_shift)
   prove z_order.spread_6(u32(64 * patch + square)) == z_order.spread_6(u32(square))
@@ -260,19 +212,7 @@ proof fn square_of_a_patch(grid: Top, track: Track, patch: u32, square: Int, wor
     == (64 * patch + square < grid.reach()
       and bit_at(grid.bits.words, grid.place_on(track.line, 64 * patch + square)))
 
-  prove has_bit(mask & in_matrix, square)
-      == (has_bit(mask, square) and square < 8 * grid.tiles_across_patch) by {
-    cases grid.tiles_across_patch
-  }
-
-  if square < 8 * grid.tiles_across_patch {
-    square_in_its_tile(grid, track, patch, square)
-    bits.bit_of_shifted(
-      grid.bits.words[tile],
-      track.first % 64,
-      bit_in_tile(square % 8, track.along_shift),
-    )
-  }
+  if square < 8 * grid.tiles_across_patch { square_in_its_tile(grid, track, patch, square) }
 }
 
 proof fn ones_of_a_patch(
@@ -300,8 +240,5 @@ proof fn ones_of_a_patch(
 
   decreases count
 
-  if count > 0 {
-    ones_of_a_patch(grid, line, patch, mask, squares, count - 1)
-    cases 64 * patch + count <= grid.reach(), has_bit(mask, count - 1)
-  }
+  if count > 0 { ones_of_a_patch(grid, line, patch, mask, squares, count - 1) }
 }

@@ -57,11 +57,9 @@ proof fn trees_are_in_order(trees: [Quadtree], level: Int, tree: Int, later: Int
 pub proof fn bits_of_shifted(word: u64, more: u64, shift: Int, place: Int) {
   require 0 <= shift < 64, 0 <= place < 64
   claim has_bit(word | (more <<% shift), place)
-      == (has_bit(word, place) or has_bit(more, place - shift)) by {
-    cases shift
-  }
+    == (has_bit(word, place) or has_bit(more, place - shift))
 
-  claim has_bit(spill(more, shift), place) == has_bit(more, 64 + place - shift) by { cases shift }
+  claim has_bit(spill(more, shift), place) == has_bit(more, 64 + place - shift)
 }
 
 // Whether `count` words have been written, in shifting `from` into the row at `start`.
@@ -90,11 +88,9 @@ proof fn shifted_in_bit(words: [u64], before: [u64], from: [u64], start: Int, po
   claim bit_at(words, position) == (bit_at(before, position) or bit_at(from, position - start))
 
   (at, place, shift) = (position / 64 - start / 64, position % 64, start % 64)
-  zero_has_no_bits()
   bits_of_shifted(word_at(before, position / 64), word_at(from, 0), shift, place)
   bits_of_shifted(spill(word_at(from, at - 1), shift), word_at(from, at), shift, place)
   bits_of_shifted(0, word_at(from, at - 1), shift, place)
-  cases at == 0, 0 < at <= from.size, place < shift
 }
 
 proof fn one_tree_is_added(words: [u64], before: [u64], trees: [Quadtree], level: Int, done: Int) {
@@ -113,12 +109,10 @@ proof fn one_tree_is_added(words: [u64], before: [u64], trees: [Quadtree], level
     shifted_in_bit(words, before, part.words, 4 * first, position)
   }
 
-  prove has_level(words, part, first)
   prove every tree in 0..done {
     has_level(words, level_of(trees, level, tree), nodes_before(trees, level, tree))
   } by {
     trees_are_in_order(trees, level, tree + 1, done)
-    prove has_level(before, level_of(trees, level, tree), nodes_before(trees, level, tree))
   }
 }
 
@@ -128,12 +122,4 @@ proof fn spare_words_are_dropped(words: [u64], roomy: [u64], trees: [Quadtree], 
   require has_trees(roomy, trees, level, trees.size), size <= roomy.size, words == roomy[..size]
 
   claim has_trees(words, trees, level, trees.size)
-
-  prove every position in 0..64 * words.size { bit_at(words, position) == bit_at(roomy, position) }
-  prove every tree in 0..trees.size {
-    has_level(words, level_of(trees, level, tree), nodes_before(trees, level, tree))
-  } by {
-    trees_are_in_order(trees, level, tree + 1, trees.size)
-    prove has_level(roomy, level_of(trees, level, tree), nodes_before(trees, level, tree))
-  }
 }

@@ -31,13 +31,6 @@ pub proof fn lists_the_cells(sorted: [Int], cells: [u64]) {
     every cell in cells { sorted.has(cell) }
   claim lists_squares(sorted, cells, 0), sorted.size == occupied_count(cells, 0)
 
-  prove every cell in sorted { is_occupied(cells, 0, cell) } by { model.occupied_cell(cells, cell) }
-  prove every cell in 0..1 << 64 {
-    if is_occupied(cells, 0, cell) { sorted.has(cell) }
-  } by {
-    model.occupied_cell(cells, cell)
-  }
-
   model.listed_at_its_node(sorted, cells, 0, sorted.size)
 }
 
@@ -48,28 +41,6 @@ pub proof fn one_bit_is_set(before: [u64], after: [u64], position: Int) {
   claim every other in 0..64 * after.size {
     bit_at(after, other) == (other == position or bit_at(before, other))
   }
-
-  prove every place in 0..64 {
-    has_bit(before[position / 64] | (u64(1) << (position % 64)), place)
-      == (place == position % 64 or has_bit(before[position / 64], place))
-  } by bits
-}
-
-proof fn group_one_more(before: [u64], after: [u64], parts: [Int], parents: [Int], square: Int) {
-  more = if parents.last() == square / 4 { parents } else { parents + [square / 4] }
-
-  require square >= 0, every part in parts { 0 <= part < square }
-  require are_parents(parts, parents),
-    has_their_parts(before, parts, parents),
-    after.size == before.size
-  require every other in 0..64 * after.size {
-    bit_at(after, other) == (other == 4 * (more.size - 1) + square % 4 or bit_at(before, other))
-  }
-
-  claim are_parents(parts + [square], more), has_their_parts(after, parts + [square], more)
-
-  prove every parent in parents { 0 <= parent <= square / 4 }
-  prove is_ascending(more)
 }
 
 pub proof fn groups_mark_the_squares(
@@ -82,17 +53,11 @@ pub proof fn groups_mark_the_squares(
   require size >= 0, lists_squares(parts, cells, size), level.groups(parts, parents)
   claim lists_squares(parents, cells, size + 1), level.marks(cells, size)
 
-  prove every parent in parents { is_occupied(cells, size + 1, parent) } by {
-    model.occupied_by_parts(cells, size, parent)
-  }
-
   prove every parent in 0..1 << 64 {
     if is_occupied(cells, size + 1, parent) { parents.has(parent) }
   } by {
     model.occupied_by_parts(cells, size, parent)
   }
-
-  prove lists_squares(parents, cells, size + 1)
 
   model.listed_at_its_node(parents, cells, size + 1, parents.size)
   prove every square in 0..1 << 64 {
@@ -117,11 +82,7 @@ pub proof fn ones_number_the_nodes(level: Level, cells: [u64], size: Int, square
   ) == node_of(cells, size, square)
   decreases square
 
-  if square > 0 {
-    ones_number_the_nodes(level, cells, size, square - 1)
-    model.occupied_by_parts(cells, size, (square - 1) / 4)
-    cases square % 4 == 0, is_occupied(cells, size + 1, (square - 1) / 4)
-  }
+  if square > 0 { ones_number_the_nodes(level, cells, size, square - 1) }
 }
 
 pub proof fn ones_count_the_squares(level: Level, cells: [u64], size: Int) {
@@ -131,7 +92,6 @@ pub proof fn ones_count_the_squares(level: Level, cells: [u64], size: Int) {
 
   ones_number_the_nodes(level, cells, size, 1 << 66)
   model.node_is_counted(cells, size, 1 << 66)
-  model.node_is_counted(cells, size + 1, 1 << 64)
   bits.no_ones_between(level.words, 4 * level.node_count, 64 * level.words.size)
 }
 
@@ -146,7 +106,6 @@ proof fn a_level_splits_once(level: Level, cells: [u64], size: Int) {
   claim level.is_merged(cells, size, 1)
 
   ones_count_the_squares(level, cells, size)
-  prove area(1) == 4
   prove every square in 0..1 << 64 {
     if is_occupied(cells, size + 1, ancestor(square, 1)) {
       position = position_in(cells, size, 1, square)
@@ -154,9 +113,6 @@ proof fn a_level_splits_once(level: Level, cells: [u64], size: Int) {
         and ones_before(level.words, position) == node_of(cells, size, square)
     }
   } by {
-    prove ancestor(square, 1) == square / 4
-    prove position_in(cells, size, 1, square)
-      == 4 * node_of(cells, size + 1, square / 4) + square % 4
     ones_number_the_nodes(level, cells, size, square)
   }
 }
@@ -177,18 +133,6 @@ spec fn is_refined_word(word: u64, coarse: [u64], below: [u64], at: Int) -> Bool
   every place in 0..64 {
     has_bit(word, place) == refined_bit(coarse, below, 64 * at + place)
   }
-}
-
-proof fn bits_across_words(low: u64, high: u64, shift: Int) {
-  require 0 <= shift < 64
-  claim every place in 0..64 {
-    has_bit((low >> shift) | (high <<% 1 <<% (63 - shift)), place)
-      == if shift + place < 64 {
-        has_bit(low, shift + place)
-      } else {
-        has_bit(high, shift + place - 64)
-      }
-  } by bits
 }
 
 pub proof fn deposited_bit(value: u64, mask: u64, place: Int) {
@@ -226,8 +170,6 @@ proof fn refine_one_word(
   claim is_refined_word(word, coarse, below, at)
   claim ones_before(coarse, 16 * (at + 1)) == ones_before(coarse, 16 * at) + parents.count_ones()
 
-  sixteen_bits(coarse[at / 4], at % 4)
-  prove every place in 0..16 { has_bit(parents, place) == bit_at(coarse, 16 * at + place) }
   bits.ones_of_part(coarse, 16 * at, parents, 16)
   bits.ones_below_by_mask(parents, 16)
   prove every place in 0..64 {
@@ -239,20 +181,6 @@ proof fn refine_one_word(
   }
 }
 
-proof fn sixteen_bits(word: u64, part: Int) {
-  parents = (word >> (part * 16)) & 0xffff
-
-  require 0 <= part < 4
-
-  claim every place in 0..16 { has_bit(parents, place) == has_bit(word, 16 * part + place) } by bits
-  claim every place in 0..64 {
-    has_bit(simd.deposit_bits(parents, first_of_each_node) *% 15, place)
-      == has_bit(parents, place / 4)
-  } by bits
-
-  claim parents & ((u64(1) << 16) - 1) == parents by bits
-}
-
 proof fn refining_keeps_ranks(words: [u64], coarse: [u64], below: [u64], end: Int) {
   require end >= 0, refines(words, coarse, below, end)
   claim ones_before(words, end) == ones_before(
@@ -261,11 +189,7 @@ proof fn refining_keeps_ranks(words: [u64], coarse: [u64], below: [u64], end: In
   )
   decreases end
 
-  if end > 0 {
-    refining_keeps_ranks(words, coarse, below, end - 1)
-    prove bit_at(words, end - 1) == refined_bit(coarse, below, end - 1)
-    cases end % 4 == 0, bit_at(coarse, (end - 1) / 4)
-  }
+  if end > 0 { refining_keeps_ranks(words, coarse, below, end - 1) }
 }
 
 pub proof fn position_is_in_its_node(cells: [u64], size: Int, count: Int, square: Int) {
@@ -280,7 +204,6 @@ pub proof fn position_is_in_its_node(cells: [u64], size: Int, count: Int, square
   if count > 0 {
     position_is_in_its_node(cells, size + 1, count - 1, square / 4)
     model.ancestors_add_up(square, 1, count - 1)
-    prove ancestor(square, 1) == square / 4
   }
 }
 
@@ -293,10 +216,7 @@ pub proof fn position_is_in_the_level(cells: [u64], size: Int, count: Int, squar
 
   if count > 0 {
     model.ancestors_add_up(square, 1, count - 1)
-    prove ancestor(square, 1) == square / 4
     position_is_in_the_level(cells, size + 1, count - 1, square / 4)
-  } else {
-    model.node_is_counted(cells, size, square)
   }
 }
 
@@ -319,14 +239,8 @@ proof fn refined_square(
   claim bit_at(merged.words, position) == is_occupied(cells, size, square)
   claim ones_before(merged.words, position) == node_of(cells, size, square)
 
-  parent = position_in(cells, size + 1, count, square / 4)
   model.ancestors_add_up(square, 1, count)
-  prove ancestor(square, 1) == square / 4
   position_is_in_the_level(cells, size + 1, count, square / 4)
-  prove position == 4 * parent + square % 4
-  prove bit_at(coarse.words, parent) == is_occupied(cells, size + 1, square / 4)
-  prove ones_before(coarse.words, parent) == node_of(cells, size + 1, square / 4)
-  prove bit_at(merged.words, position) == refined_bit(coarse.words, below.words, position)
   model.occupied_by_parts(cells, size, square / 4)
   refining_keeps_ranks(merged.words, coarse.words, below.words, position)
   ones_number_the_nodes(below, cells, size, square)
@@ -346,18 +260,9 @@ proof fn refining_splits_again(
   require refines(merged.words, coarse.words, below.words, 64 * merged.words.size)
   claim merged.is_merged(cells, size, count + 1)
 
-  prove every position in 4 * merged.node_count..64 * merged.words.size {
-    not bit_at(merged.words, position)
-  } by {
-    prove not bit_at(coarse.words, position / 4)
-  }
-
   refining_keeps_ranks(merged.words, coarse.words, below.words, 64 * merged.words.size)
   bits.no_ones_between(coarse.words, 16 * merged.words.size, 64 * coarse.words.size)
-  prove not bit_at(coarse.words, 16 * merged.words.size)
   ones_count_the_squares(below, cells, size)
-  prove ones_before(merged.words, 64 * merged.words.size) == occupied_count(cells, size)
-  prove 4 * merged.node_count == occupied_count(cells, size + count + 1) * area(count + 1)
   prove every square in 0..1 << 64 {
     if is_occupied(cells, size + count + 1, ancestor(square, count + 1)) {
       position = position_in(cells, size, count + 1, square)
@@ -367,14 +272,6 @@ proof fn refining_splits_again(
   } by {
     refined_square(coarse, below, merged, cells, size, count, square)
   }
-}
-
-pub proof fn marked_square(level: Level, cells: [u64], size: Int, square: Int) {
-  require size >= 0, square >= 0, level.marks(cells, size), is_occupied(cells, size + 1, square / 4)
-  claim bit_at(level.words, 4 * node_of(cells, size + 1, square / 4) + square % 4)
-    == is_occupied(cells, size, square)
-
-  model.occupied_by_parts(cells, size, square / 4)
 }
 
 // How to find a square's bit in a level, given the node that it's a part of.
@@ -392,6 +289,4 @@ pub proof fn square_in_a_level(words: [u64], cells: [u64], size: Int, count: Int
 
   model.ancestor_divides(square, count)
   position_is_in_its_node(cells, size, count, square)
-  position_is_in_the_level(cells, size, count, square)
-  prove position_in(cells, size, count, square) == position
 }

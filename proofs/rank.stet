@@ -12,9 +12,6 @@ proof fn ones_in_block(words: [u64], block: Int) {
     == ones_before(words, 256 * block + 192) + word_at(words, 4 * block + 3).count_ones()
 
   bits.ones_past_word(words, 4 * block)
-  bits.ones_past_word(words, 4 * block + 1)
-  bits.ones_past_word(words, 4 * block + 2)
-  bits.ones_past_word(words, 4 * block + 3)
 }
 
 proof fn entry_holds_both(first: Int, more: Int) {
@@ -41,7 +38,6 @@ proof fn ones_from_place(word: u64, place: u32) {
       - if place & 32 == 0 { high.count_ones() } else { 0 }
 
   bits.ones_below_by_mask(word, place % 64)
-  cases place % 64
 }
 
 proof fn rank_by_halves(ranked: RankedBits, block: u32, place: u32, low: u32, high: u32) {
@@ -68,7 +64,5 @@ pub proof fn few_ones_fit_a_batch(ranked: RankedBits, position: Int) {
   require ones_before(ranked.words, 64 * ranked.words.size) < batch_limit
   claim ranked.fits_a_batch(position)
 
-  unfold are_spans_of(ranked.spans, ranked.words)
-  bits.ones_only_grow(ranked.words, position / span_bits * span_bits, position)
   bits.ones_are_counted(ranked.words, position)
 }

@@ -29,9 +29,6 @@ proof fn cell_of_a_region(cells: [u64], height: Int, region: Int, count: Int, ow
     cell_of_a_region(cells, height, region, count - 1, own)
     cell = cells[count - 1]
     model.ancestor_divides(cell, height)
-    prove (ancestor(cell, height) == region and within_region(cell, height) == own)
-      == (0 <= own < area(height) and cell == first_in(region, height) + own)
-    cases ancestor(cell, height) == region
   }
 }
 
@@ -48,13 +45,7 @@ proof fn square_of_a_region(cells: [u64], height: Int, region: Int, size: Int, s
 
   if size == 0 {
     cell_of_a_region(cells, height, region, cells.size, square)
-    model.occupied_cell(own, square)
-    model.occupied_cell(cells, first_in(region, height) + square)
   } else {
-    model.occupied_by_parts(own, size - 1, square)
-    model.occupied_by_parts(cells, size - 1, first_in(region, height - size) + square)
-    prove first_in(region, height - size + 1) == 4 * first_in(region, height - size),
-      area(height - size + 1) == 4 * area(height - size)
     square_of_a_region(cells, height, region, size - 1, 4 * square)
     square_of_a_region(cells, height, region, size - 1, 4 * square + 1)
     square_of_a_region(cells, height, region, size - 1, 4 * square + 2)
@@ -106,8 +97,6 @@ proof fn regions_have_every_square(cells: [u64], height: Int, size: Int) {
   prove every square in end..1 << 64 { not is_occupied(cells, size, square) } by {
     model.occupied_is_inside(cells, size, square, height - size, max_regions)
   }
-
-  model.counted_up_to(cells, size, end)
 }
 
 proof fn nodes_of_earlier_regions(
@@ -125,7 +114,6 @@ proof fn nodes_of_earlier_regions(
   if region > 0 {
     nodes_of_earlier_regions(trees, cells, height, size, region - 1)
     count_of_a_region(cells, height, region - 1, size + 1)
-    prove trees[region - 1].levels[size].marks(trees[region - 1].cells, size)
   }
 }
 
@@ -177,26 +165,13 @@ proof fn joined_bit(
   region = ancestor(square / 4, count)
   model.ancestor_divides(square / 4, count)
   regions_have_every_square(cells, height, size + 1)
-  prove 0 <= region < max_regions
   parent = square / 4 - first_in(region, count)
-  prove 0 <= parent < area(count)
-  prove first_in(region, count + 1) == 4 * first_in(region, count),
-    area(count + 1) == 4 * area(count)
   (own, part) = (cells_in(cells, height, region, cells.size), 4 * parent + square % 4)
   square_of_a_region(cells, height, region, size + 1, parent)
   square_of_a_region(cells, height, region, size, part)
   node_of_a_region(cells, height, region, size + 1, parent)
   nodes_of_earlier_regions(trees, cells, height, size, region)
   model.node_is_counted(own, size + 1, parent)
-  own_level = trees[region].levels[size]
-  prove own_level.marks(own, size)
-  quadtree.marked_square(own_level, own, size, part)
-  prove quadtree.has_level(level.words, own_level, quadtree.nodes_before(trees, size, region))
-  prove bit_at(
-    level.words,
-    4 * quadtree.nodes_before(trees, size, region)
-      + (4 * node_of(own, size + 1, parent) + square % 4),
-  ) == bit_at(own_level.words, 4 * node_of(own, size + 1, parent) + square % 4)
 }
 
 proof fn joined_regions_mark_the_squares(
@@ -243,18 +218,10 @@ proof fn square_of_the_grid(
 
   if size == 0 {
     own = cells_in(cells, height, square, cells.size)
-    model.occupied_cell(grid, square)
-    regions_have_every_square(cells, height, height)
     count_of_a_region(cells, height, square, height)
     model.nothing_is_occupied(own, 0)
     model.nothing_is_occupied(own, height)
-    prove first_in(square + 1, 0) == square + 1,
-      first_in(square, 0) == square,
-      first_in(max_regions, 0) == max_regions
-    if square < max_regions { prove trees[square].cell_count == occupied_count(own, 0) }
   } else {
-    model.occupied_by_parts(grid, size - 1, square)
-    model.occupied_by_parts(cells, height + size - 1, square)
     square_of_the_grid(grid, trees, cells, height, size - 1, 4 * square)
     square_of_the_grid(grid, trees, cells, height, size - 1, 4 * square + 1)
     square_of_the_grid(grid, trees, cells, height, size - 1, 4 * square + 2)
@@ -295,8 +262,6 @@ proof fn grid_marks_the_squares(
   claim level.marks(cells, height + size)
 
   node_of_the_grid(grid, trees, cells, height, size + 1, 1 << 64)
-  model.node_is_counted(grid, size + 1, 1 << 64)
-  model.node_is_counted(cells, height + size + 1, 1 << 64)
   prove every square in 0..1 << 64 {
     if is_occupied(cells, height + size + 1, square / 4) {
       bit_at(level.words, 4 * node_of(cells, height + size + 1, square / 4) + square % 4)

@@ -69,10 +69,6 @@ spec fn is_by_region<Cell: Exact>(
     and are_placed(sorted, cells, height, narrow, cells.size)
 }
 
-proof fn no_cells_before_the_first(cells: [u64], height: Int, count: Int) {
-  claim cells_before(cells, height, 0, count) == 0
-}
-
 proof fn region_follows_region(cells: [u64], height: Int, region: Int, count: Int) {
   require 0 <= count <= cells.size
   claim cells_before(cells, height, region + 1, count)
@@ -82,30 +78,11 @@ proof fn region_follows_region(cells: [u64], height: Int, region: Int, count: In
   if count > 0 { region_follows_region(cells, height, region, count - 1) }
 }
 
-proof fn regions_are_in_order(cells: [u64], height: Int, region: Int, later: Int, count: Int) {
-  require region <= later, 0 <= count <= cells.size
-  claim cells_before(cells, height, region, count) <= cells_before(cells, height, later, count)
-  decreases count
-
-  if count > 0 {
-    regions_are_in_order(cells, height, region, later, count - 1)
-  }
-}
-
-proof fn regions_only_grow(cells: [u64], height: Int, region: Int, count: Int, later: Int) {
-  require 0 <= count <= later <= cells.size
-  claim cells_in(cells, height, region, count).size <= cells_in(cells, height, region, later).size
-  decreases later - count
-
-  if count < later { regions_only_grow(cells, height, region, count, later - 1) }
-}
-
 proof fn cell_within_region(cell: u64, height: Int) {
   require 0 <= height < 32
   claim within_region(cell, height) == cell & ((u64(1) << (2 * height)) - 1)
 
   model.area_is_power(height)
-  power_of_two_masks_u64_(cell, u64(1) << (2 * height), 2 * height)
 }
 
 spec fn place_of(cells: [u64], height: Int, at: Int) -> Int {
@@ -121,7 +98,6 @@ proof fn place_is_in_its_region(cells: [u64], height: Int, at: Int) {
     < cells_before(cells, height, ancestor(cells[at], height) + 1, cells.size)
 
   region_follows_region(cells, height, ancestor(cells[at], height), cells.size)
-  regions_only_grow(cells, height, ancestor(cells[at], height), at + 1, cells.size)
 }
 
 proof fn one_cell_is_placed<Cell: Exact>(
@@ -141,7 +117,6 @@ proof fn one_cell_is_placed<Cell: Exact>(
   )
   claim are_placed(sorted, cells, height, narrow, at + 1)
 
-  own = ancestor(cells[at], height)
   place_is_in_its_region(cells, height, at)
   prove every region in 0..max_regions {
     has_from(
@@ -151,23 +126,7 @@ proof fn one_cell_is_placed<Cell: Exact>(
       narrow,
     )
   } by {
-    prove has_from(
-      before,
-      cells_before(cells, height, region, cells.size),
-      cells_in(cells, height, region, at),
-      narrow,
-    )
     region_follows_region(cells, height, region, cells.size)
-    regions_only_grow(cells, height, region, at, cells.size)
-    if region < own {
-      regions_are_in_order(cells, height, region + 1, own, cells.size)
-    }
-
-    if region > own {
-      regions_are_in_order(cells, height, own + 1, region, cells.size)
-    }
-
-    cases region == own
   }
 }
 
@@ -175,7 +134,7 @@ proof fn cell_is_in_a_region(row: u32, column: u32, height: Int) {
   require 0 <= height < 32,
     row < 1 << (height + max_grid_height),
     column < 1 << (height + max_grid_height)
-  claim z_order.cell(row, column) >> (2 * height) < max_regions by { cases height }
+  claim z_order.cell(row, column) >> (2 * height) < max_regions
 }
 
 proof fn known_cells_are_in_regions(connections: [Connection], neuron_count: Int, height: Int) {
@@ -244,19 +203,6 @@ proof fn region_is_in_every_stretch<Cell: Plain>(
 ) {
   require sorted.has_stretches(cells, height, narrow), 0 <= region < max_regions
   claim sorted.has_region(region)
-
-  prove every at in 0..sorted.starts.size { sorted.has_part(region, at) } by {
-    part = stretch_of(cells, at, sorted.stretch)
-    prove at * sorted.stretch < cells.size
-    unfold is_by_region(
-      stretch_of(sorted.cells, at, sorted.stretch),
-      sorted.starts[at],
-      part,
-      height,
-      narrow,
-    )
-    region_follows_region(part, height, region, part.size)
-  }
 }
 
 proof fn collected_size<Cell: Plain>(sorted: Sorted<Cell>, region: Int, count: Int) {
@@ -266,10 +212,7 @@ proof fn collected_size<Cell: Plain>(sorted: Sorted<Cell>, region: Int, count: I
   claim sorted.collected(region, count).size <= min(count * sorted.stretch, sorted.cells.size)
   decreases count
 
-  if count > 0 {
-    collected_size(sorted, region, count - 1)
-    prove sorted.has_part(region, count - 1)
-  }
+  if count > 0 { collected_size(sorted, region, count - 1) }
 }
 
 proof fn cells_in_two_parts(
@@ -313,9 +256,7 @@ proof fn region_is_collected<Cell: Plain>(
   if count > 0 {
     region_is_collected(sorted, cells, height, narrow, region, count - 1)
     (from, to) = ((count - 1) * sorted.stretch, min(count * sorted.stretch, cells.size))
-    prove from < cells.size
     part = stretch_of(cells, count - 1, sorted.stretch)
-    prove part == cells[from..to]
     unfold is_by_region(
       stretch_of(sorted.cells, count - 1, sorted.stretch),
       sorted.starts[count - 1],
@@ -323,19 +264,9 @@ proof fn region_is_collected<Cell: Plain>(
       height,
       narrow,
     )
-    prove has_from(
-      sorted.cells[from..to],
-      cells_before(part, height, region, part.size),
-      cells_in(part, height, region, part.size),
-      narrow,
-    )
     region_follows_region(part, height, region, part.size)
     cells_in_two_parts(cells, height, region, from, to, to - from)
   }
-}
-
-proof fn cells_are_within_their_region(cells: [u64], height: Int, region: Int, count: Int) {
-  claim every cell in cells_in(cells, height, region, count) { cell < area(height) }
 }
 
 proof fn short_cells_are_whole(short: [u32], cells: [u64], height: Int, region: Int) {
@@ -346,9 +277,4 @@ proof fn short_cells_are_whole(short: [u32], cells: [u64], height: Int, region: 
     every at, cell in wanted { short[at] == u32.wrap(cell) }
 
   claim short == wanted, every cell in short { cell < area(height) }
-
-  cells_are_within_their_region(cells, height, region, cells.size)
-  model.area_is_power(height)
-  prove area(height) <= 1 << 32
-  prove every at, cell in wanted { short[at] == cell }
 }

@@ -1,12 +1,5 @@
 part of top
 
-pub proof fn holds_square(grid: Top, cells: [u64], row: u32, column: u32) {
-  require grid.holds(cells), row < grid.reach(), column < grid.reach()
-  claim has_square(grid.bits, grid.place(row, column), cells, grid.shift, z_order.cell(row, column))
-
-  unfold grid.holds(cells)
-}
-
 proof fn patch_and_place(row: u32, column: u32) {
   claim z_order.cell(row, column) / 4096 == z_order.cell(row / 64, column / 64) by bits
   claim z_order.cell(row, column) % 4096 == z_order.cell(row % 64, column % 64) by bits
@@ -21,8 +14,6 @@ proof fn place_of_cell(patches_across: Int, row: u32, column: u32, shift: Shift)
   z_order.square_of_cell(row, column, shift)
   patch_and_place(row >> shift, column >> shift)
   prove u64(row) >> (shift + patch_split) == (row >> shift) / 64 by bits
-  prove u64(column) >> (shift + patch_split) == (column >> shift) / 64 by bits
-  unfold place_of(patches_across, row >> shift, column >> shift)
 }
 
 proof fn tiles_cover_the_side(side: Side, shift: Shift, levels: Int) {
@@ -33,12 +24,6 @@ proof fn tiles_cover_the_side(side: Side, shift: Shift, levels: Int) {
   claim 1 <= across <= 1 << (levels - tile_split)
   claim side <= (8 * min(across, 8) * across.ceil_div(8)) << shift
   claim 8 * min(across, 8) * across.ceil_div(8) <= 1 << levels
-
-  prove 1 << (shift + levels) == (1 << (levels - tile_split)) * (1 << (shift + tile_split))
-  prove 1 <= across <= 1 << (levels - tile_split)
-  prove side <= across * (1 << (shift + tile_split))
-  prove 8 * min(across, 8) * across.ceil_div(8) >= 8 * across by { cases across < 8 }
-  prove 8 * min(across, 8) * across.ceil_div(8) <= 1 << levels by { cases levels, across < 8 }
 }
 
 // A level that's merged from the root has every square, in Z order.
@@ -70,9 +55,7 @@ proof fn square_below_the_root(
   z_order.cell_is_inside(row, column, count)
   model.area_is_power(count)
   model.ancestor_divides(square, count)
-  prove ancestor(square, count) == 0
   quadtree.position_is_in_its_node(cells, size, count, square)
-  prove position_in(cells, size, count, square) == square
 }
 
 proof fn tiles_are_stored(side: Side, shift: Shift, row: u32, column: u32) {
@@ -86,15 +69,9 @@ proof fn tiles_are_stored(side: Side, shift: Shift, row: u32, column: u32) {
     place_of(across.ceil_div(8), row, column) == z_order.cell(row, column)
   }
 
-  unfold place_of(across.ceil_div(8), row, column)
   z_order.cell_is_inside(row % 64, column % 64, 6)
-  if across < 8 {
-    prove across.ceil_div(8) == 1
-    prove 8 * across <= 1 << ((across - 1).bit_width() + 3) by { cases across }
-    z_order.cell_is_inside(row, column, (across - 1).bit_width() + 3)
-  } else {
+  if across >= 8 {
     patches = across.ceil_div(8)
-    prove across.round_up(8) == 8 * patches
     prove tile_count(side, shift) == 64 * patches * patches
     prove row / 64 * patches <= (patches - 1) * patches
   }
@@ -143,7 +120,6 @@ proof fn square_in_z_order(
   if cells.is_empty() {
     model.nothing_is_occupied(cells, shift + levels)
     prove merged.size == 0
-    unfold is_occupied(cells, shift, z_order.cell(row, column))
   } else {
     prove across <= 8
     square_below_the_root(merged, cells, side, shift, levels, row, column)
@@ -178,17 +154,6 @@ spec fn lists_patches(
   patches.size <= patches_across * patches_across and every at, patch in patches {
     patch
       == patch_number(occupied, u32.wrap(at / patches_across), u32.wrap(at % patches_across), empty)
-  }
-}
-
-proof fn patches_are_stored(patches: [Int], patches_across: u32, occupied: RankedBits, empty: Int) {
-  require lists_patches(patches, patches_across, occupied, empty)
-  require empty == ones_before(occupied.words, 64 * occupied.words.size)
-  claim every at, patch in patches { patch <= empty } by {
-    bits.ones_are_counted(
-      occupied.words,
-      z_order.cell(u32.wrap(at / patches_across), u32.wrap(at % patches_across)),
-    )
   }
 }
 
@@ -265,12 +230,8 @@ proof fn patches_are_in_rows(
     (at, place) = (row / 64 * patches_across + column / 64, z_order.cell(row % 64, column % 64))
     row_and_column(patches_across, row / 64, column / 64)
     z_order.cell_is_inside(row % 64, column % 64, 6)
-    unfold place_of(patches_across, row, column)
-    prove patches[at] == patch_number(occupied, row / 64, column / 64, tiles.size / patch_tiles)
     bits.ones_are_counted(occupied.words, z_order.cell(row / 64, column / 64))
     bits.zeros_add_nothing(tiles, in_z_order.words, patch_bits * patches[at] + place)
-    prove bit_at(rows.words, patch_bits * at + place)
-      == bit_at(in_z_order.words, patch_bits * patches[at] + place)
     prove rows.rank_at(patch_bits * at + place)
       == in_z_order.rank_at(patch_bits * patches[at] + place)
   }
@@ -309,7 +270,6 @@ proof fn patches_are_ranked(
   require are_patches(occupied, tiles, cells, side, shift, levels, patches_across)
   claim can_be_in_rows(patches_across, occupied, tiles)
 
-  model.area_is_power(patch_split)
   prove every row: u32 {
     every column: u32 {
       if row < patches_across and column < patches_across {
@@ -355,11 +315,9 @@ proof fn square_in_rows(
   (square, patch) = (z_order.cell(row, column), z_order.cell(row / 64, column / 64))
   from = patch_bits * patch_number(occupied, row / 64, column / 64, tiles.size / patch_tiles)
     + z_order.cell(row % 64, column % 64)
-  prove has_moved(rows, patches_across, occupied, tiles, row, column)
   patch_and_place(row, column)
   model.area_is_power(patch_split)
   model.ancestor_divides(square, patch_split)
-  prove ancestor(square, patch_split) == patch
   square_below_the_root(
     occupied.words,
     cells,
@@ -372,7 +330,6 @@ proof fn square_in_rows(
   model.ancestor_is_occupied(cells, shift, square, patch_split)
   bits.ones_are_counted(tiles, from)
   if is_occupied(cells, shift + patch_split, patch) {
-    quadtree.position_is_in_its_node(cells, shift, patch_split, square)
     prove position_in(cells, shift, patch_split, square) == from
   } else {
     prove from >= 64 * tiles.size

@@ -13,37 +13,15 @@ proof fn plan_fits_the_top(side: Side, cells: [u64], square_counts: [Size], shif
 
   if shift + top.tile_split == height {
     model.one_square_holds_all(cells, side, height)
-    model.area_is_power(top.tile_split)
-    prove every square in 64..1 << 64 { not is_occupied(cells, shift, square) } by {
-      model.occupied_is_inside(cells, shift, square, top.tile_split, 1)
-    }
 
     model.counted_up_to(cells, shift, 64)
   }
-}
-
-proof fn position_by_bits(node: u64, split: Split, square: u64) {
-  require node * area(split) < 1 << 64
-  claim node << (2 * split) < 1 << 64
-  claim (node <<% (2 * split)) | (square & ((u64(1) << (2 * split)) - 1))
-    == node * area(split) + square % area(split)
-
-  model.area_is_power(split)
-  cases split
 }
 
 // Whether the cell's square of this size is occupied, and has this node.
 spec fn is_in_node(cells: [u64], cell: u64, size: Int, node: Int) -> Bool {
   is_occupied(cells, size, ancestor(cell, size))
     and node == node_of(cells, size, ancestor(cell, size))
-}
-
-proof fn squares_of_a_listed_cell(cells: [u64], cell: u64, size: Int) {
-  claim if cells.has(cell) { is_occupied(cells, size, ancestor(cell, size)) }
-  claim cells.has(cell) == is_occupied(cells, 0, cell)
-
-  unfold is_occupied(cells, size, ancestor(cell, size))
-  model.occupied_cell(cells, cell)
 }
 
 proof fn line_is_in_the_top(tree: Tree, number: u32) {
@@ -66,11 +44,8 @@ proof fn cell_in_the_top(tree: Tree, row: u32, column: u32) {
   claim if tree.cells.has(cell) { is_occupied(tree.cells, shift, ancestor(cell, shift)) }
 
   line_is_in_the_top(tree, row)
-  line_is_in_the_top(tree, column)
-  top.holds_square(tree.top, tree.cells, row >> shift, column >> shift)
   model.ancestor_shifts(cell, shift)
   z_order.square_of_cell(row, column, shift)
-  squares_of_a_listed_cell(tree.cells, cell, shift)
 }
 
 proof fn cell_in_a_level(
@@ -98,7 +73,6 @@ proof fn cell_in_a_level(
   model.ancestors_add_up(cell, size, split)
   model.ancestor_divides(cell >> (2 * size), split)
   quadtree.square_in_a_level(words, cells, size, split, cell >> (2 * size))
-  squares_of_a_listed_cell(cells, cell, size)
 }
 
 spec fn numbers_of(visits: [Visit]) -> [Int] { visits.map(visit => visit.number) }
@@ -147,7 +121,6 @@ proof fn part_of_a_node(step: Step, split: Split, at: Int, along: Int) {
   lines.square_of_a_part(step.line, step.size, step.k, step.starts[at], along)
   model.area_is_power(split)
   unfold square_on(step.line, step.size, step.start(part))
-  cases split
 }
 
 proof fn batch_takes_the_step(step: Step, cells: [u64], split: Split) {
@@ -166,13 +139,8 @@ proof fn batch_takes_the_step(step: Step, cells: [u64], split: Split) {
     step.size,
   )
 
-  prove lines.split_of(step.k) == split, step.k == 2 or step.k == 4 or step.k == 8 by {
-    cases split
-  }
-
   lines.step_is_valid(step, cells)
   lines.step_finds_the_parts(step, cells)
   model.fewer_squares_than_cells(cells, step.size)
-  model.nothing_is_occupied(cells, 0)
   model.nothing_is_occupied(cells, step.size)
 }

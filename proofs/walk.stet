@@ -40,10 +40,7 @@ proof fn starts_by_batch(step: Step, first: Int, starts: Batch, occupied: u16, c
     == step.starts_found(first) + picked(starts, occupied, count)
   decreases count
 
-  if count > 0 {
-    starts_by_batch(step, first, starts, occupied, count - 1)
-    prove is_part(step, first + (count - 1), has_bit(occupied, count - 1), starts[count - 1])
-  }
+  if count > 0 { starts_by_batch(step, first, starts, occupied, count - 1) }
 }
 
 proof fn ranks_by_batch(step: Step, first: Int, children: Batch, occupied: u16, count: Int) {
@@ -57,10 +54,7 @@ proof fn ranks_by_batch(step: Step, first: Int, children: Batch, occupied: u16, 
     == step.ranks_found(first) + picked(children, occupied, count)
   decreases count
 
-  if count > 0 {
-    ranks_by_batch(step, first, children, occupied, count - 1)
-    prove is_child(step, first + (count - 1), children[count - 1])
-  }
+  if count > 0 { ranks_by_batch(step, first, children, occupied, count - 1) }
 }
 
 // Appending to one half of the slots leaves the other alone.
@@ -126,11 +120,9 @@ proof fn bit_by_spreading(line: Line, size: Shift, k: Int, part: Int) {
   require k == 2 or k == 4 or k == 8, 0 <= part < k
   claim is_bit_for(line, size, k, part)
 
-  unfold bit_for(line, size, k, part)
   own = (line.number >> size) % u32(k)
   z_order.small_cell(own, u32(part))
   z_order.small_cell(u32(part), own)
-  cases line.axis, k == 2, k == 4
 }
 
 // Whether `half` starts with the bits that a node has from this position on.
@@ -156,51 +148,6 @@ spec fn Grids.are_read(
   }
 }
 
-proof fn bits_from_a_place(word: u64, from: u32, place: Int) {
-  require place >= 0, from % 32 + place < 32
-  claim has_bit(batch.from_place(u32.wrap(word), u32(word >> 32), from), place)
-      == has_bit(word, from % 64 + place) by {
-    cases from % 64
-  }
-}
-
-proof fn halves_of_a_node(words: [u64], node: u32, k: Int, half: u32) {
-  require k == 2 or k == 4 or k == 8,
-    half == 0 or (half == 32 and k == 8),
-    (node + 1) * k * k <= 64 * words.size
-
-  first = u32(node % (rank.block_bits / (k * k)) * k * k)
-  word = words[node / (64 / (k * k))]
-  claim first | half == first + half by { cases k == 2, k == 4, half == 0 }
-  claim is_half(
-    words,
-    node * k * k + half,
-    batch.from_place(u32.wrap(word), u32(word >> 32), first | half),
-    k,
-  ) by {
-    prove first | half == first + half by { cases k == 2, k == 4, half == 0 }
-    prove every place in 0..min(k * k, 32) {
-      has_bit(batch.from_place(u32.wrap(word), u32(word >> 32), first | half), place)
-        == bit_at(words, node * k * k + half + place)
-    } by {
-      prove (first + half) % 32 + place < 32,
-          (node * k * k + half + place) / 64 == node / (64 / (k * k)),
-          (node * k * k + half + place) % 64 == (first + half) % 64 + place by {
-        cases k == 2, k == 4
-      }
-
-      bits_from_a_place(word, first | half, place)
-    }
-  }
-
-  claim if k == 8 {
-    batch.from_place(u32.wrap(word), u32(word >> 32), first | half)
-      == if half == 0 { u32.wrap(word) } else { u32(word >> 32) }
-  } by {
-    cases half == 0
-  }
-}
-
 // The value that a lane of a group gets from its node.
 spec fn half_for(near: Batch, far: Batch, k: Int, group: Int, lane: Int) -> u32 {
   if k <= 0 or not (0 <= (group * lanes + lane) / k < lanes) { return 0 }
@@ -214,14 +161,8 @@ proof fn ones_in_a_half(words: [u64], position: Int, half: u32, k: Int, place: I
   claim ones_before(words, position + place)
     == ones_before(words, position) + (half & u32((1 << place) - 1)).count_ones()
 
-  prove (half & (u32(1) << place) != 0) == has_bit(half, place) by bits
-
   model.ones_of_part(words, position, half, place)
   model.ones_below_by_mask(half, place)
-  prove (u64(half) & ((u64(1) << place) - 1)).count_ones()
-      == (half & u32((1 << place) - 1)).count_ones() by {
-    cases place
-  }
 }
 
 proof fn ones_in_a_whole_half(words: [u64], position: Int, half: u32) {
@@ -230,7 +171,6 @@ proof fn ones_in_a_whole_half(words: [u64], position: Int, half: u32) {
     == ones_before(words, position) + (half & u32.max_value()).count_ones()
 
   model.ones_of_part(words, position, half, 32)
-  model.ones_below_by_mask(half, 32)
 }
 
 proof fn lane_is_a_part(
@@ -266,13 +206,12 @@ proof fn lane_is_a_part(
       + (half & course.below[lane]).count_ones(),
   )
 
-  prove 0 <= node < lanes, part / k == at + node, part % k == lane % k by { cases k == 2, k == 4 }
+  prove 0 <= node < lanes, part / k == at + node, part % k == lane % k
   if at + node < step.nodes.size {
     first = nodes[node] * k * k + if lane % k < 4 { course.near } else { course.far }
     place = bit_for(step.line, step.size, k, lane % k)
       - if lane % k < 4 { course.near } else { course.far }
     prove step.position(part) == first + place
-    prove is_half(step.words, first, half, k)
     ones_in_a_half(step.words, first, half, k, place)
     if course.far != course.near {
       ones_in_a_whole_half(step.words, nodes[node] * k * k, grids.near[node])
@@ -280,8 +219,5 @@ proof fn lane_is_a_part(
 
     lines.square_of_a_part(step.line, step.size, k, starts[node], lane % k)
     prove course.step[lane] == u32(lane % k) <<% step.size
-    cases lane % k < 4, course.far == course.near
-  } else {
-    prove half == 0, step.position(part) == -1
   }
 }

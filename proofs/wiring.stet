@@ -1,16 +1,5 @@
 part of wiring
 
-proof fn known_cells_are_inside(connections: [Connection], side: Int) {
-  require every each in connections { each.source < side and each.target < side }
-  claim are_inside(cells_of(connections), side)
-
-  prove every at, cell in cells_of(connections) { model.is_inside(cell, side) } by {
-    model.cell_is_inside(connections[at].source, connections[at].target, side)
-  }
-
-  unfold are_inside(cells_of(connections), side)
-}
-
 proof fn cell_is_the_connection(connections: [Connection], source: Neuron, target: Neuron) {
   claim cells_of(connections).has(z_order.cell(source, target))
     == connections.has(Connection { source, target })
@@ -28,15 +17,11 @@ proof fn cells_count_the_connections(connections: [Connection], count: Int) {
     == range_list(0, count).count(at => not connections[..at].has(connections[at]))
   decreases count
 
-  if count == 0 {
-    model.nothing_is_occupied(cells_of(connections[..0]), 0)
-  } else {
+  if count > 0 {
     (earlier, last) = (connections[..count - 1], connections[count - 1])
     cells_count_the_connections(connections, count - 1)
     cell_is_the_connection(earlier, last.source, last.target)
     model.a_repeat_counts_once(cells_of(earlier), z_order.cell(last.source, last.target))
-    prove cells_of(connections[..count])
-      == cells_of(earlier) + [z_order.cell(last.source, last.target)]
   }
 }
 

@@ -9,8 +9,8 @@ proof fn bits_of_a_part(line: Line, size: Int, split: Int, start: u32, part: u32
     start >> (size + split) <<% (size + split) == start,
     part < 1 << split
 
-  claim own == start + (part << size), own >> size <<% size == own by { cases size, split }
-  claim start + (1 << (size + split)) <= 1 << 32 by { cases size, split }
+  claim own == start + (part << size), own >> size <<% size == own
+  claim start + (1 << (size + split)) <= 1 << 32
   claim line.cell(own) >> (2 * size)
       == ((line.cell(start) >> (2 * (size + split))) << (2 * split))
         + Line { axis: line.axis, number: (line.number >> size) % u32(1 << split) }.cell(part) by {
@@ -22,7 +22,6 @@ proof fn bits_of_a_part(line: Line, size: Int, split: Int, start: u32, part: u32
     prove own >> size >> split == start >> (size + split),
       (own >> size) % u32(1 << split) == part by bits
     prove line.number >> size >> split == line.number >> (size + split) by bits
-    cases line.axis
   }
 }
 
@@ -37,12 +36,7 @@ pub proof fn square_of_a_part(line: Line, size: Int, k: Int, start: Int, part: I
   claim square_on(line, size, own)
     == square_on(line, size + split_of(k), start) * k * k + bit_for(line, size, k, part)
 
-  unfold is_start(size + split_of(k), start)
-  unfold part_start(start, size, part)
   bits_of_a_part(line, size, split_of(k), u32(start), u32(part))
-  unfold is_start(size, own)
-  unfold bit_for(line, size, k, part)
-  unfold square_on(line, size, own)
   unfold square_on(line, size + split_of(k), start)
   z_order.cell_is_inside((line.number >> size) % u32(k), u32(part), split_of(k))
   z_order.cell_is_inside(u32(part), (line.number >> size) % u32(k), split_of(k))
@@ -52,10 +46,6 @@ pub proof fn square_of_a_part(line: Line, size: Int, k: Int, start: Int, part: I
 proof fn starts_are_apart(size: Int, start: Int, later: Int) {
   require is_start(size, start), is_start(size, later), start < later
   claim start + (1 << size) <= later
-
-  unfold is_start(size, start)
-  unfold is_start(size, later)
-  cases size
 }
 
 // The start of the node that a square is a part of.
@@ -89,7 +79,6 @@ pub proof fn step_is_valid(step: Step, cells: [u64]) {
   require step.follows(cells)
   claim step.is_valid()
 
-  model.area_is_power(split_of(step.k))
   prove area(split_of(step.k)) == step.k * step.k
   prove every at, node in step.nodes {
     0 <= node and (node + 1) * step.k * step.k <= 64 * step.words.size
@@ -99,7 +88,6 @@ pub proof fn step_is_valid(step: Step, cells: [u64]) {
       step.size + split_of(step.k),
       square_on(step.line, step.size + split_of(step.k), step.starts[at]),
     )
-    cases step.k == 2, step.k == 4
   }
 }
 
@@ -111,15 +99,11 @@ proof fn bit_of_a_part(step: Step, cells: [u64], part: Int) {
     == node_of(cells, step.size, square_on(step.line, step.size, step.start(part)))
 
   (k, start) = (step.k, step.starts[part / step.k])
-  prove is_crossed(cells, step.line, step.size + split_of(k), start)
   square_of_a_part(step.line, step.size, k, start, part % k)
-  model.area_is_power(split_of(k))
   prove area(split_of(k)) == k * k
   square = square_on(step.line, step.size, step.start(part))
   prove square / area(split_of(k)) == square_on(step.line, step.size + split_of(k), start),
-      square % area(split_of(k)) == bit_for(step.line, step.size, k, part % k) by {
-    cases k == 2, k == 4
-  }
+    square % area(split_of(k)) == bit_for(step.line, step.size, k, part % k)
 
   quadtree.square_in_a_level(step.words, cells, step.size, split_of(k), square)
 }
@@ -134,11 +118,9 @@ proof fn parts_are_in_order(step: Step, cells: [u64], part: Int) {
     next = step.starts[(part + 1) / k]
     square_of_a_part(step.line, step.size, k, next, (part + 1) % k)
     if (part + 1) % k == 0 {
-      prove (part + 1) / k == part / k + 1 by { cases k == 2, k == 4 }
+      prove (part + 1) / k == part / k + 1
       starts_are_apart(step.size + split_of(k), start, next)
-      prove (part % k) << step.size < 1 << (step.size + split_of(k)) by { cases k == 2, k == 4 }
-    } else {
-      prove (part + 1) / k == part / k, (part + 1) % k == part % k + 1 by { cases k == 2, k == 4 }
+      prove (part % k) << step.size < 1 << (step.size + split_of(k))
     }
   }
 }
@@ -161,11 +143,9 @@ proof fn found_so_far(step: Step, cells: [u64], count: Int) {
   decreases count
 
   if count > 0 {
-    prove step.has_part(count - 1) by { cases step.k == 2, step.k == 4 }
     found_so_far(step, cells, count - 1)
     bit_of_a_part(step, cells, count - 1)
     parts_are_in_order(step, cells, count - 1)
-    cases bit_at(step.words, step.position(count - 1))
   }
 }
 
@@ -180,23 +160,10 @@ proof fn crossed_square_is_found(step: Step, cells: [u64], start: Int) {
   model.area_is_power(split_of(k))
   model.ancestor_divides(square_on(step.line, size, start), split_of(k))
   model.ancestor_is_occupied(cells, size, square_on(step.line, size, start), split_of(k))
-  prove square_on(step.line, size, start) / area(split_of(k))
-      == square_on(step.line, size + split_of(k), first) by {
-    cases k == 2, k == 4
-  }
 
   prove is_crossed(cells, step.line, size + split_of(k), first)
   found_so_far(step, cells, step.part_count())
-  if step.starts.find(first) is some(at) {
-    prove (k * at + along) / k == at,
-        (k * at + along) % k == along,
-        0 <= k * at + along < step.part_count() by {
-      cases k == 2, k == 4
-    }
-
-    prove step.start(k * at + along) == start
-    bit_of_a_part(step, cells, k * at + along)
-  }
+  if step.starts.find(first) is some(at) { bit_of_a_part(step, cells, k * at + along) }
 }
 
 // A step that starts from the nodes on the line ends at the nodes on the line in the next level.
@@ -226,24 +193,15 @@ pub proof fn nothing_is_past_the_end(step: Step, count: Int) {
     step.ranks_found(count) == step.ranks_found(step.part_count())
   decreases count
 
-  if count > step.part_count() {
-    nothing_is_past_the_end(step, count - 1)
-    prove not step.has_part(count - 1) by { cases step.k == 2, step.k == 4 }
-  }
+  if count > step.part_count() { nothing_is_past_the_end(step, count - 1) }
 }
 
 pub proof fn finds_at_most_every_part(step: Step, count: Int) {
   require step.is_valid()
   claim step.starts_found(count).size <= step.part_count()
-
-  if count >= step.part_count() { nothing_is_past_the_end(step, count) }
 }
 
 // At the end of a walk, the squares are single cells.
 pub proof fn crossed_cell(cells: [u64], line: Line, along: u32) {
   claim is_crossed(cells, line, 0, along) == cells.has(line.cell(along))
-
-  unfold is_start(0, along)
-  unfold square_on(line, 0, along)
-  model.occupied_cell(cells, line.cell(along))
 }
