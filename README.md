@@ -96,31 +96,35 @@ cells. That only matters if most of the list falls in a few regions.
   vector (walk.stet).
 
 ## What's proved, and what's tested
-Proved of the code that runs, vector code included, for every brain and every call that returns:
+Proved of the code that runs, vector code included, for every brain:
 - A neuron's outputs and its inputs are exactly those that a plain search of your list finds. They
   come in ascending order and once each, and every one is a neuron that the brain has.
 - A check is true exactly when your list has that connection, in that direction.
 - `connection_count()` is the number of distinct connections in your list. So neither repeats nor
   the list's order change any of these answers.
 - A build or a question is refused exactly when it names a neuron that the brain doesn't have, so
-  the padding can't be connected to or asked about.
+  the padding can't be connected to or asked about. The refusal names the first such neuron.
+- The generator's list has the length that you asked for, and names only the brain's neurons.
+- Every build, list, check and run of the generator comes to an end, and no call panics: no index is
+  out of range, and no arithmetic overflows. That doesn't cover running out of memory, or making an
+  `Anatomy` that breaks its rules.
 
-Those claims are in wiring.stet. They rest on these, which are proved too:
+Those claims are in wiring.stet and synthetic.stet. They rest on these, which are proved too:
 - Every neuron has a row and a column of its own, every connection lies inside the matrix, and the
   top and the levels divide that exactly, down to single cells.
 - Each level marks just the occupied squares, whichever way it was built, and the counting index
   gives the number of each one's node.
 
 model/ defines the terms that those use, and proofs/ has the lemmas. The proofs rely on the claims
-of Stet's own libraries, and on parallel work giving a plain loop's result. Indexes and arithmetic
-that aren't proved safe are checked at run time.
+of Stet's own libraries, and on parallel work giving a plain loop's result. They say nothing about
+time or memory.
 
 Only tested:
-- The bits per connection, the size of the chosen mix of branching factors, and the time that a
-  build takes (test/full_size.sh).
+- The bits per connection and the time that a build takes (test/full_size.sh).
+- What `size_in_bytes()` reports, the size of the chosen mix of branching factors, and that the
+  list's order and repeats don't change the stored bits.
 - A build's peak memory, and so that the full matrix is never formed (test/memory.sh).
-- Which neuron a refusal names.
-- The generator, apart from the length of its list.
+- The generator's clusters, tracts and hubs, and that a seed gives the list that it always has.
 
 The answers are also compared with a plain search on real vector instructions, with AVX-512 and
 without. test/full_size.sh does that for large brains, and test/limits.sh for those that are empty,
