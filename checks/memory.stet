@@ -4,18 +4,20 @@ import random
 import unix { Process }
 import ../wiring { Connection, NeuronCount, Wiring }
 
-// The connections are scattered among the first `wired` neurons. `item_bytes` is what the README
-// allows for each item of the list.
-table Brain         | neuron_count: NeuronCount | wired: NeuronCount | list_size: Size | item_bytes: Int {
-  scattered         | 100_000                   | 100_000            | 5_000_000       | 5
-  nearly_full       | 1500                      | 1500               | 5_000_000       | 5
-  short_list        | 1 << 32                   | 1 << 32            | 65_535          | 9
-  sparse            | 1 << 22                   | 1 << 22            | 65_536          | 5
-  widest_regions    | 1 << 22                   | 1 << 22            | 5_000_000       | 5
-  huge              | 1 << 32                   | 1 << 32            | 5_000_000       | 9
-  one_sorted_region | 1 << 22                   | 8000               | 5_000_000       | 15
-  one_marked_region | 1 << 20                   | 1 << 14            | 1 << 20         | 42
-  one_huge_region   | 1 << 32                   | 300                | 5_000_000       | 19
+// The connections are scattered within clusters, which fill the first `wired` neurons. `item_bytes`
+// is what the README allows for each item of the list.
+table Brain | neuron_count: NeuronCount | wired: Size | cluster: Size | list_size: Size
+    | item_bytes: Int {
+  scattered         | 100_000 | 100_000 | 100_000 | 5_000_000 | 5
+  nearly_full       | 1500    | 1500    | 1500    | 5_000_000 | 5
+  short_list        | 1 << 32 | 1 << 32 | 1 << 32 | 65_535    | 9
+  sparse            | 1 << 22 | 1 << 22 | 1 << 22 | 65_536    | 5
+  widest_regions    | 1 << 22 | 1 << 22 | 1 << 22 | 5_000_000 | 5
+  huge              | 1 << 32 | 1 << 32 | 1 << 32 | 5_000_000 | 9
+  one_sorted_region | 1 << 22 | 8000    | 8000    | 5_000_000 | 15
+  one_marked_region | 1 << 20 | 1 << 14 | 1 << 14 | 1 << 20   | 42
+  one_huge_region   | 1 << 32 | 300     | 300     | 5_000_000 | 19
+  clustered         | 270_000 | 270_000 | 60      | 9_000_000 | 5
 }
 
 // This is for four cores.
@@ -28,11 +30,7 @@ fn main() {
   }
 
   brain = Brain.from_name(name.text()) else panic("there's no such brain")
-  var rng = random.new(1)
-  connections = List.filled_by(brain.list_size, _ => Connection {
-    source: u32(rng.below(brain.wired)),
-    target: u32(rng.below(brain.wired)),
-  })
+  connections = in_clusters(brain.wired, brain.cluster, brain.list_size)
 
   before = peak_bytes()
   tree_bytes = Wiring.new(brain.neuron_count, connections).size_in_bytes()
@@ -41,6 +39,14 @@ fn main() {
   Console.print("{brain.name}: {taken.with_commas()} bytes of {allowed.with_commas()}")
   if taken > allowed { panic("the build took too much memory") }
   if taken < tree_bytes { panic("the peak wasn't measured") }
+}
+
+fn in_clusters(wired: Size, cluster: Size, list_size: Size) -> List<Connection> {
+  var rng = random.new(1)
+  List.filled_by(list_size, _ => {
+    source = rng.below(wired)
+    Connection { source: u32(source), target: u32(source / cluster * cluster + rng.below(cluster)) }
+  })
 }
 
 fn peak_bytes() -> Int {
