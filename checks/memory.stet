@@ -1,5 +1,7 @@
-// Builds the brain that the argument names, and checks that this takes no more memory than the
-// README says. It reads the process's peak, so each brain needs a run of its own.
+// Builds one brain, and checks that this takes no more memory than the README says. It reads the
+// process's peak, so each brain needs a run of its own.
+//
+// The arguments are a Brain's name, or a region's side and the size of a list that falls in it.
 import random
 import unix { Process }
 import ../wiring { Connection, NeuronCount, Wiring }
@@ -15,7 +17,7 @@ table Brain | neuron_count: NeuronCount | wired: Size | cluster: Size | list_siz
   widest_regions    | 1 << 22 | 1 << 22 | 1 << 22 | 5_000_000 | 5
   huge              | 1 << 32 | 1 << 32 | 1 << 32 | 5_000_000 | 9
   one_sorted_region | 1 << 22 | 8000    | 8000    | 5_000_000 | 15
-  one_marked_region | 1 << 20 | 1 << 14 | 1 << 14 | 1 << 20   | 42
+  one_marked_region | 1 << 20 | 1 << 14 | 1 << 14 | 5_000_000 | 18
   one_huge_region   | 1 << 32 | 300     | 300     | 5_000_000 | 19
   clustered         | 270_000 | 270_000 | 60      | 9_000_000 | 5
 }
@@ -23,20 +25,42 @@ table Brain | neuron_count: NeuronCount | wired: Size | cluster: Size | list_siz
 // This is for four cores.
 const fixed_bytes = 8_000_000
 
+const regions_across = 64
+
+// An item may take 5 bytes, and 13 more while its region is being built.
+const lopsided_item_bytes = 18
+
 fn main() {
-  [name] = Env.args() else {
-    for brain in Brain.all { Console.print(brain.name) }
-    return
+  match Env.args() {
+    [name] => {
+      brain = Brain.from_name(name.text()) else panic("there's no such brain")
+      connections = in_clusters(brain.wired, brain.cluster, brain.list_size)
+      check(brain.name, brain.neuron_count, connections, brain.item_bytes)
+    }
+    [first, second] => {
+      side = first.to_int() else panic("the side isn't a number")
+      list_size = second.to_int() else panic("the list's size isn't a number")
+      name = "{list_size} in a region of side {side}"
+      check(name, regions_across * side, in_clusters(side, side, list_size), lopsided_item_bytes)
+    }
+    else => list_brains()
   }
+}
 
-  brain = Brain.from_name(name.text()) else panic("there's no such brain")
-  connections = in_clusters(brain.wired, brain.cluster, brain.list_size)
+// How a region is built depends on its side and on how crowded it is, so both are swept.
+fn list_brains() {
+  for brain in Brain.all { Console.print(brain.name) }
+  for side_bits in 10..=16 {
+    for size_bits in 16..=24 { Console.print("{1 << side_bits} {1 << size_bits}") }
+  }
+}
 
+fn check(name: Str, neuron_count: NeuronCount, connections: [Connection], item_bytes: Int) {
   before = peak_bytes()
-  tree_bytes = Wiring.new(brain.neuron_count, connections).size_in_bytes()
+  tree_bytes = Wiring.new(neuron_count, connections).size_in_bytes()
   taken = peak_bytes() - before
-  allowed = brain.item_bytes * brain.list_size + 2 * tree_bytes + fixed_bytes
-  Console.print("{brain.name}: {taken.with_commas()} bytes of {allowed.with_commas()}")
+  allowed = item_bytes * connections.size + 2 * tree_bytes + fixed_bytes
+  Console.print("{name}: {taken.with_commas()} bytes of {allowed.with_commas()}")
   if taken > allowed { panic("the build took too much memory") }
   if taken < tree_bytes { panic("the peak wasn't measured") }
 }

@@ -3,4 +3,4 @@
 set -e
 stet build checks/memory.stet -o tmp/memory
 brains=$(tmp/memory)
-for brain in $brains; do STET_CORES=4 tmp/memory "$brain"; done
+echo "$brains" | while read -r arguments; do STET_CORES=4 tmp/memory $arguments; done
