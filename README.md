@@ -75,8 +75,8 @@ about twice as long. Other processors haven't been timed. **Use `stet build` for
 Besides your list and the tree, a build needs up to 5 bytes for each item of the list while it runs
 (9 beyond four million neurons), a second copy of the tree, and a few megabytes for each core.
 **A lopsided list needs more.** Each core works on one of the matrix's 4,096 regions at a time, and
-takes about 10 more bytes for each item in it, or up to 37 if it has a connection for every 256
-cells. That only matters if most of the list falls in a few regions.
+takes up to 13 more bytes for each item in it. On four cores, that adds up to a byte an item for
+clustered wiring, and all 13 if most of the list falls in a few regions.
 300 million scattered connections among a million neurons took 2.2 s.
 
 ## How it works

@@ -21,11 +21,11 @@ pub fn quadtree_of(height: Height, take cells: List<u32>) -> Quadtree {
   proved require every cell in cells { cell < area(height) }
   claim result.levels.size == height, result.cells == old cells, result.holds_its_cells()
 
-  // Where cells are crowded, it's quicker to mark them in a bitmap than to sort them. The bitmap
-  // then has at most four words for each of them.
+  // Where cells are crowded, it's quicker to mark them in a bitmap than to sort them. The two break
+  // even at about a word for each cell, which also keeps the bitmap's memory close to the list's.
   if cells.is_empty() {
     Quadtree.of_cells(height, [])
-  } else if bitmap_words(height) <= 4 * cells.size {
+  } else if bitmap_words(height) <= cells.size {
     by_marking(height, cells)
   } else {
     by_sorting(height, cells)

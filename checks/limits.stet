@@ -61,8 +61,8 @@ fn check_region_limits() {
     check("the widest regions", neuron_count, anywhere(neuron_count, long_list) + corners)
   }
 
-  // A region of 1,024 by 1,024 is marked in a bitmap once it has 4,096 cells.
-  for count in [4095, 4096] {
+  // A region of 1,024 by 1,024 is marked in a bitmap once it has 16,384 cells.
+  for count in [16_383, 16_384] {
     elsewhere = List.filled(long_list, link(5000, 5000))
     check("a crowded region", 1 << 16, anywhere(1024, count) + elsewhere)
   }
