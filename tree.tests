@@ -51,6 +51,16 @@ test "a full matrix takes little more than a bit per cell" {
   expect tree.size_in_bytes() == 4096 / 8 + 12
 }
 
+// The tests of bits per connection rely on this, and would pass if it reported too little.
+test "the size counts every level's words, and every index" {
+  // One cell takes a word in each of four levels, and an index entry in all but the last.
+  expect with_plan(64, [(0, 0)], [1, 1, 1]).size_in_bytes() == 4 * 8 + 3 * 4
+
+  // Full levels have 1, 4, 16 and 64 words, and there's an entry for every four.
+  full = List.filled_by(4096, at => (u32(at / 64), u32(at % 64)))
+  expect with_plan(64, full, [1, 1, 1]).size_in_bytes() == (1 + 4 + 16 + 64) * 8 + (1 + 1 + 4) * 4
+}
+
 test "a line may cross far more nodes than the walk first has room for" {
   step = each(1, 37)
   along = List.filled_by(each(1, 15, 16, 17, 33, 3000), at => u32(at * step))
