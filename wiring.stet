@@ -76,7 +76,10 @@ pub fn Wiring.new(neuron_count: NeuronCount, connections: [Connection]) -> Wirin
 pub fn Wiring.outputs(self, neuron: Neuron) -> List<Neuron> fails UnknownNeuron {
   claim terminates
   claim fails == (neuron >= @neuron_count)
-  claim if fails UnknownNeuron(refusal) { refusal.neuron == neuron }
+  claim if fails UnknownNeuron(refusal) {
+    refusal == UnknownNeuron { neuron, neuron_count: @neuron_count }
+  }
+
   claim if succeeds {
     every target: Neuron {
       result.has(target) == @connections.has(Connection { source: neuron, target })
@@ -100,7 +103,10 @@ pub fn Wiring.outputs(self, neuron: Neuron) -> List<Neuron> fails UnknownNeuron 
 pub fn Wiring.inputs(self, neuron: Neuron) -> List<Neuron> fails UnknownNeuron {
   claim terminates
   claim fails == (neuron >= @neuron_count)
-  claim if fails UnknownNeuron(refusal) { refusal.neuron == neuron }
+  claim if fails UnknownNeuron(refusal) {
+    refusal == UnknownNeuron { neuron, neuron_count: @neuron_count }
+  }
+
   claim if succeeds {
     every source: Neuron {
       result.has(source) == @connections.has(Connection { source, target: neuron })
@@ -125,7 +131,8 @@ pub fn Wiring.has_connection(self, source: Neuron, target: Neuron) -> Bool fails
   claim terminates
   claim fails == (source >= @neuron_count or target >= @neuron_count)
   claim if fails UnknownNeuron(refusal) {
-    refusal.neuron == if source >= @neuron_count { source } else { target }
+    refusal.neuron_count == @neuron_count
+      and refusal.neuron == if source >= @neuron_count { source } else { target }
   }
 
   claim if succeeds { result == @connections.has(Connection { source, target }) }
