@@ -2,7 +2,7 @@
 
 A Stet package that holds a simulated insect brain's connections once, as a read-only k-squared
 tree, and lists any neuron's inputs or outputs from that single copy. Tightly clustered wiring takes
-3 to 5 bits per connection, where a pair of adjacency lists takes 64.
+a few bits per connection, where a pair of adjacency lists takes 64.
 
 ## Using it
 In your program's folder, add the package with `stet add PATH/TO/THIS/FOLDER lab/wiring`.
@@ -46,7 +46,8 @@ costs about as much as a scattered one.
 
 An `Anatomy` can also set the typical `cluster_size` (64), the `tract_share` of synapses that go to
 a partner cluster (0.08), and the `stray_share` that go anywhere (0.02). It's a panic if the two
-shares come to more than 1, or if there are no neurons.
+shares come to more than 1, or if there are no neurons. Besides its list, the generator takes about
+16 bytes for each neuron, wired or not, and up to 40 if the clusters are tiny.
 
 The demo traces a signal through such a brain:
 
@@ -67,6 +68,12 @@ build uses its four cores, and a question uses one. The times vary by up to half
 
 bench/study.stet times a researcher's whole run over six such brains, which takes about 2 s, and
 bench/unusual.stet times tiny, huge and lopsided brains.
+
+**Emptier clusters take more bits per connection.** The table's second brain takes 6.1 with 4 million
+synapses, 6.6 with 3 million and 7.5 with 2 million.
+
+A list's time depends on the neurons that are numbered near it. Beside a neuron that feeds 100,000
+others, even an empty list of outputs takes 0.2 ms.
 
 On one core a build takes about three times as long, and with AVX2 in place of AVX-512 a list takes
 about twice as long. Other processors haven't been timed. **Use `stet build` for real work,** since
@@ -129,4 +136,5 @@ Only tested:
 The answers are also compared with a plain search on real vector instructions, with AVX-512 and
 without. test/full_size.sh does that for large brains, and test/limits.sh for those that are empty,
 tiny, lopsided, refused, or at a limit of the top or the regions. A brain with 2^31 connections or
-more is listed a node at a time. That code is proved, but has only been run on small trees.
+more is listed a node at a time. That code is proved, but the tests only run it on small trees, and
+`Wiring.new` has never been given a list that long.
