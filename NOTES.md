@@ -1,17 +1,7 @@
 # Notes
 
 ## Open questions about the spec
-- **What should a question about a neuron that isn't in the brain return?** A plain search would find
-  nothing, but an empty answer would make padding, or a mistyped number, look like a real neuron with
-  no links. So the question fails, and names the neuron.
-- **How many is "a few bits", and may speed be bought with them?** The builder stays within 5 if it
-  can, and otherwise spends up to a quarter more than the smallest tree on speed. So the generator's
-  usual 100,000 neurons take 6.02 bits with 4.2 million synapses (2.29 MB), where 5.01 would do, but
-  4.99 with 4.3 million (1.93 MB). Always taking the smallest tree would remove that step, and lists
-  in such brains would take 1.4 to 2.2 times as long.
-- **Should the generator serve brains far larger than an insect's?** It accepts 2^32 neurons, but
-  would need about 70 GB for them, however few the synapses. Drawing hubs without a table of neurons
-  would avoid that, but would change the list that every seed gives.
+There are none.
 
 ## Rules that must always hold
 1. A neuron's outputs are exactly those that a plain search of my list finds.
@@ -21,11 +11,29 @@
 5. Padding never creates a neuron or a link.
 6. A few million connections among a hundred thousand neurons build in seconds, and the full matrix is
    never formed.
-7. The wiring is kept once, and tightly clustered wiring takes a few bits per connection.
+7. The wiring is kept once, and tightly clustered wiring takes a few bits per connection in the
+   tree, even under arbitrary ids.
+8. Every answer about my ids agrees exactly with a plain search of my list, however the package
+   arranges the neurons.
+9. Each id on my roster is exactly one neuron, and no other id is any: none is lost, invented or
+   mistaken for another.
 
 ## Other rules
 - A neuron may feed itself, and is then among both its own inputs and its own outputs.
 - A brain may have no connections, or no neurons.
-- If a list names several unknown neurons, the failure names the first, taking a source before its
-  target.
-- The same anatomy and seed always generate the same list.
+- A connection or a question that names a neuron or an id outside the brain is refused. If there are
+  several, the refusal names the first, taking a source before its target.
+- The tree stays within 5 bits a connection where it can, and otherwise may spend up to a quarter
+  more than the smallest on speed.
+- The same anatomy and seed always generate the same list. The generator needn't serve brains far
+  larger than an insect's.
+- A numbered brain is never rearranged.
+- An id is any whole number from 0 to 2^64 - 1. The roster's ids are the brain's neurons, wired or
+  not, and lists come in ascending order of id.
+- Order and repeats, in the roster or the list, change neither answers nor sizes.
+- All that's kept for ids takes at most 16 bytes a neuron, plus a small fixed amount.
+- Neurons with ids are arranged from the wiring alone. Under random ids, the tree is at most a tenth
+  larger than under the generator's numbers for these brains of 100,000 neurons and 5 million
+  synapses: the usual one, the same with a giant neuron, isolated clusters, and clusters of 1,000
+  with 10% strays. Other wiring gets a best effort.
+- An ordinary list takes microseconds, by number or by id.
