@@ -1,0 +1,93 @@
+const a: Id = 720575940600000001
+const b: Id = 720575940600000002
+const c: Id = 4294967301
+const z: Id = 18446744073709551615
+
+fn link(source: Id, target: Id) -> IdConnection { IdConnection { source, target } }
+
+fn five_neurons() -> IdWiring {
+  connections = [link(b, 5), link(a, 5), link(c, 5), link(5, a), link(b, 5), link(a, a)]
+  IdWiring.new([b, 5, a, c, 9], connections)
+}
+
+// Compares every answer with a plain search of the list.
+fn expect_plain_answers(roster: [Id], connections: [IdConnection]) {
+  brain = IdWiring.new(roster, connections)
+  expect brain.neuron_count == Set.of(roster).size
+  expect brain.connection_count() == Set.of(connections).size
+  for id in roster {
+    outputs = connections.filter(each => each.source == id).map(each => each.target)
+    inputs = connections.filter(each => each.target == id).map(each => each.source)
+    expect brain.outputs(id) == Set.of(outputs).keys().sorted()
+    expect brain.inputs(id) == Set.of(inputs).keys().sorted()
+    for other in roster { expect brain.has_connection(id, other) == outputs.has(other) }
+  }
+}
+
+test "answers use the roster's ids, in ascending order and once each" {
+  brain = five_neurons()
+  expect brain.neuron_count == 5 and brain.connection_count() == 5
+  expect brain.inputs(5) == [c, a, b] and brain.outputs(5) == [a]
+  expect brain.inputs(a) == [5, a] and brain.outputs(a) == [5, a]
+  expect brain.inputs(9).is_empty() and brain.outputs(9).is_empty()
+  expect brain.has_connection(5, a)
+  expect not brain.has_connection(5, b) and not brain.has_connection(c, a)
+}
+
+test "a question about an unknown id is refused, source before target" {
+  brain = five_neurons()
+  expect brain.inputs(0) fails UnknownId { id: 0 }
+  expect brain.outputs(4) fails UnknownId { id: 4 }
+  expect brain.has_connection(6, 7) fails UnknownId { id: 6 }
+  expect brain.has_connection(5, 7) fails UnknownId { id: 7 }
+}
+
+test "the smallest and largest ids are neurons like any other" {
+  brain = IdWiring.new([z, 0, z], [link(z, 0), link(0, z), link(z, z)])
+  expect brain.neuron_count == 2 and brain.connection_count() == 3
+  expect brain.outputs(z) == [0, z] and brain.inputs(0) == [z]
+}
+
+test "a build is refused for its first unknown id" {
+  expect IdWiring.new([10, 20], [link(10, 20), link(20, 40), link(30, 10)]) fails UnknownId {
+    id: 40,
+  }
+
+  expect IdWiring.new([10, 20], [link(60, 50)]) fails UnknownId { id: 60 }
+  expect IdWiring.new([], [link(0, 0)]) fails UnknownId { id: 0 }
+}
+
+test "a list that's shared among cores is refused for its first unknown id" {
+  connections = List.filled_by(100_000, at => link(1, if at < 70_000 { 2 } else { u64(at) }))
+  expect IdWiring.new([1, 2], connections) fails UnknownId { id: 70_000 }
+}
+
+test "a roster may be empty" {
+  brain = IdWiring.new([], [])
+  expect brain.neuron_count == 0 and brain.connection_count() == 0 and brain.id_bytes() == 0
+  expect brain.inputs(0) fails UnknownId { id: 0 }
+  expect brain.outputs(0) fails UnknownId { id: 0 }
+  expect brain.has_connection(0, 0) fails UnknownId { id: 0 }
+}
+
+test "the size is the tree's and the ids'" {
+  brain = IdWiring.new([z, 0, z], [link(z, z)])
+  tree_bytes = Wiring.new(2, [Connection { source: 1, target: 1 }]).size_in_bytes()
+  expect brain.tree_bytes() == tree_bytes and brain.id_bytes() == 24
+  expect brain.size_in_bytes() == tree_bytes + 24
+}
+
+test "any ids agree with a plain search" (unwired: [Id], connections: [IdConnection]) {
+  var roster = copy unwired
+  for each in connections { roster.extend([each.source, each.target]) }
+  expect_plain_answers(roster, connections)
+}
+
+type FewIds = u64 where it < 21
+
+fn scrambled(number: u64) -> Id { number *% 0x9e37_79b9_7f4a_7c15 }
+
+test "a small brain with repeats agrees with a plain search" (pairs: [(FewIds, FewIds)]) {
+  roster = List.filled_by(21, at => scrambled(u64(at)))
+  expect_plain_answers(roster, pairs.map(((from, to)) => link(scrambled(from), scrambled(to))))
+}
