@@ -1,15 +1,18 @@
-// Says which neurons are wired together, in either direction, for working out an arrangement. It's
-// only kept during a build.
+// Plain adjacency lists, for working out an arrangement. They're only kept during a build.
 
 import ./wiring { Connection, Neuron, NeuronCount }
 
 // Each list is ascending and has no repeats, so the order and repeats of the connections can't
 // affect anything that's worked out from these.
-pub type Neighbors { pub readonly lists: List<List<Neuron>> }
-  claim @lists.size <= 1 << 32, are_below(@lists, @lists.size)
+pub type Neighbors {
+  pub readonly neuron_count: NeuronCount,
+  pub readonly outputs: List<List<Neuron>>,
+  pub readonly inputs: List<List<Neuron>>,
+}
+  claim fit(@outputs, @neuron_count), fit(@inputs, @neuron_count)
 
-spec fn are_below(lists: [List<Neuron>], neuron_count: Int) -> Bool {
-  every list in lists {
+spec fn fit(lists: [List<Neuron>], neuron_count: Int) -> Bool {
+  lists.size == neuron_count and every list in lists {
     every neuron in list { neuron < neuron_count }
   }
 }
@@ -17,44 +20,33 @@ spec fn are_below(lists: [List<Neuron>], neuron_count: Int) -> Bool {
 // A neuron isn't its own neighbor, since feeding itself says nothing of where it belongs.
 pub fn Neighbors.new(neuron_count: NeuronCount, connections: [Connection]) -> Neighbors {
   proved require every each in connections { max(each.source, each.target) < neuron_count }
-  claim result.lists.size == neuron_count
+  claim result.neuron_count == neuron_count
 
-  // Lists that grew as they went would take up to twice the memory.
-  var sizes = List.filled(neuron_count, 0)
+  var outputs = List.filled(neuron_count, List<Neuron>())
   for each in connections {
-    sizes[each.source] += 1
-    sizes[each.target] += 1
+    invariant fit(outputs, neuron_count)
+
+    if each.source != each.target { outputs[each.source].push(each.target) }
   }
 
-  var lists = List.filled(neuron_count, List<Neuron>())
-  for neuron, edit list in lists { list.reserve_exact(sizes[neuron]) }
-  for each in connections {
-    if each.source == each.target { continue }
-    lists[each.source].push(each.target)
-    lists[each.target].push(each.source)
+  var inputs = List.filled(neuron_count, List<Neuron>())
+  for source, edit targets in outputs {
+    invariant fit(outputs, neuron_count), fit(inputs, neuron_count)
+
+    targets.sort()
+    targets.dedup()
+    for target in targets { inputs[target].push(u32(source)) }
   }
 
-  lists.parallel_each((_, list) => {
-    list.sort()
-    list.dedup()
-  })
-
-  Neighbors { lists }
+  Neighbors { neuron_count, outputs, inputs }
 }
 
-// The total length of the lists, which is twice the number of pairs.
-pub fn Neighbors.volume(self) -> F64 { @lists.sum(list => F64(list.size)) }
+// How many connections a neuron has, in either direction.
+pub fn Neighbors.degree(self, neuron: Size) -> F64 {
+  proved require neuron < @neuron_count
 
-// Disconnects the giant neurons, and says which they were. A giant has so many neighbors that two
-// of them would be wired together by chance alone, so it would only blur the clusters.
-pub fn Neighbors.remove_giants(edit self) -> List<Bool> {
-  claim result.size == @lists.size, @lists.size == old @lists.size
-
-  most = @volume().sqrt()
-  is_giant = @lists.map(list => F64(list.size) > most)
-  for neuron, edit list in @lists {
-    list.retain(other => not is_giant[neuron] and not is_giant[other])
-  }
-
-  is_giant
+  F64(@outputs[neuron].size + @inputs[neuron].size)
 }
+
+// The total of all the neurons' degrees.
+pub fn Neighbors.volume(self) -> F64 { 2.0 * @outputs.sum(list => F64(list.size)) }
