@@ -1,0 +1,101 @@
+// Finds the clusters of neurons that are wired together, by the first phase of the Louvain method.
+//
+// Each neuron starts alone. Round after round, each moves to the cluster that it has the most
+// connections with, less those that it would have by chance.
+
+import random
+import ./neighbors { Neighbors }
+import ./wiring { Neuron }
+
+// Clustered wiring settles sooner than this, and scattered wiring never does.
+const most_rounds = 24
+
+// The counts are floats because they're only weighed against each other, and against shares.
+data Cluster {
+  size: F64,
+  volume: F64,       // The total of its neurons' degrees.
+  links: F64 = 0.0,  // Its connections with the neuron that's choosing. This is 0 between turns.
+}
+
+// A neuron with this share of the brain's volume prefers the cluster where it has the most links
+// beyond chance, and then the larger one. Without the rounding, a tie in links would go to the
+// smaller cluster, and a layer that only feeds another would never get past pairs.
+fn Cluster.appeal(self, share: F64) -> (F64, F64) { (@links - (share * @volume).floor(), @size) }
+
+type Partition { cluster_of: List<u32>, clusters: List<Cluster> }
+  claim @clusters.size == @cluster_of.size,
+    every cluster in @cluster_of { cluster < @clusters.size }
+
+// Returns a label for each neuron, which it shares with just the others of its cluster.
+pub fn labels(graph: Neighbors) -> List<u32> {
+  claim result.size == graph.neuron_count
+
+  var partition = Partition {
+    cluster_of: List.filled_by(graph.neuron_count, at => u32(at)),
+    clusters: List.filled_by(graph.neuron_count, at => Cluster {
+      size: 1.0,
+      volume: graph.degree(at),
+    }),
+  }
+
+  // Clusters have to grow at the same pace, or one that formed early would take over those that it
+  // has tracts to. So the turns are shuffled, in the same way each time, and a cluster's size has a
+  // limit that doubles with each round.
+  var turns = copy partition.cluster_of, rng = random.new(1), size_limit = 1.0
+  rng.shuffle(edit turns)
+  volume = graph.volume()
+  for _ in 0..most_rounds {
+    size_limit *= 2.0
+    var has_moved = false
+    for neuron in turns {
+      if partition.take_turn(graph, neuron, volume, size_limit) { has_moved = true }
+    }
+
+    if not has_moved and partition.clusters.all(cluster => cluster.size < size_limit) { break }
+  }
+
+  partition.cluster_of
+}
+
+// Puts a neuron in the best cluster that has room, and returns whether that's a new one for it.
+fn Partition.take_turn(
+  edit self,
+  graph: Neighbors,
+  neuron: Neuron,
+  volume: F64,
+  size_limit: F64,
+) -> Bool {
+  proved require neuron < graph.neuron_count, @cluster_of.size == graph.neuron_count
+  claim @cluster_of.size == graph.neuron_count
+
+  degree = graph.degree(neuron)
+  if degree == 0.0 { return false }
+  own = @cluster_of[neuron]
+  @clusters[own].size -= 1.0
+  @clusters[own].volume -= degree
+
+  sides = [graph.outputs[neuron][..], graph.inputs[neuron][..]]
+  for others in sides {
+    for other in others { @clusters[@cluster_of[other]].links += 1.0 }
+  }
+
+  share = degree / volume
+  var best = own, best_appeal = @clusters[own].appeal(share)
+  for others in sides {
+    for other in others {
+      label = @cluster_of[other]
+      edit cluster = @clusters[label]
+      may_win = cluster.links >= best_appeal.0 and cluster.size < size_limit
+      if may_win and cluster.appeal(share) > best_appeal {
+        (best, best_appeal) = (label, cluster.appeal(share))
+      }
+
+      cluster.links = 0.0
+    }
+  }
+
+  @cluster_of[neuron] = best
+  @clusters[best].size += 1.0
+  @clusters[best].volume += degree
+  best != own
+}
