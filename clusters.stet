@@ -1,7 +1,7 @@
-// Finds the clusters of neurons that are wired together, by the first phase of the Louvain method.
+// Finds the clusters of neurons that are wired together, by label propagation.
 //
 // Each neuron starts alone. Round after round, each moves to the cluster that it has the most
-// connections with, less those that it would have by chance.
+// connections with.
 
 import random
 import ./neighbors { Neighbors }
@@ -17,10 +17,15 @@ data Cluster {
   links: F64 = 0.0,  // Its connections with the neuron that's choosing. This is 0 between turns.
 }
 
-// A neuron with this share of the brain's volume prefers the cluster where it has the most links
-// beyond chance, and then the larger one. Without the rounding, a tie in links would go to the
-// smaller cluster, and a layer that only feeds another would never get past pairs.
-fn Cluster.appeal(self, share: F64) -> (F64, F64) { (@links - (share * @volume).floor(), @size) }
+// A neuron with this share of the brain's volume prefers the cluster where it has the most links,
+// and then the larger one. Links don't count if chance alone would give it twice as many, which
+// keeps giant neurons from gathering in one cluster and drawing everything in after them.
+//
+// Subtracting the chance links instead would give a tie to the smaller cluster, and a layer that
+// only feeds another would never get past pairs.
+fn Cluster.appeal(self, share: F64) -> (F64, F64) {
+  (if 2.0 * @links > share * @volume { @links } else { 0.0 }, @size)
+}
 
 type Partition { cluster_of: List<u32>, clusters: List<Cluster> }
   claim @clusters.size == @cluster_of.size,

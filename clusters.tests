@@ -41,6 +41,8 @@ test "a giant neuron doesn't merge any" {
 }
 
 test "a layer and the one that it feeds are a cluster" {
-  found = labels_of(120, (source, target) => source % 6 == target % 6 and source < 60 <= target)
-  expect_clusters(found, 6)
+  count = each(1, 2, 6)
+  found =
+    labels_of(120, (source, target) => (target - source) % count == 0 and source < 60 <= target)
+  expect_clusters(found, count)
 }
