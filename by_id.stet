@@ -1,15 +1,17 @@
 // Holds a brain whose neurons have ids of their own, such as 720575940600000001. Questions, answers
 // and refusals all use those ids.
 //
-// Inside is a numbered brain, and a roster that translates to and from its numbers.
+// Inside is a numbered brain, and a roster that translates to and from its numbers. Those are
+// chosen from the wiring, to keep neurons that are wired together close.
 
 pub module
 
 must not panic
 
 import parallel
+import ./arrangement
 import ./roster as rosters { Roster }
-import ./wiring { Connection, NeuronCount, Wiring }
+import ./wiring { Connection, Neuron, NeuronCount, Wiring }
 
 pub type Id = rosters.Id
 pub type UnknownId = rosters.UnknownId
@@ -65,8 +67,11 @@ pub fn IdWiring.new(roster: [Id], connections: [IdConnection]) -> IdWiring fails
     result.roster == roster and result.connections == connections
   }
 
-  neurons = Roster.new(roster)
-  links = number(connections, neurons)
+  ascending = Roster.new(roster)
+  var links = number(connections, ascending)
+  order = arrangement.order_for(ascending.ids.size, links)
+  neurons = ascending.rearranged(order)
+  renumber(edit links, order)
   numbered = Wiring.new(neurons.ids.size, links) catch _ { never }
   IdWiring {
     neuron_count: numbered.neuron_count,
@@ -82,6 +87,15 @@ fn number(connections: [IdConnection], neurons: Roster) -> List<Connection> fail
     source: neurons.number_of(each.source),
     target: neurons.number_of(each.target),
   })
+}
+
+// Gives the number n to the neuron that's item n of `order`.
+fn renumber(edit links: [Connection], order: [Int]) {
+  var new_numbers = List.filled(order.size, Neuron(0))
+  for at, neuron in order { new_numbers[neuron] = u32(at) }
+  for edit each in links {
+    each = Connection { source: new_numbers[each.source], target: new_numbers[each.target] }
+  }
 }
 
 // Returns the neurons that this one feeds, in ascending order of id and once each.

@@ -1,3 +1,5 @@
+import ./synthetic { Anatomy }
+
 const a: Id = 720575940600000001
 const b: Id = 720575940600000002
 const c: Id = 4294967301
@@ -90,4 +92,17 @@ fn scrambled(number: u64) -> Id { number *% 0x9e37_79b9_7f4a_7c15 }
 test "a small brain with repeats agrees with a plain search" (pairs: [(FewIds, FewIds)]) {
   roster = List.filled_by(21, at => scrambled(u64(at)))
   expect_plain_answers(roster, pairs.map(((from, to)) => link(scrambled(from), scrambled(to))))
+}
+
+test "a clustered brain stays small under arbitrary ids, whatever the order and repeats" {
+  anatomy = Anatomy { neuron_count: 1000, synapse_count: 20_000, cluster_size: 32 }
+  numbered = synthetic.connections(anatomy, 1)
+  roster = List.filled_by(1000, at => scrambled(u64(at)))
+  connections = numbered.map(each => link(roster[each.source], roster[each.target]))
+  brain = IdWiring.new(roster, connections)
+  expect 10 * brain.tree_bytes() <= 11 * Wiring.new(1000, numbered).size_in_bytes()
+
+  again = IdWiring.new(roster.reversed() + roster[..9], connections.reversed() + connections[..999])
+  expect again.neurons.ids == brain.neurons.ids
+  expect again.tree_bytes() == brain.tree_bytes() and again.id_bytes() == brain.id_bytes()
 }

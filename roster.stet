@@ -1,5 +1,6 @@
 // Translates between a researcher's ids and the numbers that the tree knows neurons by.
 
+import ./arrangement { is_order }
 import ./wiring { Neuron }
 
 pub type Id = u64
@@ -31,13 +32,21 @@ pub fn Roster.new(ids: [Id]) -> Roster {
   in_order(distinct(ids))
 }
 
+// Gives the number n to the neuron that's item n of `order`.
+pub fn Roster.rearranged(self, order: [Int]) -> Roster {
+  proved require is_order(order, @ids.size)
+  claim result.ids.size == @ids.size, every at, neuron in order { result.ids[at] == @ids[neuron] }
+  claim every id: Id { result.ids.has(id) == @ids.has(id) }
+
+  in_order(order.map(neuron => @ids[neuron]))
+}
+
 fn distinct(ids: [Id]) -> List<Id> {
   claim result.size <= ids.size, result.all_distinct(id => id)
   claim every id: Id { result.has(id) == ids.has(id) }
 
   var ascending = ids.sorted()
   ascending.dedup()
-  ascending.shrink_to_fit()
   ascending
 }
 
