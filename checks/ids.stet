@@ -1,0 +1,147 @@
+// Builds full-size brains under random ids, and checks their sizes, their times and the answers for
+// every neuron.
+import parallel
+import random
+import ../by_id { Id, IdConnection, IdWiring }
+import ../synthetic { Anatomy }
+import ../wiring { Connection, Wiring }
+
+const neuron_count = 100_000
+const usual = Anatomy { neuron_count, synapse_count: 5_000_000 }
+
+fn main() {
+  clustered = synthetic.connections(usual, 1)
+  if Wiring.new(neuron_count, clustered).size_in_bytes() != 2_098_420 {
+    panic("the numbered brain's size has changed")
+  }
+
+  isolated = Anatomy { ..usual, tract_share: 0.0, stray_share: 0.0 }
+  loose = Anatomy { ..usual, cluster_size: 1000, stray_share: 0.1 }
+  scattered = Anatomy { ..usual, tract_share: 0.0, stray_share: 1.0 }
+  check("usual", clustered, 3_451_577, most_bytes: 2_308_262)
+  check("isolated", synthetic.connections(isolated, 1), 3_171_107, most_bytes: 1_203_171)
+  check("loose", synthetic.connections(loose, 1), 4_881_385, most_bytes: 9_685_064)
+  check("giant", clustered + giants(1), 3_651_498, most_bytes: 2_423_718)
+  check("scattered", synthetic.connections(scattered, 1), 4_998_036, most_bytes: 17_500_000)
+
+  // These are tightly clustered in ways that the generator's brains aren't. Each may take 2 bits a
+  // connection.
+  check("feed-forward", feed_forward(50, 50), 2_500_000, most_bytes: 625_000)
+  check("local giants", feed_forward(10, 4990), 998_000, most_bytes: 249_500)
+
+  // Here a neuron has more links with the giants than with its own cluster.
+  crowded = synthetic.connections(Anatomy { ..usual, synapse_count: 1_000_000 }, 1) + giants(20)
+  numbered = Wiring.new(neuron_count, crowded)
+  most_bytes = numbered.size_in_bytes() * 11 / 10
+  check("many giants", crowded, numbered.connection_count(), most_bytes)
+
+  check_order_and_repeats(clustered)
+}
+
+fn link(source: Int, target: Int) -> Connection {
+  Connection { source: u32(source), target: u32(target) }
+}
+
+// Each of the first neurons feeds every neuron, and is fed by every neuron.
+fn giants(count: Size) -> List<Connection> {
+  var connections = List<Connection>()
+  for giant in 0..count {
+    for other in 0..neuron_count { connections.extend([link(giant, other), link(other, giant)]) }
+  }
+
+  connections
+}
+
+// In each cluster, all of the first neurons feed all of the rest.
+fn feed_forward(source_count: Size, target_count: Size) -> List<Connection> {
+  var connections = List<Connection>()
+  for first in 0..neuron_count by source_count + target_count {
+    for source in first..first + source_count {
+      for at in 0..target_count { connections.push(link(source, first + source_count + at)) }
+    }
+  }
+
+  connections
+}
+
+// Item n is the id of the generator's neuron n.
+fn random_ids() -> List<Id> {
+  var rng = random.new(2)
+  List.filled_by(neuron_count, _ => rng.next())
+}
+
+fn shuffled(take ids: List<Id>) -> List<Id> {
+  var rng = random.new(3)
+  rng.shuffle(edit ids)
+  ids
+}
+
+fn with_ids(numbered: [Connection], ids: [Id]) -> List<IdConnection> {
+  numbered.map(each => IdConnection { source: ids[each.source], target: ids[each.target] })
+}
+
+fn check(name: Str, numbered: [Connection], connection_count: Size, most_bytes: Int) {
+  ids = random_ids()
+  (roster, connections) = (shuffled(ids), with_ids(numbered, ids))
+  start = Clock.monotonic()
+  brain = IdWiring.new(roster, connections)
+  built = Clock.monotonic()
+  found = roster.sum(id => brain.outputs(id).size + brain.inputs(id).size)
+  list_time = (Clock.monotonic() - built) / (2 * neuron_count)
+  Console.print(
+    "{name}: {brain.tree_bytes()} bytes, built in {built - start}, lists in {list_time}"
+  )
+
+  if built - start > 20s { panic("the build was too slow") }
+  if list_time > 100us { panic("the lists were too slow") }
+  if brain.tree_bytes() > most_bytes { panic("the tree is too large") }
+  if brain.id_bytes() > 16 * neuron_count { panic("the ids take too much") }
+  if brain.neuron_count != neuron_count { panic("the count of neurons is wrong") }
+  if brain.connection_count() != connection_count or found != 2 * connection_count {
+    panic("the count of connections is wrong")
+  }
+
+  check_answers(brain, numbered, ids)
+}
+
+fn check_order_and_repeats(numbered: [Connection]) {
+  ids = random_ids()
+  (roster, connections) = (shuffled(ids), with_ids(numbered, ids))
+  brain = IdWiring.new(roster, connections)
+  again = IdWiring.new(roster.reversed().repeat(2), connections.reversed().repeat(2))
+  if figures(again) != figures(brain) { panic("order or repeats changed a count or a size") }
+  check_answers(again, numbered, ids)
+}
+
+fn figures(brain: IdWiring) -> [Int; 5] {
+  [
+    brain.neuron_count,
+    brain.connection_count(),
+    brain.size_in_bytes(),
+    brain.tree_bytes(),
+    brain.id_bytes(),
+  ]
+}
+
+fn check_answers(brain: IdWiring, numbered: [Connection], ids: [Id]) {
+  var outputs = List.filled(neuron_count, List<Id>())
+  var inputs = List.filled(neuron_count, List<Id>())
+  for each in numbered {
+    outputs[each.source].push(ids[each.target])
+    inputs[each.target].push(ids[each.source])
+  }
+
+  parallel.each_index(neuron_count, neuron => {
+    id = ids[neuron]
+    (targets, sources) = (Set.of(outputs[neuron]), Set.of(inputs[neuron]))
+    if brain.outputs(id) != targets.keys().sorted() { panic("wrong outputs for {id}") }
+    if brain.inputs(id) != sources.keys().sorted() { panic("wrong inputs for {id}") }
+
+    // The inputs are tried too, since they'd be reported if a direction were mixed up.
+    for other in targets.keys() + sources.keys() + [ids[neuron_count - 1 - neuron]] {
+      if brain.has_connection(id, other) != targets.has(other) {
+        panic("wrong check from {id} to {other}")
+      }
+    }
+  })
+}
