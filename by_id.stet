@@ -8,8 +8,10 @@ pub module
 
 must not panic
 
+part proofs/by_id
+
 import parallel
-import ./arrangement
+import ./arrangement { is_order }
 import ./roster as rosters { Roster }
 import ./wiring { Connection, Neuron, NeuronCount, Wiring }
 
@@ -72,6 +74,7 @@ pub fn IdWiring.new(roster: [Id], connections: [IdConnection]) -> IdWiring fails
   order = arrangement.order_for(ascending.ids.size, links)
   neurons = ascending.rearranged(order)
   renumber(edit links, order)
+  proof members_count_the_items(neurons.ids, roster, roster.size)
   numbered = Wiring.new(neurons.ids.size, links) catch _ { never }
   IdWiring {
     neuron_count: numbered.neuron_count,
@@ -83,6 +86,12 @@ pub fn IdWiring.new(roster: [Id], connections: [IdConnection]) -> IdWiring fails
 }
 
 fn number(connections: [IdConnection], neurons: Roster) -> List<Connection> fails UnknownId {
+  spec unknown = first_unknown(neurons.ids, connections)
+
+  claim fails == (unknown is not none)
+  claim if fails UnknownId(refusal) { refusal.id == unknown }
+  claim if succeeds { are_numbered(connections, neurons.ids, result) }
+
   parallel.map(connections, each => Connection {
     source: neurons.number_of(each.source),
     target: neurons.number_of(each.target),
@@ -91,8 +100,21 @@ fn number(connections: [IdConnection], neurons: Roster) -> List<Connection> fail
 
 // Gives the number n to the neuron that's item n of `order`.
 fn renumber(edit links: [Connection], order: [Int]) {
+  proved require order.size <= 1 << 32, is_order(order, order.size)
+  proved require every each in links { max(each.source, each.target) < order.size }
+  claim every at, each in links {
+    order.get(each.source) == Int((old links)[at].source)
+      and order.get(each.target) == Int((old links)[at].target)
+  }
+
   var new_numbers = List.filled(order.size, Neuron(0))
-  for at, neuron in order { new_numbers[neuron] = u32(at) }
+  for at, neuron in order {
+    invariant every done in 0..at { new_numbers[order[done]] == done }
+
+    new_numbers[neuron] = u32(at)
+  }
+
+  prove every neuron, at in new_numbers { order.has(neuron) and order.get(at) == neuron }
   for edit each in links {
     each = Connection { source: new_numbers[each.source], target: new_numbers[each.target] }
   }
@@ -114,6 +136,7 @@ pub fn IdWiring.outputs(self, id: Id) -> List<Id> fails UnknownId {
   }
 
   neuron = @neurons.number_of(id)
+  proof links_are_the_connections(@connections, @neurons.ids, @numbered.connections)
   @neurons.ids_of(@numbered.outputs(neuron) catch _ { never })
 }
 
@@ -133,6 +156,7 @@ pub fn IdWiring.inputs(self, id: Id) -> List<Id> fails UnknownId {
   }
 
   neuron = @neurons.number_of(id)
+  proof links_are_the_connections(@connections, @neurons.ids, @numbered.connections)
   @neurons.ids_of(@numbered.inputs(neuron) catch _ { never })
 }
 

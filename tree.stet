@@ -309,6 +309,8 @@ fn ones_on(line: Line, words: [u64], split: Split, shift: Shift, nodes: [Visit])
 
 // The memory that the levels and their indexes take.
 pub fn Tree.size_in_bytes(self) -> Int {
+  claim 0 <= result <= 1 << 62
+
   prove 0 <= @levels.sum(level => level.bits.size_in_bytes()) <= @levels.size * (1 << 56)
   @top.bits.size_in_bytes()
     + @levels.sum(level => level.bits.size_in_bytes())
