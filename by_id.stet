@@ -108,11 +108,7 @@ fn renumber(edit links: [Connection], order: [Int]) {
   }
 
   var new_numbers = List.filled(order.size, Neuron(0))
-  for at, neuron in order {
-    invariant every done in 0..at { new_numbers[order[done]] == done }
-
-    new_numbers[neuron] = u32(at)
-  }
+  for at, neuron in order { new_numbers[neuron] = u32(at) }
 
   prove every neuron, at in new_numbers { order.has(neuron) and order.get(at) == neuron }
   for edit each in links {

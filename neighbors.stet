@@ -24,8 +24,6 @@ pub fn Neighbors.new(neuron_count: NeuronCount, connections: [Connection]) -> Ne
 
   var outputs = List.filled(neuron_count, List<Neuron>())
   for each in connections {
-    invariant fit(outputs, neuron_count)
-
     if each.source != each.target { outputs[each.source].push(each.target) }
   }
 

@@ -9,16 +9,14 @@ proof fn links_are_the_connections(connections: [IdConnection], ids: [Id], links
   }
 }
 
-// A list that has each of some ids once is as long as their number of distinct ones.
+// `members` has each of the first `count` ids exactly once.
 proof fn members_count_the_items(members: [Id], ids: [Id], count: Int) {
   require 0 <= count <= ids.size, members.all_distinct(id => id)
   require every id: Id { members.has(id) == ids[..count].has(id) }
   claim members.size == range_list(0, count).count(at => not ids[..at].has(ids[at]))
   decreases count
 
-  if count == 0 {
-    prove if members.size > 0 { members.has(members[0]) }
-  } else {
+  if count > 0 {
     (earlier, last) = (ids[..count - 1], ids[count - 1])
     prove every id: Id { ids[..count].has(id) == (earlier.has(id) or id == last) }
     if earlier.has(last) {
