@@ -1,9 +1,11 @@
 // Builds one brain, and checks that this takes no more memory than the README says. It reads the
 // process's peak, so each brain needs a run of its own.
 //
-// The arguments are a Brain's name, or a region's side and the size of a list that falls in it.
+// The arguments are a Brain's name, "ids" and an IdBrain's name, or a region's side and the size of
+// a list that falls in it.
 import random
 import unix { Process }
+import ../by_id { IdConnection, IdWiring }
 import ../wiring { Connection, NeuronCount, Wiring }
 
 // The connections are scattered within clusters, which fill the first `wired` neurons. `item_bytes`
@@ -22,6 +24,19 @@ table Brain | neuron_count: NeuronCount | wired: Size | cluster: Size | list_siz
   clustered         | 270_000 | 270_000 | 60      | 9_000_000 | 5
 }
 
+table IdBrain      | neuron_count: Size | cluster: Size | list_size: Size {
+  clustered        | 100_000            | 50            | 5_000_000
+  scattered        | 100_000            | 100_000       | 5_000_000
+  half_empty_lists | 70_000             | 70_000        | 5_250_000
+  nearly_full      | 1500               | 1500          | 5_000_000
+  sparse           | 1_000_000          | 10            | 2_000_000
+  unwired          | 1_000_000          | 1             | 0
+}
+
+// What the README allows a build with ids, for each item of the list and each of the roster.
+const id_item_bytes = 30
+const id_roster_bytes = 200
+
 // This is for four cores.
 const fixed_bytes = 8_000_000
 
@@ -37,6 +52,9 @@ fn main() {
       connections = in_clusters(brain.wired, brain.cluster, brain.list_size)
       check(brain.name, brain.neuron_count, connections, brain.item_bytes)
     }
+    [first, name] if first.text() == "ids" => {
+      check_ids(IdBrain.from_name(name.text()) else panic("there's no such brain"))
+    }
     [first, second] => {
       side = first.to_int() else panic("the side isn't a number")
       list_size = second.to_int() else panic("the list's size isn't a number")
@@ -50,6 +68,7 @@ fn main() {
 // How a region is built depends on its side and on how crowded it is, so both are swept.
 fn list_brains() {
   for brain in Brain.all { Console.print(brain.name) }
+  for brain in IdBrain.all { Console.print("ids {brain.name}") }
   for side_bits in 10..=16 {
     for size_bits in 16..=24 { Console.print("{1 << side_bits} {1 << size_bits}") }
   }
@@ -58,8 +77,26 @@ fn list_brains() {
 fn check(name: Str, neuron_count: NeuronCount, connections: [Connection], item_bytes: Int) {
   before = peak_bytes()
   tree_bytes = Wiring.new(neuron_count, connections).size_in_bytes()
-  taken = peak_bytes() - before
-  allowed = item_bytes * connections.size + 2 * tree_bytes + fixed_bytes
+  judge(name, peak_bytes() - before, item_bytes * connections.size, tree_bytes)
+}
+
+fn check_ids(brain: IdBrain) {
+  var rng = random.new(1)
+  ids = List.filled_by(brain.neuron_count, _ => rng.next())
+  connections = List.filled_by(brain.list_size, _ => {
+    source = rng.below(brain.neuron_count)
+    target = source / brain.cluster * brain.cluster + rng.below(brain.cluster)
+    IdConnection { source: ids[source], target: ids[target] }
+  })
+
+  before = peak_bytes()
+  tree_bytes = IdWiring.new(ids, connections).tree_bytes()
+  working_bytes = id_item_bytes * connections.size + id_roster_bytes * ids.size
+  judge("{brain.name} with ids", peak_bytes() - before, working_bytes, tree_bytes)
+}
+
+fn judge(name: Str, taken: Int, working_bytes: Int, tree_bytes: Int) {
+  allowed = working_bytes + 2 * tree_bytes + fixed_bytes
   Console.print("{name}: {taken.with_commas()} bytes of {allowed.with_commas()}")
   if taken > allowed { panic("the build took too much memory") }
   if taken < tree_bytes { panic("the peak wasn't measured") }
