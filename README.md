@@ -2,11 +2,17 @@
 
 A Stet package that holds a simulated insect brain's connections once, as a read-only k-squared
 tree, and lists any neuron's inputs or outputs from that single copy. Tightly clustered wiring takes
-a few bits per connection, where a pair of adjacency lists takes 64.
+a few bits per connection, where a pair of adjacency lists takes 64. Neurons can be numbered from 0,
+or have ids of their own.
 
 ## Using it
 In your program's folder, add the package with `stet add PATH/TO/THIS/FOLDER lab/wiring`.
 
+**Your program's first compilation is slow,** since it compiles the package too. On four cores, a
+first check and build took about 20 s together, and on one core a first build took 54 s. Elsewhere, a
+check and two builds have taken over two minutes. Later builds usually take under a second.
+
+### Numbered neurons
 ```stet
 import lab/wiring { Connection, Wiring }
 import lab/wiring/synthetic { Anatomy }
@@ -42,7 +48,7 @@ fn main() {
 Neurons are `u32`s from 0 to `neuron_count - 1`. A connection or a question that names any other
 fails with `UnknownNeuron`. **Give neurons that are wired together nearby numbers,** such as by
 region and cell type. The package doesn't renumber them, and a clustered brain with shuffled numbers
-costs about as much as a scattered one.
+costs about as much as a scattered one. If you have no such numbers, use ids, as below.
 
 An `Anatomy` can also set the typical `cluster_size` (64), the `tract_share` of synapses that go to
 a partner cluster (0.08), and the `stray_share` that go anywhere (0.02). It's a panic if the two
@@ -53,10 +59,50 @@ The demo traces a signal through such a brain:
 
     stet build demo/main.stet -o tmp/demo && tmp/demo
 
+### Neurons with their own ids
+```stet
+import lab/wiring/by_id { IdConnection, IdWiring }
+
+fn main() {
+  brain = IdWiring.new([720575940600000001, 5, 9], [
+    IdConnection { source: 720575940600000001, target: 5 },
+    IdConnection { source: 5, target: 5 },
+  ])
+
+  Console.print("{brain.inputs(5)}")  // [5, 720575940600000001]
+  Console.print("{brain.outputs(9)}")  // []
+  Console.print("{brain.neuron_count} neurons, whose ids take {brain.id_bytes()} bytes")
+  _ = brain.has_connection(5, 7) catch e { Console.print("no such {e.id}") }  // no neuron 7
+}
+// x
+```
+
+| Call | What it gives |
+|-|-|
+| `IdWiring.new(roster, connections)` | The brain. Both lists may be in any order, and can be dropped afterward. |
+| `inputs(id)`, `outputs(id)` | The ids that feed this one, or that it feeds, in ascending order. |
+| `has_connection(source, target)` | Whether the source feeds the target directly. |
+| `neuron_count`, `connection_count()` | The number of distinct ids, and of distinct connections. |
+| `size_in_bytes()` | The brain's memory, which is the sum of the next two. |
+| `tree_bytes()`, `id_bytes()` | The tree's part, and the ids' part, which is 12 bytes a neuron. |
+
+An id is any `u64`. The roster's ids are the brain's neurons, wired or not, and a connection or a
+question that names any other fails with `UnknownId`. That names the first, taking a source before
+its target. Order and repeats, in the roster or the list, change neither answers nor sizes. As with
+numbers, a brain has room for 2^32 neurons, and it's a panic if a roster has more distinct ids. The
+sizes leave out the fixed-size records that point to the memory.
+
+The package arranges the neurons itself, from the wiring alone. For the clustered brains that are
+measured below, the tree is at most a tenth larger than under the generator's own numbers. **Other
+wiring gets a best effort.** It looks for separate clusters, so it does less well without them. A
+ring of neurons that each feed their 50 nearest took 1.9 times as much as in its natural order, and
+a chain of randomly wired layers took 2.4 times as much (2.6 and 4.9 bits a connection).
+
 ## Size and speed
 These are for 100,000 neurons and a list of 5 million synapses, on a shared Xeon with AVX-512. A
 build uses its four cores, and a question uses one. The times vary by up to half from run to run.
 
+### Numbered neurons
 | Wiring | Distinct connections | Bits each | Build | Inputs or outputs | Check of a listed connection |
 |-|-:|-:|-:|-:|-:|
 | Isolated clusters of about 64 | 3.2 million | 2.8 | 15 ms | 0.5 µs | 0.04 µs |
@@ -86,6 +132,28 @@ takes up to 13 more bytes for each item in it. On four cores, that adds up to a 
 clustered wiring, and all 13 if most of the list falls in a few regions.
 300 million scattered connections among a million neurons took 2.2 s.
 
+### Neurons with their own ids
+These are the same brains under random ids, which take another 1,200,000 bytes.
+
+| Wiring | Tree's bytes | Bits each | Against numbered | Build | Build's peak memory | Inputs or outputs |
+|-|-:|-:|-:|-:|-:|-:|
+| Isolated clusters of about 64 | 1,093,096 | 2.8 | 100% | 1.2 s | 118 MB | 2.2 µs |
+| The same, with 8% tracts and 2% strays | 2,071,452 | 4.8 | 99% | 1.4 s | 120 MB | 2.4 µs |
+| Clusters of about 1,000, with 8% tracts and 10% strays | 8,571,064 | 14.0 | 97% | 1.9 s | 132 MB | 5 µs |
+| Scattered | 16,111,848 | 25.8 | 99% | 2.7 s | 132 MB | 10 µs |
+
+    stet build bench/ids.stet -o tmp/bench && tmp/bench
+
+A check takes under 1 µs. If the second brain has a giant neuron, which feeds and is fed by all the
+others, its tree takes 2,281,864 bytes, or 104% of the numbered one, and the giant's lists take 3 ms.
+The arrangement varies a little with the ids. Over 60 sets of ids for each of the four clustered
+brains, no tree was over 104%.
+
+The peak memory is besides your roster and list. A build needs up to 30 bytes for each item of the
+list and 200 for each of the roster, two copies of the tree, and a few megabytes for each core. Most
+of its time is spent on one core. A million neurons and 50 million synapses took 18 s and 1.1 GB if
+clustered, and 38 s and 1.2 GB if scattered.
+
 ## How it works
 - **Building.** Each connection becomes a number that interleaves its source's bits with its
   target's (z_order.stet). Sorting those brings each square's connections together, which gives a
@@ -101,6 +169,10 @@ clustered wiring, and all 13 if most of the list falls in a few regions.
   in constant time (rank.stet). The last level needs none.
 - **Listing** follows a row or a column down the tree a level at a time, with sixteen nodes in each
   vector (walk.stet).
+- **A brain with ids** is a numbered brain and a roster, which holds each neuron's id, and the
+  neurons in order of id (by_id.stet, roster.stet). To choose the numbers, the build makes temporary
+  adjacency lists (neighbors.stet), and finds the clusters by label propagation (clusters.stet). Each
+  cluster gets consecutive numbers, and giant neurons go last (arrangement.stet).
 
 ## What's proved, and what's tested
 Proved of the code that runs, vector code included, for every brain:
@@ -116,7 +188,18 @@ Proved of the code that runs, vector code included, for every brain:
   out of range, and no arithmetic overflows. That doesn't cover running out of memory, or making an
   `Anatomy` that breaks its rules.
 
-Those claims are in wiring.stet and synthetic.stet. They rest on these, which are proved too:
+Proved of every brain with ids, however its neurons are arranged:
+- Outputs, inputs and checks are exactly what a plain search of your list finds, and lists come in
+  ascending order of id and once each.
+- The counts are those of the distinct ids on your roster and the distinct connections in your list.
+- A build or a question is refused exactly when it names an id that isn't on your roster, and the
+  refusal names the first such id.
+- Every build, list and check comes to an end, and none panics, given at most 2^32 distinct ids and
+  enough memory.
+
+Those claims are in wiring.stet, synthetic.stet and by_id.stet. They rest on these, which are proved
+too:
+- Each id on the roster belongs to exactly one neuron, and no other id belongs to any.
 - Every neuron has a row and a column of its own, every connection lies inside the matrix, and the
   top and the levels divide that exactly, down to single cells.
 - Each level marks just the occupied squares, whichever way it was built, and the counting index
@@ -130,6 +213,9 @@ Only tested:
 - The bits per connection and the time that a build takes (test/full_size.sh).
 - What `size_in_bytes()` reports, the size of the chosen mix of branching factors, and that the
   list's order and repeats don't change the stored bits.
+- How good the arrangement of ids is, how long a build or a list by id takes, and that order and
+  repeats don't change the tree's size (test/ids.sh). `id_bytes()` is proved to report 12 bytes a
+  neuron, but that no more is kept was only measured by hand.
 - A build's peak memory, and so that the full matrix is never formed (test/memory.sh).
 - The generator's clusters, tracts and hubs, and that a seed gives the list that it always has.
 
