@@ -7,7 +7,7 @@ import random
 import ./neighbors { Neighbors }
 import ./wiring { Neuron }
 
-// Clustered wiring settles sooner than this, and scattered wiring never does.
+// Clustered wiring settles sooner than this. It limits the time spent on wiring that doesn't.
 const most_rounds = 24
 
 // The counts are floats because they're only weighed against each other, and against shares.
