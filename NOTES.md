@@ -1,7 +1,11 @@
 # Notes
 
 ## Open questions about the spec
-There are none.
+- **What should a lookup by last digits do when several ids end in them?** The ticket doesn't say.
+  It's refused as ambiguous, since picking one could mistake a neuron for another (rule 9).
+- **Should a whole id win over longer ids that end in it?** For now it doesn't. With 9 and 19 on the
+  roster, "9" is refused, since a label that says 9 could mean either. So no text looks up 9 there,
+  though every question still takes it as a whole id.
 
 ## Rules that must always hold
 1. A neuron's outputs are exactly those that a plain search of my list finds.
@@ -17,6 +21,8 @@ There are none.
    arranges the neurons.
 9. Each id on my roster is exactly one neuron, and no other id is any: none is lost, invented or
    mistaken for another.
+10. An id that a lookup gives back is on my roster, and ends in exactly the digits that I gave.
+11. No text crashes a lookup.
 
 ## Other rules
 - A neuron may feed itself, and is then among both its own inputs and its own outputs.
@@ -37,3 +43,10 @@ There are none.
   synapses: the usual one, the same with a giant neuron, isolated clusters, and clusters of 1,000
   with 10% strays. Other wiring gets a best effort.
 - An ordinary list takes microseconds, by number or by id.
+- A lookup takes 1 to 20 of the digits 0 to 9 and nothing else, and gives the one id that ends in
+  them, wired or not. They may be the whole id. No other question takes part of an id.
+- An id is read in decimal with no zeros in front, and every digit that I give counts: 007 is an
+  ending of 1007, but not of 7 or of 107.
+- A lookup is refused if its text is malformed, if no id ends in it, or if several do. The refusal
+  repeats my text and says which.
+- A lookup among 100,000 neurons takes a few milliseconds at most.
