@@ -12,11 +12,14 @@ part proofs/by_id
 
 import parallel
 import ./arrangement { is_order }
+import ./endings
 import ./roster as rosters { Roster }
 import ./wiring { Connection, Neuron, NeuronCount, Wiring }
 
 pub type Id = rosters.Id
 pub type UnknownId = rosters.UnknownId
+pub type BadEnding = endings.BadEnding
+pub type EndingProblem = endings.EndingProblem
 
 // The source feeds the target. A neuron may feed itself.
 pub data IdConnection { source: Id, target: Id }
@@ -168,6 +171,12 @@ pub fn IdWiring.has_connection(self, source: Id, target: Id) -> Bool fails Unkno
 
   (from, to) = (@neurons.number_of(source), @neurons.number_of(target))
   @numbered.has_connection(from, to) catch _ { never }
+}
+
+// Returns the id that ends in these 1 to 20 digits, when it's written in decimal with no zeros in
+// front. It's refused if several ids do, even if the digits are the whole of one of them.
+pub fn IdWiring.id_ending_in(self, text: Str) -> Id fails BadEnding {
+  endings.find(@neurons.ids, text)
 }
 
 // The number of distinct connections.

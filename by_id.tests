@@ -106,3 +106,66 @@ test "a clustered brain stays small under arbitrary ids, whatever the order and 
   expect again.neurons.ids == brain.neurons.ids
   expect again.tree_bytes() == brain.tree_bytes() and again.id_bytes() == brain.id_bytes()
 }
+
+const long_b: Id = 720575940612345678
+const long_c: Id = 720575940629900040
+
+fn published() -> IdWiring {
+  IdWiring.new([long_c, 9, a, long_b], [link(a, long_b), link(long_c, long_b)])
+}
+
+fn expect_refusal(brain: IdWiring, text: Str, problem: EndingProblem) {
+  expect brain.id_ending_in(text) fails BadEnding { text, problem }
+}
+
+test "last digits give the whole id, which the other questions still need" {
+  brain = published()
+  expect brain.id_ending_in("345678") == long_b
+  expect brain.inputs(brain.id_ending_in("345678")) == [a, long_c]
+  expect brain.id_ending_in("720575940612345678") == long_b
+  expect brain.id_ending_in("9") == 9
+  expect brain.inputs(9).is_empty() and brain.outputs(9).is_empty()
+  expect brain.inputs(345678) fails UnknownId { id: 345678 }
+}
+
+test "an ending's zeros count" {
+  brain = published()
+  expect brain.id_ending_in("0001") == a and brain.id_ending_in("00040") == long_c
+  expect_refusal(brain, each("000040", "09", "0720575940612345678"), :no_match)
+  expect IdWiring.new([7, 107, 1007], []).id_ending_in("007") == 1007
+}
+
+test "an id's beginning or middle isn't an ending" {
+  expect_refusal(published(), each("7205", "12345"), :no_match)
+}
+
+test "an ending that isn't just digits is malformed" {
+  expect_refusal(published(), each("", "-9", "+9", " 9", "9.0", "x678"), :malformed)
+  expect_refusal(published(), "9".repeat(100_000), :malformed)
+}
+
+test "the smallest and largest ids have endings like any other" {
+  brain = IdWiring.new([0, z], [])
+  expect brain.id_ending_in("0") == 0
+  expect brain.id_ending_in(each("615", "18446744073709551615")) == z
+  expect_refusal(brain, each("00", "18446744073709551616", "99999999999999999999"), :no_match)
+  expect_refusal(brain, "018446744073709551615", :malformed)
+  expect_refusal(IdWiring.new([], []), "0", :no_match)
+}
+
+test "an ending that several ids share is refused, even if it's the whole of one" {
+  brain = IdWiring.new([1007, 107, 7, 107], [link(7, 107)])
+  expect_refusal(brain, each("7", "07"), :ambiguous)
+  expect brain.id_ending_in("107") == 107  // An id that's repeated is still one neuron.
+}
+
+test "a lookup agrees with a plain search of the roster" (roster: [u16], ending: u8) {
+  brain = IdWiring.new(roster.map(id => Id(id)), [])
+  for text in ["{ending}", "0{ending}", "{ending % 10}"] {
+    match Set.of(roster).keys().filter(id => "{id}".ends_with(text)) {
+      [] => expect_refusal(brain, text, :no_match)
+      [id] => expect brain.id_ending_in(text) == id
+      else => expect_refusal(brain, text, :ambiguous)
+    }
+  }
+}

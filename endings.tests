@@ -22,3 +22,11 @@ test "an id ends in each tail of its text, and in no other" (id: u64, other: u64
     }
   }
 }
+
+test "a refusal repeats the text and says why" {
+  expect "{BadEnding { text: "007", problem: :no_match }}" == "no id ends in 007"
+  expect "{BadEnding { text: "9", problem: :ambiguous }}" == "more than one id ends in 9"
+  text = each("", " 9", "x678")
+  expect "{BadEnding { text, problem: :malformed }}"
+    == "\"{text}\" is malformed: an ending is 1 to 20 of the digits 0 to 9"
+}
