@@ -2,6 +2,7 @@
 
 // The largest id has this many digits.
 const most_digits = 20
+const powers_of_ten: List<u64> = List.filled_by(most_digits, count => u64(10).pow(count))
 
 pub type EndingProblem = malformed | no_match | ambiguous
 
@@ -22,8 +23,12 @@ pub BadEnding is Shown {
 // since the text could have been cut from either.
 pub fn find(ids: [u64], text: Str) -> u64 fails BadEnding {
   if not is_well_formed(text) { fail BadEnding { text, problem: :malformed } }
-  at = ids.find_where(id => ends_in(id, text)) else fail BadEnding { text, problem: :no_match }
-  if ids[at + 1..].any(id => ends_in(id, text)) { fail BadEnding { text, problem: :ambiguous } }
+
+  // Twenty digits may be too large for any id.
+  value = text.to_u64() else fail BadEnding { text, problem: :no_match }
+  ending = Ending { value, size: text.size }
+  at = ids.find_where(id => ending.matches(id)) else fail BadEnding { text, problem: :no_match }
+  if ids[at + 1..].any(id => ending.matches(id)) { fail BadEnding { text, problem: :ambiguous } }
   ids[at]
 }
 
@@ -31,15 +36,14 @@ fn is_well_formed(text: Str) -> Bool {
   1 <= text.size <= most_digits and text.bytes.all(byte => byte.is_digit())
 }
 
-// Whether the id ends in these digits, when it's written in decimal with no zeros in front. They're
-// compared one at a time, since zeros count, and twenty digits may not fit in a u64.
-fn ends_in(id: u64, digits: [u8]) -> Bool {
-  var rest = id
-  for at, digit in reverse digits {
-    if digit != '0' + u8(rest % 10) { return false }
-    if rest < 10 { return at == 0 }
-    rest /= 10
-  }
+// The size counts the zeros in front, so 007 has the value 7 and the size 3.
+data Ending { value: u64, size: DigitCount }
 
-  true
+type DigitCount = Int where 1 <= it <= most_digits
+
+// Whether the id ends in these digits, when it's written in decimal with no zeros in front.
+fn Ending.matches(self, id: u64) -> Bool {
+  is_long_enough = @size == 1 or id >= powers_of_ten[@size - 1]
+  tail = if @size == most_digits { id } else { id % powers_of_ten[@size] }
+  is_long_enough and tail == @value
 }

@@ -1,3 +1,7 @@
+fn ends_in(id: u64, text: Str) -> Bool {
+  (find([id], text) catch _ { return false }) == id
+}
+
 test "an ending is 1 to 20 digits" {
   expect is_well_formed(each("0", "0123456789", "99999999999999999999"))
   expect not is_well_formed(each("", "000000000000000000000", "/", ":", "9\n", "1_0", "٩", "９"))
@@ -18,7 +22,7 @@ test "digits that are too large for an id don't wrap around" {
 test "an id ends in each tail of its text, and in no other" (id: u64, other: u64) {
   for text in ["00{id}", "{other}{id}", "{other}"] {
     for from in 0..text.size {
-      expect ends_in(id, text.bytes[from..]) == "{id}".ends_with(text.bytes[from..])
+      expect ends_in(id, text[from..]) == "{id}".ends_with(text[from..])
     }
   }
 }
