@@ -12,7 +12,7 @@ part proofs/by_id
 
 import parallel
 import ./arrangement { is_order }
-import ./endings
+import ./endings { has_ending, is_ending, is_the_problem }
 import ./roster as rosters { Roster }
 import ./wiring { Connection, Neuron, NeuronCount, Wiring }
 
@@ -176,6 +176,20 @@ pub fn IdWiring.has_connection(self, source: Id, target: Id) -> Bool fails Unkno
 // Returns the id that ends in these 1 to 20 digits, when it's written in decimal with no zeros in
 // front. It's refused if several ids do, even if the digits are the whole of one of them.
 pub fn IdWiring.id_ending_in(self, text: Str) -> Id fails BadEnding {
+  claim terminates
+  claim if succeeds {
+    is_ending(text) and @roster.has(result) and has_ending(result, text)
+  }
+
+  // The text could never have meant another neuron.
+  claim if succeeds {
+    every id in @roster { id == result or not has_ending(id, text) }
+  }
+
+  claim if fails BadEnding(refusal) {
+    refusal.text == text and is_the_problem(refusal.problem, @roster, text)
+  }
+
   endings.find(@neurons.ids, text)
 }
 
