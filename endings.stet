@@ -83,7 +83,7 @@ type DigitCount = Int where 1 <= it <= most_digits
 
 // Whether the id ends in these digits, when it's written in decimal with no zeros in front.
 fn Ending.matches(self, id: u64) -> Bool {
-  claim result == has_tail(id, @value, @size) by { cases @size }
+  claim result == has_tail(id, @value, @size)
 
   is_long_enough = @size == 1 or id >= powers_of_ten[@size - 1]
   tail = if @size == most_digits { id } else { id % powers_of_ten[@size] }
