@@ -72,9 +72,8 @@ fn main() {
   Console.print("{brain.inputs(5)}")  // [5, 720575940600000001]
   Console.print("{brain.outputs(9)}")  // []
   Console.print("{brain.neuron_count} neurons, whose ids take {brain.id_bytes()} bytes")
-  _ = brain.has_connection(5, 7) catch e { Console.print("no such {e.id}") }  // no neuron 7
+  _ = brain.has_connection(5, 7) catch e { Console.print("no neuron {e.id}") }  // no neuron 7
 }
-// x
 ```
 
 | Call | What it gives |
