@@ -81,6 +81,7 @@ fn main() {
 | `IdWiring.new(roster, connections)` | The brain. Both lists may be in any order, and can be dropped afterward. |
 | `inputs(id)`, `outputs(id)` | The ids that feed this one, or that it feeds, in ascending order. |
 | `has_connection(source, target)` | Whether the source feeds the target directly. |
+| `id_ending_in(text)` | The whole id of the one neuron whose id ends in these digits. |
 | `neuron_count`, `connection_count()` | The number of distinct ids, and of distinct connections. |
 | `size_in_bytes()` | The brain's memory, which is the sum of the next two. |
 | `tree_bytes()`, `id_bytes()` | The tree's part, and the ids' part, which is 12 bytes a neuron. |
@@ -96,6 +97,38 @@ measured below, the tree is at most a tenth larger than under the generator's ow
 wiring gets a best effort.** It looks for separate clusters, so it does less well without them. A
 ring of neurons that each feed their 50 nearest took 1.9 times as much as in its natural order, and
 a chain of randomly wired layers took 2.4 times as much (2.6 and 4.9 bits a connection).
+
+### Finding a neuron by the last digits of its id
+```stet
+import lab/wiring/by_id { IdConnection, IdWiring }
+
+fn main() {
+  brain = IdWiring.new([720575940600000001, 720575940612345678, 720575940629900678], [
+    IdConnection { source: 720575940600000001, target: 720575940612345678 },
+  ])
+
+  id = brain.id_ending_in("345678")
+  Console.print("{id}")  // 720575940612345678
+  Console.print("{brain.inputs(id)}")  // [720575940600000001]
+  _ = brain.id_ending_in("42") catch e { Console.print("{e}") }  // no id ends in 42
+  _ = brain.id_ending_in("678") catch e { Console.print("{e}") }  // more than one id ends in 678
+}
+```
+
+The text is 1 to 20 of the digits 0 to 9, and may be the whole id. An id is read in decimal with no
+zeros in front, and every digit that you give counts: 007 is an ending of 1007, but not of 7 or 107.
+The other questions take whole ids only.
+
+A lookup that can't give an id fails with `BadEnding`, which has your `text` and a `problem`:
+
+| `problem` | Why |
+|-|-|
+| `:malformed` | The text isn't 1 to 20 digits and nothing else. |
+| `:no_match` | No id on the roster ends in it. |
+| `:ambiguous` | Several do. **That holds even if it's the whole of one:** with 9 and 19 on the roster, "9" is refused. |
+
+The printed refusal escapes control characters and quotes, and cuts text off after 1,000 bytes. Its
+`text` field is always exactly what you gave.
 
 ## Size and speed
 These are for 100,000 neurons and a list of 5 million synapses, on a shared Xeon with AVX-512. A
@@ -148,6 +181,8 @@ others, its tree takes 2,281,864 bytes, or 104% of the numbered one, and the gia
 The arrangement varies a little with the ids. Over 60 sets of ids for each of the four clustered
 brains, no tree was over 104%.
 
+A lookup by last digits reads every id, which takes 0.4 ms for 100,000, and keeps no index.
+
 The peak memory is besides your roster and list. A build needs up to 30 bytes for each item of the
 list and 200 for each of the roster, two copies of the tree, and a few megabytes for each core. Most
 of its time is spent on one core. A million neurons and 50 million synapses took 18 s and 1.1 GB if
@@ -191,10 +226,13 @@ Proved of every brain with ids, however its neurons are arranged:
 - Outputs, inputs and checks are exactly what a plain search of your list finds, and lists come in
   ascending order of id and once each.
 - The counts are those of the distinct ids on your roster and the distinct connections in your list.
-- A build or a question is refused exactly when it names an id that isn't on your roster, and the
-  refusal names the first such id.
-- Every build, list and check comes to an end, and none panics, given at most 2^32 distinct ids and
-  enough memory.
+- A build, a list or a check is refused exactly when it names an id that isn't on your roster, and
+  the refusal names the first such id.
+- An id that a lookup gives back is on your roster, ends in exactly the digits that you gave, and is
+  the only one that does. A lookup is refused exactly when its text is malformed, or no id or several
+  end in it, and the refusal's fields hold your text and the right one of those reasons.
+- Every build, list, check and lookup comes to an end, and none panics, whatever a lookup's text,
+  given at most 2^32 distinct ids and enough memory.
 
 Those claims are in wiring.stet, synthetic.stet and by_id.stet. They rest on these, which are proved
 too:
@@ -215,6 +253,7 @@ Only tested:
 - How good the arrangement of ids is, how long a build or a list by id takes, and that order and
   repeats don't change the tree's size (test/ids.sh). `id_bytes()` is proved to report 12 bytes a
   neuron, but that no more is kept was only measured by hand.
+- How long a lookup by last digits takes (test/endings.sh), and the wording of its refusals.
 - A build's peak memory, and so that the full matrix is never formed (test/memory.sh).
 - The generator's clusters, tracts and hubs, and that a seed gives the list that it always has.
 
