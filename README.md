@@ -209,42 +209,33 @@ clustered, and 38 s and 1.2 GB if scattered.
   cluster gets consecutive numbers, and giant neurons go last (arrangement.stet).
 
 ## What's proved, and what's tested
-Proved of the code that runs, vector code included, for every brain:
+Proved of the code that runs, for every brain, whether it's numbered or has ids:
 - A neuron's outputs and its inputs are exactly those that a plain search of your list finds. They
-  come in ascending order and once each, and every one is a neuron that the brain has.
+  come in ascending order and once each.
 - A check is true exactly when your list has that connection, in that direction.
-- `connection_count()` is the number of distinct connections in your list. So neither repeats nor
-  the list's order change any of these answers.
-- A build or a question is refused exactly when it names a neuron that the brain doesn't have, so
-  the padding can't be connected to or asked about. The refusal names the first such neuron.
-- The generator's list has the length that you asked for, and names only the brain's neurons.
-- Every build, list, check and run of the generator comes to an end, and no call panics: no index is
-  out of range, and no arithmetic overflows. That doesn't cover running out of memory, or making an
-  `Anatomy` that breaks its rules.
-
-Proved of every brain with ids, however its neurons are arranged:
-- Outputs, inputs and checks are exactly what a plain search of your list finds, and lists come in
-  ascending order of id and once each.
-- The counts are those of the distinct ids on your roster and the distinct connections in your list.
-- A build, a list or a check is refused exactly when it names an id that isn't on your roster, and
-  the refusal names the first such id.
+- `connection_count()` is the number of distinct connections in your list. With ids, `neuron_count`
+  is the number of distinct ids on your roster.
+- So neither repeats nor order change any of those answers, and padding adds no neuron or link.
+- A build, a list or a check is refused exactly when it names a neuron that the brain doesn't have.
+  The refusal holds the first such number or id.
 - An id that a lookup gives back is on your roster, ends in exactly the digits that you gave, and is
-  the only one that does. A lookup is refused exactly when its text is malformed, or no id or several
-  end in it, and the refusal's fields hold your text and the right one of those reasons.
-- Every build, list, check and lookup comes to an end, and none panics, whatever a lookup's text,
-  given at most 2^32 distinct ids and enough memory.
+  the only one that does.
+- A lookup is refused exactly when its text is malformed, no id ends in it, or several do. The
+  refusal holds your text and the right reason.
+- The generator's list has the length that you asked for, and names only the brain's neurons.
+- Every build, list, check, lookup and run of the generator comes to an end without a panic.
 
-Those claims are in wiring.stet, synthetic.stet and by_id.stet. They rest on these, which are proved
-too:
-- Each id on the roster belongs to exactly one neuron, and no other id belongs to any.
-- Every neuron has a row and a column of its own, every connection lies inside the matrix, and the
-  top and the levels divide that exactly, down to single cells.
-- Each level marks just the occupied squares, whichever way it was built, and the counting index
-  gives the number of each one's node.
+What the proofs leave out:
+- They say nothing about time or memory, and a call can still run out of memory.
+- It's a panic to give a `neuron_count` below 0 or above 2^32, a roster of more than 2^32 distinct
+  ids, or an `Anatomy` that breaks its rules.
+- **The proof of no panics doesn't carry over to your program.** If that says `must not panic`,
+  `stet prove` rejects its builds, lists and checks. `must only panic explicitly` works.
+- They assume that Stet's own libraries keep their claims, that parallel work gives a plain loop's
+  result, and that one short helper for lists, `course_of`, returns.
 
-model/ defines the terms that those use, and proofs/ has the lemmas. The proofs rely on the claims
-of Stet's own libraries, and on parallel work giving a plain loop's result. They say nothing about
-time or memory.
+The claims are in wiring.stet, by_id.stet and synthetic.stet. model/ defines the terms that their
+proofs use, and proofs/ has the lemmas.
 
 Only tested:
 - The bits per connection and the time that a build takes (test/full_size.sh).
@@ -253,7 +244,8 @@ Only tested:
 - How good the arrangement of ids is, how long a build or a list by id takes, and that order and
   repeats don't change the tree's size (test/ids.sh). `id_bytes()` is proved to report 12 bytes a
   neuron, but that no more is kept was only measured by hand.
-- How long a lookup by last digits takes (test/endings.sh), and the wording of its refusals.
+- How long a lookup by last digits takes (test/endings.sh).
+- The printed wording of every refusal.
 - A build's peak memory, and so that the full matrix is never formed (test/memory.sh).
 - The generator's clusters, tracts and hubs, and that a seed gives the list that it always has.
 
