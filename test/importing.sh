@@ -1,0 +1,30 @@
+#!/bin/sh
+# Proves a program that adds the package and makes every public call. That can fail where the
+# package's own proof passes, since the program proves the claims that it relies on afresh, without
+# proofs/found/.
+set -e
+package=$(pwd)
+program=$(mktemp -d)
+trap 'rm -rf "$program"' EXIT
+cd "$program"
+stet new . tool empty --name importing
+stet add "$package" lab/wiring
+
+cat > src/main.stet <<'END'
+import lab/wiring { Wiring }
+import lab/wiring/by_id { IdConnection, IdWiring }
+import lab/wiring/synthetic { Anatomy }
+
+fn main() {
+  numbered = Wiring.new(9, synthetic.connections(Anatomy { neuron_count: 9, synapse_count: 20 }, 1))
+  Console.print("{numbered.inputs(1)} {numbered.outputs(1)} {numbered.has_connection(1, 2)}")
+  Console.print("{numbered.neuron_count} {numbered.connection_count()} {numbered.size_in_bytes()}")
+
+  named = IdWiring.new([5, 19], [IdConnection { source: 5, target: 19 }])
+  Console.print("{named.inputs(5)} {named.outputs(5)} {named.has_connection(5, 19)}")
+  Console.print("{named.neuron_count} {named.connection_count()} {named.size_in_bytes()}")
+  Console.print("{named.tree_bytes()} {named.id_bytes()} {named.id_ending_in("9")}")
+}
+END
+
+stet prove --thorough
