@@ -135,10 +135,21 @@ spec fn is_refined_word(word: u64, coarse: [u64], below: [u64], at: Int) -> Bool
   }
 }
 
+// The claims of deposit_bits and extract_bits count a mask's ones in their own way.
+pub proof fn simd_counts_the_same(mask: u64, place: Int) {
+  require 0 <= place <= 64
+  claim simd.ones_below(mask, place) == ones_below(mask, place)
+  decreases place
+
+  if place > 0 { simd_counts_the_same(mask, place - 1) }
+}
+
 pub proof fn deposited_bit(value: u64, mask: u64, place: Int) {
   require 0 <= place < 64
   claim has_bit(simd.deposit_bits(value, mask), place)
     == (has_bit(mask, place) and has_bit(value, ones_below(mask, place)))
+
+  simd_counts_the_same(mask, place)
 }
 
 // The mask has each bit of `nodes` four times.
