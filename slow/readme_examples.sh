@@ -22,16 +22,17 @@ expect_comments() {
 }
 
 for number in $(seq "$(grep -c '^```stet' README.md)"); do
-  echo "Example $number"
   export STET_CACHE="$scratch/cache$number"
-  program=$(mktemp -d "$scratch/XXXXXX")
-  cd "$program"
-  stet new . tool empty --name example
-  stet add "$package" lab/wiring
-  example "$number" > src/main.stet
-  stet prove --thorough
-  stet prove
-  stet release -o out/example
-  out/example > "$scratch/printed"
-  expect_comments "$scratch/printed"
+  for first_line in "" "must not panic" "must only panic explicitly"; do
+    echo "Example $number: $first_line"
+    cd "$(mktemp -d "$scratch/XXXXXX")"
+    stet new . tool empty --name example
+    stet add "$package" lab/wiring
+    { echo "$first_line"; example "$number"; } > src/main.stet
+    stet prove --thorough
+    stet prove
+    stet release -o out/example
+    out/example > "$scratch/printed"
+    expect_comments "$scratch/printed"
+  done
 done
