@@ -2,6 +2,10 @@
 # Proves a program that adds the package and makes every public call. That can fail where the
 # package's own proof passes, since the program proves the claims that it relies on afresh, without
 # proofs/found/.
+#
+# Its `must not panic` also fails if one of the package's `proved require` lines calls a closure or an
+# ordinary function, even through a spec function, since it can't tell that those calls return. Put
+# such a fact in a type's claim or a plain `require`. `stet prove` names the function, under Assumed.
 set -e
 package=$(pwd)
 program=$(mktemp -d)
@@ -11,6 +15,8 @@ stet new . tool empty --name importing
 stet add "$package" lab/wiring
 
 cat > src/main.stet <<'END'
+must not panic
+
 import lab/wiring { Wiring }
 import lab/wiring/by_id { IdConnection, IdWiring }
 import lab/wiring/synthetic { Anatomy }
