@@ -23,7 +23,8 @@
    mistaken for another.
 10. An id that a lookup gives back is on my roster, and ends in exactly the digits that I gave.
 11. No text crashes a lookup.
-12. A program that imports the package as README.md shows can be proved thoroughly and released.
+12. A program that imports the package as README.md shows can be proved thoroughly and released, even
+    if it says `must not panic`.
 
 ## Other rules
 - A neuron may feed itself, and is then among both its own inputs and its own outputs.

@@ -12,6 +12,8 @@ In your program's folder, add the package with `stet add PATH/TO/THIS/FOLDER lab
 first check and build took about 20 s together, and on one core a first build took 54 s. Elsewhere, a
 check and two builds have taken over two minutes. Later builds usually take under a second.
 
+Your program may say `must not panic`, or `must only panic explicitly`.
+
 ### Numbered neurons
 ```stet
 import lab/wiring { Connection, Wiring }
@@ -229,8 +231,6 @@ What the proofs leave out:
 - They say nothing about time or memory, and a call can still run out of memory.
 - It's a panic to give a `neuron_count` below 0 or above 2^32, a roster of more than 2^32 distinct
   ids, or an `Anatomy` that breaks its rules.
-- **The proof of no panics doesn't carry over to your program.** If that says `must not panic`,
-  `stet prove` rejects its builds, lists and checks. `must only panic explicitly` works.
 - They assume that Stet's own libraries keep their claims, that parallel work gives a plain loop's
   result, and that one short helper for lists, `course_of`, returns.
 

@@ -84,12 +84,12 @@ pub spec fn Words.holds(self, lane: masks.Lane16, word: u64) -> Bool {
   @low[lane] == u32.wrap(word) and @high[lane] == word >> 32
 }
 
-pub inline fn gather(words: [u64], at: fn(masks.Lane16) -> u32) -> Words {
-  proved require every lane in 0..lanes { at(lane) < words.size }
-  claim every lane in 0..lanes { result.holds(lane, words[at(lane)]) }
+pub inline fn gather(words: [u64], at: Batch) -> Words {
+  proved require every lane in 0..lanes { at[lane] < words.size }
+  claim every lane in 0..lanes { result.holds(lane, words[at[lane]]) }
 
   var whole = [u64(0); lanes]
-  for lane in 0..lanes { whole[lane] = words[at(lane)] }
+  for lane in 0..lanes { whole[lane] = words[at[lane]] }
   Words { low: of(lane => u32.wrap(whole[lane])), high: of(lane => u32(whole[lane] >> 32)) }
 }
 

@@ -10,7 +10,6 @@
 
 part proofs/rank
 
-import masks
 import ./batch { Batch, Words, lanes }
 import ./model/bits { bit_at, ones_before, ones_below, word_at }
 
@@ -194,37 +193,37 @@ pub inline fn RankedBits.rank(self, position: u64) -> u64 {
 // the word that holds it. The caller passes has_spans(), so that it can test that outside its loop.
 pub inline fn RankedBits.ranks(
   self,
-  block: fn(masks.Lane16) -> u32,
+  blocks: Batch,
   places: Batch,
   words: Words,
   with_spans: Bool,
 ) -> [BatchRank; lanes] {
-  proved require with_spans == @has_spans()
+  require with_spans == @has_spans()
   proved require every lane in 0..lanes {
-    at = block(lane) * block_words + places[lane] % block_bits / 64
+    at = blocks[lane] * block_words + places[lane] % block_bits / 64
     at < @words.size and words.holds(lane, @words[at])
   }
 
   proved require every lane in 0..lanes {
-    @fits_a_batch(block(lane) * block_bits + places[lane] % block_bits)
+    @fits_a_batch(blocks[lane] * block_bits + places[lane] % block_bits)
   }
 
   claim every lane in 0..lanes {
-    result[lane] == @rank_at(block(lane) * block_bits + places[lane] % block_bits)
+    result[lane] == @rank_at(blocks[lane] * block_bits + places[lane] % block_bits)
   }
 
   var entries = [u32(0); lanes]
-  for lane in 0..lanes { entries[lane] = @index[block(lane)] }
+  for lane in 0..lanes { entries[lane] = @index[blocks[lane]] }
   rest = words.bits_from(places)
   var ranks = [BatchRank(0); lanes]
   for lane in 0..lanes {
     invariant every done in 0..lane {
-      ranks[done] + (@spans.get(block(done) / span_blocks) else 0)
-        == @rank_at(block(done) * block_bits + places[done] % block_bits)
+      ranks[done] + (@spans.get(blocks[done] / span_blocks) else 0)
+        == @rank_at(blocks[done] * block_bits + places[done] % block_bits)
     }
 
     place = places[lane]
-    proof rank_by_halves(self, block(lane), place, words.low[lane], words.high[lane])
+    proof rank_by_halves(self, blocks[lane], place, words.low[lane], words.high[lane])
     middle = (entries[lane] >> 8) + if place & 128 == 0 { 0 } else { entries[lane] & 255 }
     (low, high) = (u32(words.low[lane].count_ones()), u32(words.high[lane].count_ones()))
     word_end = middle + if place & 64 == 0 { 0 } else { low + high }
@@ -233,7 +232,7 @@ pub inline fn RankedBits.ranks(
 
   if with_spans {
     var before = [0; lanes]
-    for lane in 0..lanes { before[lane] = @spans[block(lane) / span_blocks] }
+    for lane in 0..lanes { before[lane] = @spans[blocks[lane] / span_blocks] }
     spec in_span = ranks
     for lane in 0..lanes {
       invariant every each in 0..lanes {

@@ -7,9 +7,9 @@ fn expect_rank(bits: RankedBits, position: Size, ones: Int) {
   lane = position % 13
   positions = batch.of(other => if other == lane { u32(position) } else { 0 })
   ranks = bits.ranks(
-    other => positions[other] / block_bits,
+    batch.of(other => positions[other] / block_bits),
     batch.of(other => positions[other] % block_bits),
-    batch.gather(bits.words, other => positions[other] / 64),
+    batch.gather(bits.words, batch.of(other => positions[other] / 64)),
     bits.has_spans(),
   )
 

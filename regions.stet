@@ -181,7 +181,6 @@ fn sort_stretches<Cell: Plain>(
     is_known[at] = wiring.are_known(part, neuron_count)
     edit own_cells = cells.chunk_up_to(at, stretch)
     if is_known[at] {
-      proof known_cells_are_in_regions(part, neuron_count, region_height)
       prove cells_of(part) == stretch_of(given, at, stretch)
       starts[at] = sort_by_region(part, region_height, narrow, edit own_cells)
     }
@@ -199,11 +198,15 @@ simd fn sort_by_region<Cell: Plain>(
   edit cells: [Cell],
 ) -> Starts {
   require 1 <= region_height < 32
-  proved require cells.size == stretch.size < 1 << 32,
-    are_in_regions(cells_of(stretch), region_height)
+  proved require cells.size == stretch.size < 1 << 32
+  proved require every each in stretch {
+    max(each.source, each.target) < 1 << (region_height + max_grid_height)
+  }
+
   claim is_by_region(cells, result, cells_of(stretch), region_height, narrow)
 
   spec given = cells_of(stretch)
+  proof known_cells_are_in_regions(stretch, 1 << (region_height + max_grid_height), region_height)
   shift = 2 * region_height
   var places = [0; max_regions], starts = [u32(0); max_regions + 1]
   for done, each in stretch {

@@ -26,7 +26,7 @@ pub fn can_number(ids: [Id]) -> Bool { ids.size <= 1 << 32 or distinct(ids).size
 
 // Numbers the ids in ascending order, so that their order and repeats leave no trace.
 pub fn Roster.new(ids: [Id]) -> Roster {
-  proved require can_number(ids)
+  require can_number(ids)
   claim result.ids.size <= 1 << 32, every id: Id { result.ids.has(id) == ids.has(id) }
 
   in_order(distinct(ids))

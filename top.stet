@@ -110,7 +110,14 @@ pub spec fn has_square(
 // Whether a top can have squares of this size. Its positions have to fit a batch, and its index
 // can only be rearranged if it has no spans.
 pub fn can_have(side: Side, shift: Shift, occupied: Size) -> Bool {
+  claim result == has_room(side, shift, occupied)
+
   tiles_across(side, shift) <= 8 * max_patches_across and occupied < rank.span_bits
+}
+
+// The same for a `proved require`, which mustn't call code (test/importing.sh).
+pub spec fn has_room(side: Side, shift: Shift, occupied: Int) -> Bool {
+  side <= (64 * max_patches_across) << shift and occupied < rank.span_bits
 }
 
 // How many tiles are stored. A lone patch needn't be whole, since Z order fills a corner first.
@@ -127,8 +134,7 @@ pub fn Top.new(side: Side, shift: Shift, edit plain: Quadtree) -> Top {
   proved require plain.holds_its_cells(),
     are_inside(plain.cells, side),
     side <= 1 << plain.levels.size
-  proved require tiles_across(side, shift) <= 8 * max_patches_across,
-    occupied_count(plain.cells, shift) < rank.span_bits
+  proved require has_room(side, shift, occupied_count(plain.cells, shift))
   claim result.shift == shift, side <= result.reach() << shift, result.holds(plain.cells)
   claim plain.levels.size == shift, plain.holds_its_cells()
   claim plain.cells == old plain.cells, plain.cell_count == old plain.cell_count
@@ -222,6 +228,7 @@ fn in_rows(patches_across: u32, occupied: RankedBits, take tiles: List<u64>) -> 
 
       patch = z_order.cell(row, column)
       proof row_and_column(patches_across, row, column)
+      proof model.cell_is_inside(row, column, patches_across)
       patches.push(
         if rank.is_set(occupied.words, patch) { Int(occupied.rank(patch)) } else { empty_patch }
       )
@@ -288,9 +295,9 @@ pub simd fn Top.cross(self, line: Line, edit found: Visits) -> Bool {
 
     var positions = [u32(0); lanes], starts = [u32(0); lanes]
     for lane in 0..lanes { positions[lane] = track.position(along[lane]) }
-    words = batch.gather(@bits.words, lane => positions[lane] / 64)
-    ranks =
-      @bits.ranks(lane => positions[lane] / rank.block_bits, positions, words, with_spans: false)
+    words = batch.gather(@bits.words, batch.of(lane => positions[lane] / 64))
+    blocks = batch.of(lane => positions[lane] / rank.block_bits)
+    ranks = @bits.ranks(blocks, positions, words, with_spans: false)
     prove every lane in 0..lanes { ranks[lane] == @bits.rank_at(@place_on(line, along[lane])) }
     batch.store(batch.of(lane => ranks[lane]), edit slots, at)
     for lane in 0..lanes { starts[lane] = along[lane] << @shift }
@@ -304,12 +311,15 @@ pub simd fn Top.cross(self, line: Line, edit found: Visits) -> Bool {
 
 // Where a line's squares are: the position of the first, how far it is from one of its patches to
 // the next, and which of Z order's two sets of bits counts along it.
-data Track {
+type Track {
   first: u32 where it < 1 << 31,
   stride: u32 where it <= max_patches_across * patch_bits,
   along_shift: Int where 0 <= it <= 1,
   line: ProofOnly<Line>,
+  shift: ProofOnly<Shift>,
+  patches_across: ProofOnly<u32>,
 }
+  claim @is_aligned(), @follows_its_line()
 
 inline fn Top.track_of(self, line: Line) -> Track {
   proved require line.number >> @shift < @reach()
@@ -324,12 +334,16 @@ inline fn Top.track_of(self, line: Line) -> Track {
       stride: patch_bits,
       along_shift: 0,
       line: proof_only(line),
+      shift: proof_only(@shift),
+      patches_across: proof_only(@patches_across),
     }
     :column => Track {
       first: patch * patch_bits + in_patch,
       stride: patch_row,
       along_shift: 1,
       line: proof_only(line),
+      shift: proof_only(@shift),
+      patches_across: proof_only(@patches_across),
     }
   }
 }

@@ -148,11 +148,12 @@ inline fn follow<k>(
 ) -> Bool {
   spec step = step_from(visits, course.line, level.words, course.size, k)
 
+  require with_spans == level.has_spans()
   proved require can_batch(step),
     level.counts_its_ones(),
     visits.is_ready(),
     next.half() >= 2 * lanes
-  proved require course.is_for(k), with_spans == level.has_spans()
+  proved require course.k == k
   claim next.half() == (old next).half()
   claim if result { ends_at(step, next) } else { next.half() < step.part_count() + 2 * lanes }
 
@@ -172,12 +173,8 @@ inline fn follow<k>(
       rank.few_ones_fit_a_batch(level, nodes[lane] * k * k + course.near)
     }
 
-    near_ranks = level.ranks(
-      lane => nodes[lane] / u32(rank.block_bits / (k * k)),
-      grids.places,
-      grids.words,
-      with_spans,
-    )
+    blocks = batch.of(lane => nodes[lane] / u32(rank.block_bits / (k * k)))
+    near_ranks = level.ranks(blocks, grids.places, grids.words, with_spans)
     prove every lane in 0..lanes {
       near_ranks[lane] == ones_before(level.words, nodes[lane] * k * k + course.near)
     }
@@ -226,7 +223,9 @@ inline fn follow<k>(
 simd fn find_ones<k>(leaves: [u64], line: Line, visits: Visits, edit ones: [u32]) -> Size {
   spec step = step_from(visits, line, leaves, 0, k)
 
-  proved require can_batch(step), visits.is_ready(), ones.size >= visits.count.round_up(lanes) * k
+  proved require can_batch(step),
+    visits.is_ready(),
+    ones.size >= visits.count.ceil_div(lanes) * lanes * k
   claim result <= ones.size, ones[..result] == step.starts_found(step.part_count())
 
   simd512.enable()
@@ -284,7 +283,7 @@ inline fn prefetch_ahead<k>(level: [u64], visits: Visits, at: Size, prefetch: fn
 // half that starts at bit `near`, and its last four are in the half at `far`. `passed` is all ones
 // if those differ. In the batches, lane n is for part n % k along the line: its bit in that half,
 // the bits below it, and how far into the node it starts.
-data Course {
+type Course {
   near: u32,
   far: u32,
   passed: u32,
@@ -293,11 +292,13 @@ data Course {
   step: Batch,
   line: ProofOnly<Line>,
   size: ProofOnly<Int>,
+  k: ProofOnly<Int>,
 }
+  claim @is_for(@k)
 
 inline fn course_of<k>(line: Line, shift: Shift) -> Course {
   proved require k == 2 or k == 4 or k == 8, shift + split_of(k) < 32
-  claim result.line == line, result.size == shift, result.is_for(k)
+  claim result.line == line, result.size == shift, result.k == k
 
   prove every lane in 0..lanes { is_bit_for(line, shift, k, lane % k) } by {
     bit_by_spreading(line, shift, k, lane % k)
@@ -319,6 +320,7 @@ inline fn course_of<k>(line: Line, shift: Shift) -> Course {
     step: batch.of(lane => u32(lane % k) << shift),
     line: proof_only(line),
     size: proof_only(shift),
+    k: proof_only(k),
   }
 }
 
@@ -328,7 +330,7 @@ data Grids { words: batch.Words, places: Batch, near: Batch, far: Batch }
 
 // Only the first `count` lanes hold nodes, so the others are given empty halves.
 inline fn read_grids<k>(level: [u64], nodes: Batch, course: Course, count: Int) -> Grids {
-  proved require k == 2 or k == 4 or k == 8, course.is_for(k), count > 0
+  proved require k == 2 or k == 4 or k == 8, course.k == k, count > 0
   proved require every node in nodes { (node + 1) * k * k <= 64 * level.size }
   claim result.are_read(level, nodes, course, count, k)
   claim every lane in 0..lanes {
@@ -339,7 +341,7 @@ inline fn read_grids<k>(level: [u64], nodes: Batch, course: Course, count: Int) 
     result.words.holds(lane, level[nodes[lane] / (64 / (k * k))])
   }
 
-  words = batch.gather(level, lane => nodes[lane] / u32(64 / (k * k)))
+  words = batch.gather(level, batch.of(lane => nodes[lane] / u32(64 / (k * k))))
   places =
     batch.of(lane => (nodes[lane] % u32(rank.block_bits / (k * k)) * u32(k * k)) | course.near)
   near = words.bits_from(places)

@@ -69,6 +69,10 @@ pub fn Wiring.new(neuron_count: NeuronCount, connections: [Connection]) -> Wirin
 
   side = max(neuron_count, 1)
   plain = regions.quadtree_of(tree.height_for(side), neuron_count, connections)
+  prove every at, cell in cells_of(connections) { model.is_inside(cell, side) } by {
+    model.cell_is_inside(connections[at].source, connections[at].target, side)
+  }
+
   Wiring { neuron_count, matrix: Tree.new(side, plain), connections: proof_only(connections) }
 }
 

@@ -38,6 +38,26 @@ pub inline fn spread_6(number: u32) -> u32 { (spread_3(number / 8) << 6) | sprea
 
 const spread_eight: [u32; 8] = [0, 1, 4, 5, 16, 17, 20, 21]
 
+// The row and the column that a cell is in.
+pub spec fn row_of(cell: u64) -> u32 { column_of(cell >> 1) }
+
+pub spec fn column_of(cell: u64) -> u32 {
+  ones = cell & 0x5555_5555_5555_5555
+  twos = (ones | (ones >> 1)) & 0x3333_3333_3333_3333
+  fours = (twos | (twos >> 2)) & 0x0f0f_0f0f_0f0f_0f0f
+  eights = (fours | (fours >> 4)) & 0x00ff_00ff_00ff_00ff
+  sixteens = (eights | (eights >> 8)) & 0x0000_ffff_0000_ffff
+  u32.wrap(sixteens | (sixteens >> 16))
+}
+
+pub proof fn cell_keeps_its_place(row: u32, column: u32) {
+  claim row_of(cell(row, column)) == row, column_of(cell(row, column)) == column by bits
+}
+
+pub proof fn place_gives_the_cell(number: u64) {
+  claim cell(row_of(number), column_of(number)) == number by bits
+}
+
 // If two pairs of neurons shared a cell, a link between one pair would be reported for the other.
 pub proof fn cells_are_distinct(row: u32, column: u32, other_row: u32, other_column: u32) {
   claim if cell(row, column) == cell(other_row, other_column) {

@@ -60,16 +60,14 @@ pub spec fn are_inside(cells: [u64], side: Int) -> Bool {
 }
 
 pub spec fn is_inside(cell: u64, side: Int) -> Bool {
-  any row: u32 {
-    any column: u32 {
-      row < side and column < side and cell == z_order.cell(row, column)
-    }
-  }
+  z_order.row_of(cell) < side and z_order.column_of(cell) < side
 }
 
 pub proof fn cell_is_inside(row: u32, column: u32, side: Int) {
   require row < side, column < side
   claim is_inside(z_order.cell(row, column), side)
+
+  z_order.cell_keeps_its_place(row, column)
 }
 
 pub spec fn is_ascending(numbers: [Int]) -> Bool {
@@ -190,7 +188,12 @@ pub proof fn one_square_holds_all(cells: [u64], side: Int, height: Int) {
 
   area_is_power(height)
 
-  prove every cell in cells { ancestor(cell, height) == 0 } by { prove cell < area(height) }
+  prove every cell in cells { ancestor(cell, height) == 0 } by {
+    z_order.place_gives_the_cell(cell)
+    z_order.cell_is_inside(z_order.row_of(cell), z_order.column_of(cell), height)
+    prove cell < area(height)
+    ancestor_divides(cell, height)
+  }
 
   counted_up_to(cells, height, 1)
 }
@@ -204,15 +207,13 @@ pub proof fn square_is_inside(cells: [u64], side: Int, size: Int, row: u32, colu
   claim row << size < side, column << size < side
 
   unfold is_occupied(cells, size, z_order.cell(row, column))
-  prove every own_row: u32 {
-    every own_column: u32 {
-      if own_row < side
-          and own_column < side
-          and ancestor(z_order.cell(own_row, own_column), size) == z_order.cell(row, column) {
-        row << size < side and column << size < side
-      }
+  prove every cell in cells {
+    if ancestor(cell, size) == z_order.cell(row, column) {
+      row << size < side and column << size < side
     }
   } by {
+    (own_row, own_column) = (z_order.row_of(cell), z_order.column_of(cell))
+    z_order.place_gives_the_cell(cell)
     ancestor_shifts(z_order.cell(own_row, own_column), size)
     z_order.square_of_cell(own_row, own_column, size)
     z_order.cells_are_distinct(own_row >> size, own_column >> size, row, column)

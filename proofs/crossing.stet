@@ -120,13 +120,19 @@ spec fn Track.is_aligned(self) -> Bool {
 }
 
 spec fn Track.runs_over(self, grid: Top) -> Bool {
-  own = @line.number >> grid.shift
-  own < grid.reach() and @is_aligned() and match @line.axis {
+  @shift == grid.shift
+    and @patches_across == grid.patches_across
+    and @line.number >> grid.shift < grid.reach()
+}
+
+spec fn Track.follows_its_line(self) -> Bool {
+  own = @line.number >> @shift
+  match @line.axis {
     :row => @along_shift == 0
       and @stride == patch_bits
-      and @first == own / 64 * grid.patches_across * patch_bits + 2 * z_order.spread_6(own)
+      and @first == own / 64 * @patches_across * patch_bits + 2 * z_order.spread_6(own)
     :column => @along_shift == 1
-      and @stride == grid.patches_across * patch_bits
+      and @stride == @patches_across * patch_bits
       and @first == own / 64 * patch_bits + z_order.spread_6(own)
   }
 }

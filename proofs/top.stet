@@ -130,12 +130,8 @@ spec fn can_be_in_rows(patches_across: Int, occupied: RankedBits, tiles: [u64]) 
   occupied.counts_its_ones()
     and tiles.size == patch_tiles * ones_before(occupied.words, 64 * occupied.words.size)
     and ones_before(tiles, 64 * tiles.size) < rank.span_bits
-    and every row: u32 {
-      every column: u32 {
-        if row < patches_across and column < patches_across {
-          z_order.cell(row, column) < 64 * occupied.words.size
-        }
-      }
+    and every patch: u64 {
+      if model.is_inside(patch, patches_across) { patch < 64 * occupied.words.size }
     }
 }
 
@@ -230,6 +226,7 @@ proof fn patches_are_in_rows(
     (at, place) = (row / 64 * patches_across + column / 64, z_order.cell(row % 64, column % 64))
     row_and_column(patches_across, row / 64, column / 64)
     z_order.cell_is_inside(row % 64, column % 64, 6)
+    model.cell_is_inside(row / 64, column / 64, patches_across)
     bits.ones_are_counted(occupied.words, z_order.cell(row / 64, column / 64))
     bits.zeros_add_nothing(tiles, in_z_order.words, patch_bits * patches[at] + place)
     prove rows.rank_at(patch_bits * at + place)
@@ -270,13 +267,11 @@ proof fn patches_are_ranked(
   require are_patches(occupied, tiles, cells, side, shift, levels, patches_across)
   claim can_be_in_rows(patches_across, occupied, tiles)
 
-  prove every row: u32 {
-    every column: u32 {
-      if row < patches_across and column < patches_across {
-        z_order.cell(row, column) < 64 * occupied.words.size
-      }
-    }
+  prove every patch: u64 {
+    if model.is_inside(patch, patches_across) { patch < 64 * occupied.words.size }
   } by {
+    (row, column) = (z_order.row_of(patch), z_order.column_of(patch))
+    z_order.place_gives_the_cell(patch)
     square_below_the_root(
       occupied.words,
       cells,
