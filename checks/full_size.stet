@@ -12,6 +12,11 @@ fn main() {
   check("scattered", Anatomy { ..clustered, tract_share: 0.0, stray_share: 1.0 }, most_bits: 28)
   check("loose", Anatomy { ..clustered, cluster_size: 1000, stray_share: 0.1 }, most_bits: 16)
 
+  // For these, a faster mix of branching factors is only a few bytes over the limit.
+  for synapse_count in [4_522_628, 4_522_700, 4_522_899] {
+    check("near the limit", Anatomy { neuron_count, synapse_count }, most_bits: 5)
+  }
+
   // These take paths that the brains above don't: levels with more than 2^24 ones, cells that need
   // 64 bits within their region, and leaves of 8 by 8.
   check_sample(1_000_000, 20_000_000)
