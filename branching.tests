@@ -1,3 +1,5 @@
+import ./all_plans { every_plan }
+
 // The counts for brains of 100,000 neurons and 5 million synapses.
 const tight: List<Size> = [
   3_451_577, 1_985_591, 864_045, 395_320, 195_520, 130_802, 109_697, 97_041, 75_131, 35_652, 9603,
@@ -17,16 +19,6 @@ test "clustered wiring stays within a few bits, and scattered wiring spends some
 
 test "a full matrix has the largest leaves" {
   expect choose_plan(64, [4096, 1024, 256, 64, 16, 4, 1]) == [3]
-}
-
-fn every_plan(height: Int) -> List<Plan> {
-  if height == 0 { return [[]] }
-  var plans = List<Plan>()
-  for split in 1..=min(height, 3) {
-    for below in every_plan(height - split) { plans.push(below + [split]) }
-  }
-
-  plans
 }
 
 fn bits_taken(plan: [Split], side: Side, square_counts: [Size]) -> F64 {

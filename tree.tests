@@ -1,4 +1,5 @@
 import random
+import ./all_plans { every_plan }
 import ./regions
 import ./wiring { Connection }
 import ./z_order
@@ -97,4 +98,23 @@ test "the order of the list and its repeats leave no trace" (seed: Int) {
   (one, other) = (of_list(20, connections), of_list(20, connections.reversed() + connections))
   expect one.top == other.top and one.levels == other.levels and one.leaves == other.leaves
   expect (one.side, one.cell_count, one.room) == (other.side, other.cell_count, other.room)
+}
+
+type SmallSide = Int where 8 <= it <= 128
+type ClusterSide = Int where 4 <= it <= 24
+
+// The matrix fills up a cell at a time, so it passes through the limit and not over it.
+test "a tree is within 5 bits a cell if any plan's is" (side: SmallSide, cluster: ClusterSide) {
+  height = height_for(side)
+  plans = List.filled_by(height - top.tile_split, below => every_plan(below + 1)).flatten()
+  var rng = random.new(side), cells = Set<u64>()
+  for _ in 0..200 {
+    row = rng.below(side)
+    column = min(row - row % cluster + rng.below(cluster), side - 1)
+    if not cells.add(z_order.cell(u32(row), u32(column))) { continue }
+    plain = Quadtree.of_cells(height, cells.keys())
+    if 8 * Tree.new(side, plain).size_in_bytes() > 5 * cells.size {
+      expect plans.all(plan => 8 * pack(side, plain, plan).size_in_bytes() > 5 * cells.size)
+    }
+  }
 }
