@@ -25,14 +25,16 @@
 11. No text crashes a lookup.
 12. A program that imports the package as README.md shows can be proved thoroughly and released, even
     if it says `must not panic`.
+13. A tree that fits in 5 bits a connection with any mix of branching factors never reports more, to
+    the byte, however small the brain.
 
 ## Other rules
 - A neuron may feed itself, and is then among both its own inputs and its own outputs.
 - A brain may have no connections, or no neurons.
 - A connection or a question that names a neuron or an id outside the brain is refused. If there are
   several, the refusal names the first, taking a source before its target.
-- The tree stays within 5 bits a connection where it can, and otherwise may spend up to a quarter
-  more than the smallest on speed.
+- A tree that doesn't fit in 5 bits a connection may spend up to a quarter more than the smallest on
+  speed.
 - The same anatomy and seed always generate the same list. The generator needn't serve brains far
   larger than an insect's.
 - A numbered brain is never rearranged.

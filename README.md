@@ -200,7 +200,7 @@ clustered, and 38 s and 1.2 GB if scattered.
   most squares would be occupied (top.stet). Below it, k is 2, 4 or 8 for each level. The builder
   counts the occupied squares of every size, and picks a fast mix that takes at most a quarter more
   bits than the smallest. If the smallest is within 5 bits per connection, the limit is 5 bits
-  instead (branching.stet).
+  instead, to the byte that `size_in_bytes()` reports (branching.stet).
 - **The counting index** has one 32-bit entry for every 256 bits, and counts the ones before any bit
   in constant time (rank.stet). The last level needs none.
 - **Listing** follows a row or a column down the tree a level at a time, with sixteen nodes in each

@@ -3,6 +3,7 @@
 // A 2 by 2 grid wastes the fewest bits where few of its parts are occupied. Where most are, a
 // larger grid is both smaller and faster, because it saves the levels in between.
 
+import ./rank
 import ./top { Side }
 
 // The matrix is padded to 2^height rows and as many columns.
@@ -101,7 +102,8 @@ fn cheapest(side: Side, square_counts: [Size], price: F64) -> Choice {
     invariant stop_at_cells(best.first_splits)
 
     for split in 1..=min(size, max_split) {
-      cost = below[size - split].plus(level_cost(side, size, split, square_counts[size]))
+      level = level_cost(side, size, split, square_counts[size], square_counts[size - split])
+      cost = below[size - split].plus(level)
       if split == 1 or cost.at(price) <= below[size].at(price) {
         below[size] = cost
         best.first_splits[size] = split
@@ -111,7 +113,8 @@ fn cheapest(side: Side, square_counts: [Size], price: F64) -> Choice {
     tile_size = size + top.tile_split
     is_one_tile = tile_size == square_counts.size - 1
     if not (is_one_tile or top.can_have(side, size, square_counts[size])) { continue }
-    cost = below[size].plus(level_cost(side, tile_size, top.tile_split, top.tile_count(side, size)))
+    tiles = top.tile_count(side, size)
+    cost = below[size].plus(level_cost(side, tile_size, top.tile_split, tiles, square_counts[size]))
     if best.top_size == 0 or cost.at(price) < best.cost.at(price) {
       (best.top_size, best.cost) = (size, cost)
     }
@@ -125,12 +128,16 @@ fn cheapest(side: Side, square_counts: [Size], price: F64) -> Choice {
 const cycles_for_level = 200.0
 const cycles_for_node: [F64; max_split] = [4.0, 5.5, 9.0]
 
-// The cost of a level whose nodes have a side of 2^size.
-fn level_cost(side: Side, size: Int, split: Split, node_count: Int) -> Cost {
+// The cost of a level whose nodes have a side of 2^size. Its bits are exactly those that it would
+// take, since a tree is held to `few_bits` to the byte.
+fn level_cost(side: Side, size: Int, split: Split, node_count: Size, ones: Size) -> Cost {
   proved require 0 <= size <= 32
 
-  // The counting index adds an eighth to each level but the last.
-  bits = F64(node_count) * F64(1 << (2 * split)) * if size == split { 1.0 } else { 1.125 }
+  words = node_count.ceil_div(64 >> (2 * split))
+
+  // The last level has no counting index.
+  index_bytes = if size == split { 0 } else { rank.index_bytes(words, ones >= rank.span_bits) }
+  bits = F64(64 * words + 8 * index_bytes)
   crossed = F64(node_count) / F64(side.ceil_div(1 << size))
   Cost { bits, cycles: cycles_for_level + crossed * cycles_for_node[split - 1] }
 }

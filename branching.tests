@@ -22,14 +22,16 @@ test "a full matrix has the largest leaves" {
 }
 
 fn bits_taken(plan: [Split], side: Side, square_counts: [Size]) -> F64 {
-  var size = 0, bits = 0.0
+  var size = 0, bits = 0
   for level, split in plan {
     size += split
     k = 2.pow(split)
-    bits += F64(square_counts[size] * k * k) * if level == 0 { 1.0 } else { 1.125 }
+    level_bits = square_counts[size] * k * k
+    bits += level_bits.round_up(64) + if level == 0 { 0 } else { 32 * level_bits.ceil_div(256) }
   }
 
-  bits + F64(64 * top.tile_count(side, size)) * 1.125
+  tiles = top.tile_count(side, size)
+  F64(bits + 64 * tiles + 32 * tiles.ceil_div(4))
 }
 
 test "no plan is smaller than the smallest, and the chosen one is close to it" (counts: [u16; 11]) {
@@ -44,6 +46,12 @@ test "no plan is smaller than the smallest, and the chosen one is close to it" (
   few = F64(5 * square_counts[0])
   expect plans.has(chosen)
   expect bits_taken(chosen, 1000, square_counts) <= if least <= few { few } else { 1.25 * least }
+}
+
+test "a level with too many ones for an entry pays for its spans" {
+  few = level_cost(1 << 20, 2, 1, 1 << 24, (1 << 24) - 1)
+  many = level_cost(1 << 20, 2, 1, 1 << 24, 1 << 24)
+  expect many.bits - few.bits == 4.0 * 64.0
 }
 
 test "the top of a huge tree stays within what a batch can number" {

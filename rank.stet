@@ -71,6 +71,8 @@ pub spec fn RankedBits.fits_a_batch(self, position: Int) -> Bool {
 pub simd fn RankedBits.new(take words: List<u64>) -> RankedBits {
   claim result.words == old words, result.counts_its_ones()
   claim result.has_spans() == (ones_before(old words, 64 * old words.size) >= span_bits)
+  claim result.size_in_bytes()
+    == 8 * old words.size + index_bytes(old words.size, result.has_spans())
 
   needs_spans = words.sum(word => word.count_ones()) >= span_bits
   proof bits.ones_in_words(words, words.size)
@@ -252,6 +254,12 @@ pub inline fn RankedBits.has_spans(self) -> Bool { not @spans.is_empty() }
 pub inline fn RankedBits.prefetch(self, at: Size) {
   @words.prefetch(at)
   @index.prefetch(at / block_words)
+}
+
+// The memory that the index of a row would take.
+pub fn index_bytes(word_count: Size, has_spans: Bool) -> Int {
+  entries = word_count.ceil_div(block_words)
+  4 * entries + if has_spans { 8 * entries.ceil_div(span_blocks) } else { 0 }
 }
 
 // The memory that the bits and their index take.

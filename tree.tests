@@ -13,6 +13,7 @@ fn expect_random_matrix(side: Side, plan: [Split], per_line: Int) {
   var rng = random.new(side)
   ones = Set.of(List.filled_by(per_line * side, _ => (u32(rng.below(side)), u32(rng.below(side)))))
   tree = with_plan(side, ones.keys(), plan)
+  expect tree.top.bits.words.size == top.tile_count(side, plan.sum())
 
   lines = List.filled_by(side, at => u32(at))
   for line in rng.sample(lines, 32) + [0, u32(side - 1)] {
