@@ -2,6 +2,7 @@
 // every neuron.
 import parallel
 import random
+import ./regional { RegionalAnatomy, link }
 import ../by_id { Id, IdConnection, IdWiring }
 import ../synthetic { Anatomy }
 import ../wiring { Connection, Wiring }
@@ -36,10 +37,16 @@ fn main() {
   check("many giants", crowded, numbered.connection_count(), most_bytes)
 
   check_order_and_repeats(clustered)
-}
 
-fn link(source: Int, target: Int) -> Connection {
-  Connection { source: u32(source), target: u32(target) }
+  for region_size in [1000, 400] {
+    for seed in 1..=3 {
+      with_hubs = regional.connections(RegionalAnatomy { region_size }, seed)
+      count = Wiring.new(neuron_count, with_hubs).connection_count()
+      check("regions of {region_size}", with_hubs, count, most_bytes: 5 * count / 8, id_seed: seed)
+    }
+  }
+
+  check_order_and_repeats(regional.connections(RegionalAnatomy { region_size: 1000 }, 1))
 }
 
 // Each of the first neurons feeds every neuron, and is fed by every neuron.
@@ -65,8 +72,8 @@ fn feed_forward(source_count: Size, target_count: Size) -> List<Connection> {
 }
 
 // Item n is the id of the generator's neuron n.
-fn random_ids() -> List<Id> {
-  var rng = random.new(2)
+fn random_ids(seed: Int = 2) -> List<Id> {
+  var rng = random.new(seed)
   List.filled_by(neuron_count, _ => rng.next())
 }
 
@@ -80,8 +87,14 @@ fn with_ids(numbered: [Connection], ids: [Id]) -> List<IdConnection> {
   numbered.map(each => IdConnection { source: ids[each.source], target: ids[each.target] })
 }
 
-fn check(name: Str, numbered: [Connection], connection_count: Size, most_bytes: Int) {
-  ids = random_ids()
+fn check(
+  name: Str,
+  numbered: [Connection],
+  connection_count: Size,
+  most_bytes: Int,
+  id_seed: Int = 2,
+) {
+  ids = random_ids(id_seed)
   (roster, connections) = (shuffled(ids), with_ids(numbered, ids))
   start = Clock.monotonic()
   brain = IdWiring.new(roster, connections)
