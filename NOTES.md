@@ -16,7 +16,7 @@
 6. A few million connections among a hundred thousand neurons build in seconds, and the full matrix is
    never formed.
 7. The wiring is kept once, and tightly clustered wiring takes a few bits per connection in the
-   tree, even under arbitrary ids.
+   tree, even under arbitrary ids, and even with regional hubs.
 8. Every answer about my ids agrees exactly with a plain search of my list, however the package
    arranges the neurons.
 9. Each id on my roster is exactly one neuron, and no other id is any: none is lost, invented or
@@ -45,7 +45,10 @@
 - Neurons with ids are arranged from the wiring alone. Under random ids, the tree is at most a tenth
   larger than under the generator's numbers for these brains of 100,000 neurons and 5 million
   synapses: the usual one, the same with a giant neuron, isolated clusters, and clusters of 1,000
-  with 10% strays. Other wiring gets a best effort.
+  with 10% strays.
+- Under random ids, 100,000 neurons in clusters of 16 with 40% of their pairs wired, and 5 hubs for
+  each 400 or 1,000, take at most 5 bits a connection. Wiring that mostly runs between clusters gets
+  a best effort.
 - An ordinary list takes microseconds, by number or by id.
 - A lookup takes 1 to 20 of the digits 0 to 9 and nothing else, and gives the one id that ends in
   them, wired or not. They may be the whole id. No other question takes part of an id.

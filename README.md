@@ -207,8 +207,10 @@ clustered, and 38 s and 1.2 GB if scattered.
   vector (walk.stet).
 - **A brain with ids** is a numbered brain and a roster, which holds each neuron's id, and the
   neurons in order of id (by_id.stet, roster.stet). To choose the numbers, the build makes temporary
-  adjacency lists (neighbors.stet), and finds the clusters by label propagation (clusters.stet). Each
-  cluster gets consecutive numbers, and giant neurons go last (arrangement.stet).
+  adjacency lists (neighbors.stet), and finds the clusters by label propagation (clusters.stet). It
+  leaves out the hubs, which have far more connections than their neighbors, and then uses those to
+  group the clusters into regions. Each cluster gets consecutive numbers, a region's hubs follow its
+  clusters, and giant neurons go last (arrangement.stet).
 
 ## What's proved, and what's tested
 Proved of the code that runs, for every brain, whether it's numbered or has ids:

@@ -11,9 +11,12 @@ data Place {
   // lists of the neurons beside them.
   is_giant: Bool,
   is_unwired: Bool,
-  cluster: u32,
+  region: u32 = 0,
+  is_hub: Bool,
+  cluster: u32 = 0,  // This is 0 if it's only wired through hubs, or is one.
 
-  // Within a cluster, these bring similar rows together.
+  // Within a cluster, these bring similar rows together. Hubs go by their first outputs alone,
+  // which say more of what they reach.
   output_count: Size,
   first_output: Neuron,  // This is 0 if it has none.
 }
@@ -32,18 +35,30 @@ pub fn order_for(neuron_count: NeuronCount, connections: [Connection]) -> List<I
   proved require every each in connections { max(each.source, each.target) < neuron_count }
   claim is_order(result, neuron_count)
 
-  graph = Neighbors.new(neuron_count, connections)
-  labels = clusters.labels(graph)
+  var graph = Neighbors.new(neuron_count, connections)
+  is_hub = graph.hubs()
 
   // Two neurons of this degree would be wired together by chance alone.
   giant_degree = graph.volume().sqrt()
-  places = List.filled_by(neuron_count, neuron => Place {
+  var places = List.filled_by(neuron_count, neuron => Place {
     is_giant: graph.degree(neuron) > giant_degree,
     is_unwired: graph.degree(neuron) == 0.0,
-    cluster: labels[neuron],
-    output_count: graph.outputs[neuron].size,
+    is_hub: is_hub[neuron],
+    output_count: if is_hub[neuron] { 0 } else { graph.outputs[neuron].size },
     first_output: graph.outputs[neuron].first() else 0,
   })
+
+  // Hubs would merge all the clusters that they reach, so those are found without them.
+  graph.disconnect(is_hub)
+  labels = clusters.labels(graph)
+  for neuron, edit place in places {
+    if graph.degree(neuron) > 0.0 { place.cluster = labels[neuron] }
+  }
+
+  // A region is a cluster of clusters and hubs. Its graph reuses this one's memory.
+  drop(graph)
+  regions = clusters.labels(Neighbors.through_hubs(connections, is_hub, labels))
+  for neuron, edit place in places { place.region = regions[labels[neuron]] }
 
   places.sorted_indexes((a, b) => a < b)
 }

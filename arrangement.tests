@@ -17,6 +17,24 @@ test "clusters come first, then unwired neurons, and then giants" {
   expect order[40..] == [1, 0]
 }
 
+test "hubs don't mix up their region's clusters, and go side by side at its end" {
+  // Neuron n is in region n % 8. The first three of each are hubs, and the rest are in 12 trios.
+  var connections = List<Connection>()
+  for source in 24..312 {
+    for hub in source % 8..24 by 8 { connections.push(link(hub, source)) }
+    for target in 24..312 {
+      if source % 96 == target % 96 { connections.push(link(source, target)) }
+    }
+  }
+
+  regions = order_for(312, connections).chunks_by(neuron => neuron % 8).map(each => copy each)
+  expect regions.size == 8
+  for region in regions {
+    expect region[..36].chunks_by(neuron => neuron % 96).size == 12
+    expect region[36..].all(neuron => neuron < 24)
+  }
+}
+
 test "a cluster's targets are kept apart from its sources" {
   connections = List.filled_by(16, at => link(2 * (at / 4), 2 * (at % 4) + 1))
   expect order_for(8, connections) == [1, 3, 5, 7, 0, 2, 4, 6]

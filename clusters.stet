@@ -33,7 +33,7 @@ type Partition { cluster_of: List<u32>, clusters: List<Cluster> }
 
 // Returns a label for each neuron, which it shares with just the others of its cluster.
 pub fn labels(graph: Neighbors) -> List<u32> {
-  claim result.size == graph.neuron_count
+  claim result.size == graph.neuron_count, every label in result { label < result.size }
 
   var partition = Partition {
     cluster_of: List.filled_by(graph.neuron_count, at => u32(at)),
@@ -48,6 +48,7 @@ pub fn labels(graph: Neighbors) -> List<u32> {
   // limit that doubles with each round.
   var turns = copy partition.cluster_of, rng = random.new(1), size_limit = 1.0
   rng.shuffle(edit turns)
+  turns.retain(neuron => graph.degree(neuron) > 0.0)
   volume = graph.volume()
   for _ in 0..most_rounds {
     size_limit *= 2.0
@@ -74,7 +75,6 @@ fn Partition.take_turn(
   claim @cluster_of.size == graph.neuron_count
 
   degree = graph.degree(neuron)
-  if degree == 0.0 { return false }
   own = @cluster_of[neuron]
   @clusters[own].size -= 1.0
   @clusters[own].volume -= degree

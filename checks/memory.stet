@@ -24,13 +24,17 @@ table Brain | neuron_count: NeuronCount | wired: Size | cluster: Size | list_siz
   clustered         | 270_000 | 270_000 | 60      | 9_000_000 | 5
 }
 
-table IdBrain      | neuron_count: Size | cluster: Size | list_size: Size {
-  clustered        | 100_000            | 50            | 5_000_000
-  scattered        | 100_000            | 100_000       | 5_000_000
-  half_empty_lists | 70_000             | 70_000        | 5_250_000
-  nearly_full      | 1500               | 1500          | 5_000_000
-  sparse           | 1_000_000          | 10            | 2_000_000
-  unwired          | 1_000_000          | 1             | 0
+// Only the first `sources` of a cluster feed any, so if those are few, they're hubs.
+table IdBrain      | neuron_count: Size | cluster: Size | sources: Size | list_size: Size {
+  clustered        | 100_000            | 50            | 50            | 5_000_000
+  scattered        | 100_000            | 100_000       | 100_000       | 5_000_000
+  half_empty_lists | 70_000             | 70_000        | 70_000        | 5_250_000
+  nearly_full      | 1500               | 1500          | 1500          | 5_000_000
+  sparse           | 1_000_000          | 10            | 10            | 2_000_000
+  unwired          | 1_000_000          | 1             | 1             | 0
+  many_hubs        | 70_000             | 70_000        | 5000          | 5_250_000
+  regional_hubs    | 100_000            | 1000          | 50            | 5_000_000
+  sparse_hubs      | 1_000_000          | 100           | 2             | 2_000_000
 }
 
 // What the README allows a build with ids, for each item of the list and each of the roster.
@@ -84,8 +88,9 @@ fn check_ids(brain: IdBrain) {
   var rng = random.new(1)
   ids = List.filled_by(brain.neuron_count, _ => rng.next())
   connections = List.filled_by(brain.list_size, _ => {
-    source = rng.below(brain.neuron_count)
-    target = source / brain.cluster * brain.cluster + rng.below(brain.cluster)
+    drawn = rng.below(brain.neuron_count)
+    first = drawn / brain.cluster * brain.cluster
+    (source, target) = (first + (drawn - first) % brain.sources, first + rng.below(brain.cluster))
     IdConnection { source: ids[source], target: ids[target] }
   })
 
