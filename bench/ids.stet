@@ -1,42 +1,79 @@
-// Measures the brains of main.stet under random ids.
+// Measures the brains of main.stet under random ids, and then some that are harder to arrange.
 import random
 import ../by_id { IdConnection, IdWiring }
+import ../checks/regional { RegionalAnatomy }
 import ../synthetic { Anatomy }
-import ../wiring { Wiring }
+import ../wiring { Connection, NeuronCount, Wiring }
 
-const neuron_count = 100_000
-const usual = Anatomy { neuron_count, synapse_count: 5_000_000 }
+const usual = Anatomy { neuron_count: 100_000, synapse_count: 5_000_000 }
+const layer_size = 64
+const layer_count = 1562
+const calls = 100_000
 
 fn main() {
-  report("isolated clusters", Anatomy { ..usual, tract_share: 0.0, stray_share: 0.0 })
-  report("tight clusters", usual)
-  report("loose clusters", Anatomy { ..usual, cluster_size: 1000, stray_share: 0.1 })
-  report("scattered", Anatomy { ..usual, tract_share: 0.0, stray_share: 1.0 })
+  generate("isolated clusters", Anatomy { ..usual, tract_share: 0.0, stray_share: 0.0 })
+  generate("tight clusters", usual)
+  generate("loose clusters", Anatomy { ..usual, cluster_size: 1000, stray_share: 0.1 })
+  generate("scattered", Anatomy { ..usual, tract_share: 0.0, stray_share: 1.0 })
+  for region_size in [1000, 400] {
+    with_hubs = regional.connections(RegionalAnatomy { region_size }, 1)
+    report("hubs in regions of {region_size}", usual.neuron_count, with_hubs)
+  }
+
+  report("a ring of layers", layer_count * layer_size, ring_of_layers())
+  generate("all in tracts", Anatomy { ..usual, tract_share: 1.0, stray_share: 0.0 })
+  for neuron_count in [1_000_000, 5_000_000] {
+    generate("{neuron_count.with_commas()} neurons", Anatomy { ..usual, neuron_count })
+  }
 }
 
-fn report(name: Str, anatomy: Anatomy) {
+// Half of the pairs from each layer to the next are wired.
+fn ring_of_layers() -> List<Connection> {
+  var rng = random.new(1), links = List<Connection>()
+  for source in 0..layer_count * layer_size {
+    next = (source / layer_size + 1) % layer_count * layer_size
+    for target in next..next + layer_size {
+      if rng.chance(0.5) { links.push(regional.link(source, target)) }
+    }
+  }
+
+  links
+}
+
+fn generate(name: Str, anatomy: Anatomy) {
+  report(name, anatomy.neuron_count, synthetic.connections(anatomy, 1))
+}
+
+fn report(name: Str, neuron_count: NeuronCount, numbered: [Connection]) {
   var rng = random.new(2)
   ids = List.filled_by(neuron_count, _ => rng.next())
-  numbered = synthetic.connections(anatomy, 1)
   connections =
     numbered.map(each => IdConnection { source: ids[each.source], target: ids[each.target] })
   start = Clock.monotonic()
   brain = IdWiring.new(ids, connections)
   Console.print("{name}: built in {(Clock.monotonic() - start).ms()} ms")
 
-  bits = F64(8 * brain.tree_bytes()) / F64(brain.connection_count())
-  Console.print("  tree: {brain.tree_bytes().with_commas()} bytes, {bits.to_fixed(2)} bits each")
-  Console.print("  numbered: {Wiring.new(neuron_count, numbered).size_in_bytes().with_commas()}")
+  print_size("tree", brain.tree_bytes(), brain.connection_count())
+  print_size(
+    "numbered",
+    Wiring.new(neuron_count, numbered).size_in_bytes(),
+    brain.connection_count(),
+  )
   time("outputs", _ => brain.outputs(ids[rng.below(neuron_count)]).size)
   time("inputs", _ => brain.inputs(ids[rng.below(neuron_count)]).size)
   time("check", at => Int(brain.has_connection(connections[at].source, connections[at].target)))
+}
+
+fn print_size(name: Str, bytes: Int, connection_count: Size) {
+  bits = F64(8 * bytes) / F64(connection_count)
+  Console.print("  {name}: {bytes.with_commas()} bytes, {bits.to_fixed(2)} bits each")
 }
 
 // Printing how much was found keeps the compiler from dropping the work.
 fn time<E>(name: Str, ask: fn(Int) -> Int fails E) fails E {
   start = Clock.monotonic()
   var found = 0
-  for at in 0..neuron_count { found += ask(at) }
-  nanoseconds = (Clock.monotonic() - start).micros() * 1000 / neuron_count
+  for at in 0..calls { found += ask(at) }
+  nanoseconds = (Clock.monotonic() - start).micros() * 1000 / calls
   Console.print("  {name}: {nanoseconds.with_commas()} ns a call, {found.with_commas()} found")
 }
