@@ -1,11 +1,7 @@
 # Notes
 
 ## Open questions about the spec
-- **What should a lookup by last digits do when several ids end in them?** The ticket doesn't say.
-  It's refused as ambiguous, since picking one could mistake a neuron for another (rule 9).
-- **Should a whole id win over longer ids that end in it?** For now it doesn't. With 9 and 19 on the
-  roster, "9" is refused, since a label that says 9 could mean either. So no text looks up 9 there,
-  though every question still takes it as a whole id.
+None.
 
 ## Rules that must always hold
 1. A neuron's outputs are exactly those that a plain search of my list finds.
@@ -54,6 +50,6 @@
   them, wired or not. They may be the whole id. No other question takes part of an id.
 - An id is read in decimal with no zeros in front, and every digit that I give counts: 007 is an
   ending of 1007, but not of 7 or of 107.
-- A lookup is refused if its text is malformed, if no id ends in it, or if several do. The refusal
-  repeats my text and says which.
+- A lookup is refused if its text is malformed, if no id ends in it, or if several do, even when
+  it's the whole of one of them. The refusal repeats my text and says which.
 - A lookup among 100,000 neurons takes a few milliseconds at most.

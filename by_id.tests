@@ -159,6 +159,13 @@ test "an ending that several ids share is refused, even if it's the whole of one
   expect brain.id_ending_in("107") == 107  // An id that's repeated is still one neuron.
 }
 
+test "an id that no ending can find is still a neuron" {
+  brain = IdWiring.new([9, 19], [])
+  expect_refusal(brain, "9", :ambiguous)
+  expect brain.id_ending_in("19") == 19
+  expect brain.outputs(9).is_empty()
+}
+
 test "a lookup agrees with a plain search of the roster" (roster: [u16], ending: u8) {
   brain = IdWiring.new(roster.map(id => Id(id)), [])
   for text in ["{ending}", "0{ending}", "{ending % 10}"] {
