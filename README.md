@@ -12,7 +12,8 @@ In your program's folder, add the package with `stet add PATH/TO/THIS/FOLDER lab
 first check and build took about 20 s together, and on one core a first build took 54 s. Elsewhere, a
 check and two builds have taken over two minutes. Later builds usually take under a second.
 
-Your program may say `must not panic`, or `must only panic explicitly`.
+Your program may say `must not panic`, or `must only panic explicitly`. From an empty cache,
+`stet add` takes about two minutes, since it proves that the package can't panic.
 
 ### Numbered neurons
 ```stet
@@ -94,11 +95,20 @@ its target. Order and repeats, in the roster or the list, change neither answers
 numbers, a brain has room for 2^32 neurons, and it's a panic if a roster has more distinct ids. The
 sizes leave out the fixed-size records that point to the memory.
 
-The package arranges the neurons itself, from the wiring alone. For the clustered brains that are
-measured below, the tree is at most a tenth larger than under the generator's own numbers. **Other
-wiring gets a best effort.** It looks for separate clusters, so it does less well without them. A
-ring of neurons that each feed their 50 nearest took 1.9 times as much as in its natural order, and
-a chain of randomly wired layers took 2.4 times as much (2.6 and 4.9 bits a connection).
+The package arranges the neurons itself, from the wiring alone. Tightly clustered wiring takes a few
+bits a connection under any ids, even with hubs that reach a whole region. For the generator's
+clustered brains that are measured below, the tree is at most a tenth larger than under its own
+numbers.
+
+**Wiring that mostly runs between clusters, as layers and tracts do, gets only a best effort, and can
+take several times the space.** If you know a good order for such a brain, number it yourself. These
+have about 100,000 neurons, and aren't a limit on the cost:
+
+| Wiring | Bits each, numbered | With random ids | Times as much |
+|-|-:|-:|-:|
+| A ring of layers of 64, with half of the pairs from each layer to the next wired | 2.0 | 7.2 | 3.5 |
+| The generator's usual brain, with all of its 5 million synapses in tracts | 4.3 | 11.8 | 2.7 |
+| A ring of neurons that each feed their 50 nearest | 1.4 | 2.6 | 1.9 |
 
 ### Finding a neuron by the last digits of its id
 ```stet
@@ -171,24 +181,32 @@ These are the same brains under random ids, which take another 1,200,000 bytes.
 
 | Wiring | Tree's bytes | Bits each | Against numbered | Build | Build's peak memory | Inputs or outputs |
 |-|-:|-:|-:|-:|-:|-:|
-| Isolated clusters of about 64 | 1,093,096 | 2.8 | 100% | 1.2 s | 118 MB | 2.2 µs |
-| The same, with 8% tracts and 2% strays | 2,071,452 | 4.8 | 99% | 1.4 s | 120 MB | 2.4 µs |
-| Clusters of about 1,000, with 8% tracts and 10% strays | 8,571,064 | 14.0 | 97% | 1.9 s | 132 MB | 5 µs |
-| Scattered | 16,111,848 | 25.8 | 99% | 2.7 s | 132 MB | 10 µs |
+| Isolated clusters of about 64 | 1,093,096 | 2.8 | 100% | 1.2 s | 119 MB | 2.2 µs |
+| The same, with 8% tracts and 2% strays | 2,071,452 | 4.8 | 99% | 1.4 s | 121 MB | 2.4 µs |
+| Clusters of about 1,000, with 8% tracts and 10% strays | 8,593,860 | 14.1 | 98% | 1.9 s | 134 MB | 5 µs |
+| Scattered | 16,111,976 | 25.8 | 99% | 2.7 s | 134 MB | 10 µs |
 
     stet build bench/ids.stet -o tmp/bench && tmp/bench
 
 A check takes under 1 µs. If the second brain has a giant neuron, which feeds and is fed by all the
-others, its tree takes 2,281,864 bytes, or 104% of the numbered one, and the giant's lists take 3 ms.
+others, its tree takes 2,281,680 bytes, or 104% of the numbered one, and the giant's lists take 3 ms.
 The arrangement varies a little with the ids. Over 60 sets of ids for each of the four clustered
 brains, no tree was over 104%.
+
+With regional hubs, a tree is larger than under good numbers, but still a few bits a connection. Take
+clusters of 16 with 40% of their pairs wired, and 5 hubs that feed and are fed by each 1,000 neurons.
+That takes 2.2 bits numbered, and about 3.1 under ids. With 5 hubs for each 400, it's 2.2 and 2.7.
+Each builds in about a second.
 
 A lookup by last digits reads every id, which takes 0.4 ms for 100,000, and keeps no index.
 
 The peak memory is besides your roster and list. A build needs up to 30 bytes for each item of the
 list and 200 for each of the roster, two copies of the tree, and a few megabytes for each core. Most
-of its time is spent on one core. A million neurons and 50 million synapses took 18 s and 1.1 GB if
-clustered, and 38 s and 1.2 GB if scattered.
+of its time is spent on one core.
+
+**A build's time grows with the roster as well as the list.** The generator's usual 5 million
+synapses took 1.7 s among 100,000 neurons, 12 s among a million and 45 s among 5 million. A million
+neurons and 50 million synapses took 27 s and 1.1 GB if clustered, and 54 s and 1.2 GB if scattered.
 
 ## How it works
 - **Building.** Each connection becomes a number that interleaves its source's bits with its
@@ -241,11 +259,15 @@ proofs use, and proofs/ has the lemmas.
 
 Only tested:
 - The bits per connection and the time that a build takes (test/full_size.sh).
-- What `size_in_bytes()` reports, the size of the chosen mix of branching factors, and that the
-  list's order and repeats don't change the stored bits.
+- What `size_in_bytes()` reports, the size of the chosen mix of branching factors, that a tree is
+  within 5 bits a connection if any mix is, and that the list's order and repeats don't change the
+  stored bits.
 - How good the arrangement of ids is, how long a build or a list by id takes, and that order and
-  repeats don't change the tree's size (test/ids.sh). `id_bytes()` is proved to report 12 bytes a
-  neuron, but that no more is kept was only measured by hand.
+  repeats don't change the tree's size (test/ids.sh, test/hubs.sh). `id_bytes()` is proved to report
+  12 bytes a neuron, but that no more is kept was only measured by hand.
+- That a program which imports the package can be proved, with `must not panic` (test/importing.sh),
+  and that the examples above can be released and print what they say (slow/readme_examples.sh, which
+  is run by hand).
 - How long a lookup by last digits takes (test/endings.sh).
 - The printed wording of every refusal.
 - A build's peak memory, and so that the full matrix is never formed (test/memory.sh).
