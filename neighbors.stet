@@ -100,8 +100,6 @@ fn remove_hubs(edit lists: [List<Neuron>], is_hub: [Bool]) {
   claim fit(lists, is_hub.size)
 
   for neuron, edit list in lists {
-    invariant fit(lists, is_hub.size)
-
     if is_hub[neuron] { list.clear() } else { list.retain(other => not is_hub[other]) }
   }
 }

@@ -235,14 +235,7 @@ pub inline fn RankedBits.ranks(
   if with_spans {
     var before = [0; lanes]
     for lane in 0..lanes { before[lane] = @spans[blocks[lane] / span_blocks] }
-    spec in_span = ranks
-    for lane in 0..lanes {
-      invariant every each in 0..lanes {
-        ranks[each] == in_span[each] + if each < lane { before[each] } else { 0 }
-      }
-
-      ranks[lane] = u32(before[lane] + ranks[lane])
-    }
+    for lane in 0..lanes { ranks[lane] = u32(before[lane] + ranks[lane]) }
   }
 
   ranks

@@ -248,6 +248,8 @@ inline fn squeeze(edit bitmap: List<u64>, edit words: [u64]) -> Size {
   var unfinished: u64 = 0, node_count = 0
   for at in 0..bitmap.size / 4 {
     invariant every done in 0..at { has_used_bits(bitmap[done], old bitmap, 64 * done, 64) }
+
+    // Every used node so far has been counted, and there's room for the next.
     invariant node_count == used_before(old bitmap, 64 * at), node_count / 16 < words.size
 
     // The used nodes so far are in the finished words, followed by `unfinished`.

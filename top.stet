@@ -203,7 +203,6 @@ pub fn Top.new(side: Side, shift: Shift, edit plain: Quadtree) -> Top {
     whole
   }
 
-  proof unfold has_places(ranked, patches_across, reach)
   grid = Top { shift, bits: ranked, patches_across, tiles_across_patch: min(across, 8) }
   grid
 }
@@ -430,10 +429,6 @@ inline fn first_line(tiles: [u64; 8], along_shift: Int) -> u64 {
   proved require 0 <= along_shift <= 1
   claim every square in 0..64 {
     has_bit(result, square) == has_bit(tiles[square / 8], bit_in_tile(square % 8, along_shift))
-  }
-
-  prove every square in 0..64 {
-    is_in_its_byte(tiles[square / 8], bit_in_tile(square % 8, along_shift))
   }
 
   var bytes = [u8(0); 64]

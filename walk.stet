@@ -162,11 +162,11 @@ inline fn follow<k>(
   var found = 0
   spec var done = 0
   for at in 0..visits.count by lanes {
+    // The slots have the children of the nodes so far.
     invariant done == at, has_found(slots, half, found, step, k * at)
 
     nodes = visits.nodes_at(at)
     starts = visits.starts_at(at)
-    prove is_batch_of(step, at, nodes, starts)
     prefetch_ahead<k>(level.words, visits, at, word => level.prefetch(word))
     grids = read_grids<k>(level.words, nodes, course, visits.count - at)
     prove every lane in 0..lanes { level.fits_a_batch(nodes[lane] * k * k + course.near) } by {
@@ -264,7 +264,6 @@ simd fn find_ones<k>(leaves: [u64], line: Line, visits: Visits, edit ones: [u32]
     spec done += lanes
   }
 
-  prove ones[..found] == step.starts_found(k * done)
   proof lines.nothing_is_past_the_end(step, k * done)
   found
 }

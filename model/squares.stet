@@ -190,8 +190,6 @@ pub proof fn one_square_holds_all(cells: [u64], side: Int, height: Int) {
 
   prove every cell in cells { ancestor(cell, height) == 0 } by {
     z_order.place_gives_the_cell(cell)
-    z_order.cell_is_inside(z_order.row_of(cell), z_order.column_of(cell), height)
-    prove cell < area(height)
     ancestor_divides(cell, height)
   }
 
@@ -206,7 +204,6 @@ pub proof fn square_is_inside(cells: [u64], side: Int, size: Int, row: u32, colu
     is_occupied(cells, size, z_order.cell(row, column))
   claim row << size < side, column << size < side
 
-  unfold is_occupied(cells, size, z_order.cell(row, column))
   prove every cell in cells {
     if ancestor(cell, size) == z_order.cell(row, column) {
       row << size < side and column << size < side

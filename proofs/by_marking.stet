@@ -89,6 +89,8 @@ proof fn extracted_bit(value: u64, mask: u64, place: Int) {
   claim if place >= ones_below(mask, 64) { not has_bit(simd.extract_bits(value, mask), place) }
 
   quadtree.simd_counts_the_same(mask, place)
+
+  // The second claim counts the whole mask.
   quadtree.simd_counts_the_same(mask, 64)
 }
 

@@ -152,11 +152,6 @@ spec fn bit_in_tile(square: Int, along_shift: Int) -> Int {
   z_order.spread_3(u32.wrap(square)) * if along_shift == 0 { 1 } else { 2 }
 }
 
-spec fn is_in_its_byte(word: u64, bit: Int) -> Bool {
-  0 <= bit < 64
-    and (u8.wrap(word >> (8 * (bit / 8))) & (u8(1) << (bit % 8)) != 0) == has_bit(word, bit)
-}
-
 proof fn cell_in_a_patch(row: u32, column: u32) {
   claim z_order.cell(row % 64, column % 64) == 2 * z_order.spread_6(row) + z_order.spread_6(column)
 }

@@ -225,12 +225,8 @@ proof fn patches_are_in_rows(
   } by {
     (at, place) = (row / 64 * patches_across + column / 64, z_order.cell(row % 64, column % 64))
     row_and_column(patches_across, row / 64, column / 64)
-    z_order.cell_is_inside(row % 64, column % 64, 6)
-    model.cell_is_inside(row / 64, column / 64, patches_across)
     bits.ones_are_counted(occupied.words, z_order.cell(row / 64, column / 64))
     bits.zeros_add_nothing(tiles, in_z_order.words, patch_bits * patches[at] + place)
-    prove rows.rank_at(patch_bits * at + place)
-      == in_z_order.rank_at(patch_bits * patches[at] + place)
   }
 }
 
@@ -311,7 +307,6 @@ proof fn square_in_rows(
   from = patch_bits * patch_number(occupied, row / 64, column / 64, tiles.size / patch_tiles)
     + z_order.cell(row % 64, column % 64)
   patch_and_place(row, column)
-  model.area_is_power(patch_split)
   model.ancestor_divides(square, patch_split)
   square_below_the_root(
     occupied.words,

@@ -40,7 +40,6 @@ pub proof fn square_of_a_part(line: Line, size: Int, k: Int, start: Int, part: I
   unfold square_on(line, size + split_of(k), start)
   z_order.cell_is_inside((line.number >> size) % u32(k), u32(part), split_of(k))
   z_order.cell_is_inside(u32(part), (line.number >> size) % u32(k), split_of(k))
-  cases k == 2, k == 4
 }
 
 proof fn starts_are_apart(size: Int, start: Int, later: Int) {
