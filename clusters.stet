@@ -48,7 +48,7 @@ pub fn labels(graph: Neighbors) -> List<u32> {
   // limit that doubles with each round.
   var turns = copy partition.cluster_of, rng = random.new(1), size_limit = 1.0
   rng.shuffle(edit turns)
-  turns.retain(neuron => graph.degree(neuron) > 0.0)
+  turns = turns.filter(neuron => graph.degree(neuron) > 0.0)
   volume = graph.volume()
   for _ in 0..most_rounds {
     size_limit *= 2.0
