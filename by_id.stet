@@ -72,7 +72,7 @@ pub fn IdWiring.new(roster: [Id], connections: [IdConnection]) -> IdWiring fails
     result.roster == roster and result.connections == connections
   }
 
-  ascending = Roster.new(roster)
+  ascending = Roster.new(rosters.distinct(roster))
   var links = number(connections, ascending)
   order = arrangement.order_for(ascending.ids.size, links)
   neurons = ascending.rearranged(order)

@@ -24,24 +24,8 @@ pub type Roster {
 // Whether each id can have a number.
 pub fn can_number(ids: [Id]) -> Bool { ids.size <= 1 << 32 or distinct(ids).size <= 1 << 32 }
 
-// Numbers the ids in ascending order, so that their order and repeats leave no trace.
-pub fn Roster.new(ids: [Id]) -> Roster {
-  require can_number(ids)
-  claim result.ids.size <= 1 << 32, every id: Id { result.ids.has(id) == ids.has(id) }
-
-  in_order(distinct(ids))
-}
-
-// Gives the number n to the neuron that's item n of `order`.
-pub fn Roster.rearranged(self, order: [Int]) -> Roster {
-  proved require is_order(order, @ids.size)
-  claim result.ids.size == @ids.size, every at, neuron in order { result.ids[at] == @ids[neuron] }
-  claim every id: Id { result.ids.has(id) == @ids.has(id) }
-
-  in_order(order.map(neuron => @ids[neuron]))
-}
-
-fn distinct(ids: [Id]) -> List<Id> {
+// Returns the ids in ascending order and once each, so that their order and repeats leave no trace.
+pub fn distinct(ids: [Id]) -> List<Id> {
   claim result.size <= ids.size, result.all_distinct(id => id)
   claim every id: Id { result.has(id) == ids.has(id) }
 
@@ -50,12 +34,22 @@ fn distinct(ids: [Id]) -> List<Id> {
   ascending
 }
 
-fn in_order(take ids: List<Id>) -> Roster {
+// Gives the number n to item n.
+pub fn Roster.new(take ids: List<Id>) -> Roster {
   proved require ids.size <= 1 << 32, ids.all_distinct(id => id)
   claim result.ids == old ids
 
   by_id = ids.sorted_indexes((a, b) => a < b).map(at => u32(at))
   Roster { ids, by_id }
+}
+
+// Gives the number n to the neuron that's item n of `order`.
+pub fn Roster.rearranged(self, order: [Int]) -> Roster {
+  proved require is_order(order, @ids.size)
+  claim result.ids.size == @ids.size, every at, neuron in order { result.ids[at] == @ids[neuron] }
+  claim every id: Id { result.ids.has(id) == @ids.has(id) }
+
+  Roster.new(order.map(neuron => @ids[neuron]))
 }
 
 pub fn Roster.number_of(self, id: Id) -> Neuron fails UnknownId {

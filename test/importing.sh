@@ -34,3 +34,6 @@ fn main() {
 END
 
 stet prove --thorough
+
+# A user would be shown the package's warnings too.
+if stet check -v 2>&1 | grep warning; then exit 1; fi
