@@ -265,9 +265,9 @@ Only tested:
 - How good the arrangement of ids is, how long a build or a list by id takes, and that order and
   repeats don't change the tree's size (test/ids.sh, test/hubs.sh). `id_bytes()` is proved to report
   12 bytes a neuron, but that no more is kept was only measured by hand.
-- That a program which imports the package can be proved, with `must not panic` (test/importing.sh),
-  and that the examples above can be released and print what they say (slow/readme_examples.sh, which
-  is run by hand).
+- That a program which imports the package can be proved, with `must not panic` (slow/importing.sh),
+  and that the examples above can be released and print what they say (slow/readme_examples.sh).
+  Those two take minutes, and are run by hand.
 - How long a lookup by last digits takes (test/endings.sh).
 - The printed wording of every refusal.
 - A build's peak memory, and so that the full matrix is never formed (test/memory.sh).

@@ -115,7 +115,7 @@ pub fn can_have(side: Side, shift: Shift, occupied: Size) -> Bool {
   tiles_across(side, shift) <= 8 * max_patches_across and occupied < rank.span_bits
 }
 
-// The same for a `proved require`, which mustn't call code (test/importing.sh).
+// The same for a `proved require`, which mustn't call code (slow/importing.sh).
 pub spec fn has_room(side: Side, shift: Shift, occupied: Int) -> Bool {
   side <= (64 * max_patches_across) << shift and occupied < rank.span_bits
 }

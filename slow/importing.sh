@@ -1,7 +1,7 @@
 #!/bin/sh
 # Proves a program that adds the package and makes every public call. That can fail where the
 # package's own proof passes, since the program proves the claims that it relies on afresh, without
-# proofs/found/.
+# proofs/found/. Run it from the package's folder, after any change to the code or its proofs.
 #
 # Its `must not panic` also fails if one of the package's `proved require` lines calls a closure or an
 # ordinary function, even through a spec function, since it can't tell that those calls return. Put
