@@ -49,14 +49,16 @@ fn main() {
 | `synthetic.connections(anatomy, seed)` | A made-up brain with clusters, tracts between them, stray links and hubs. |
 
 Neurons are `u32`s from 0 to `neuron_count - 1`. A connection or a question that names any other
-fails with `UnknownNeuron`. **Give neurons that are wired together nearby numbers,** such as by
-region and cell type. The package doesn't renumber them, and a clustered brain with shuffled numbers
-costs about as much as a scattered one. If you have no such numbers, use ids, as below.
+fails with `UnknownNeuron`. That names the first, taking a source before its target. **Give neurons
+that are wired together nearby numbers,** such as by region and cell type. The package doesn't
+renumber them, and a clustered brain with shuffled numbers costs about as much as a scattered one. If
+you have no such numbers, use ids, as below.
 
 An `Anatomy` can also set the typical `cluster_size` (64), the `tract_share` of synapses that go to
 a partner cluster (0.08), and the `stray_share` that go anywhere (0.02). It's a panic if the two
-shares come to more than 1, or if there are no neurons. Besides its list, the generator takes about
-16 bytes for each neuron, wired or not, and up to 40 if the clusters are tiny.
+shares come to more than 1, or if there are no neurons. The same anatomy and seed always give the
+same list. Besides that list, the generator takes about 16 bytes for each neuron, wired or not, and
+up to 40 if the clusters are tiny.
 
 The demo traces a signal through such a brain:
 
@@ -97,8 +99,8 @@ sizes leave out the fixed-size records that point to the memory.
 
 The package arranges the neurons itself, from the wiring alone. Tightly clustered wiring takes a few
 bits a connection under any ids, even with hubs that reach a whole region. For the generator's
-clustered brains that are measured below, the tree is at most a tenth larger than under its own
-numbers.
+three clustered brains that are measured below, and its usual one with a giant neuron added, the tree
+is at most a tenth larger than under its own numbers.
 
 **Wiring that mostly runs between clusters, as layers and tracts do, gets only a best effort, and can
 take several times the space.** If you know a good order for such a brain, number it yourself. These
