@@ -278,5 +278,7 @@ Only tested:
 The answers are also compared with a plain search on real vector instructions, with AVX-512 and
 without. test/full_size.sh does that for large brains, and test/limits.sh for those that are empty,
 tiny, lopsided, refused, or at a limit of the top or the regions. A brain with 2^31 connections or
-more is listed a node at a time. That code is proved, but the tests only run it on small trees, and
-`Wiring.new` has never been given a list that long.
+more is listed a node at a time. That code is proved, but the tests only run it on small trees. Six
+numbered brains of 2^31 - 1 to 3 billion connections were built once by hand, in 20 to 28 s each.
+The answers that were sampled were right, and from 2^31 on a list was about eight times slower. No
+brain that large has been built with ids, and no list of 2^32 items or more has been tried.
