@@ -176,3 +176,24 @@ test "a lookup agrees with a plain search of the roster" (roster: [u16], ending:
     }
   }
 }
+
+fn expect_malformed(text: Str, printed_as: Str) {
+  refusal = BadEnding { text, problem: :malformed }
+  expect_refusal(IdWiring.new([9, 19], []), text, :malformed)
+  expect "{refusal}" == "\"{printed_as}\" is malformed: an ending is 1 to 20 of the digits 0 to 9"
+}
+
+test "a refusal keeps its text, but prints it escaped and cut short" {
+  expect_malformed("9\n", `9\x0a`)
+  expect_malformed("\"9\"", `\x229\x22`)
+  expect_malformed("9".repeat(5000), "9".repeat(1000) + "...")
+}
+
+test "one neuron may feed every neuron, itself included" {
+  roster = List.filled_by(1000, at => Id(at + 1))
+  brain = IdWiring.new(roster, roster.map(id => link(500, id)))
+  expect brain.connection_count() == 1000
+  expect brain.outputs(500) == roster and brain.outputs(1).is_empty()
+  expect brain.inputs(1) == [500] and brain.inputs(500) == [500]
+  expect brain.tree_bytes() == 616 and brain.id_bytes() == 12_000
+}

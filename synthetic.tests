@@ -58,3 +58,16 @@ test "a clustered brain takes a few bits per connection" {
   brain = Wiring.new(small.neuron_count, connections(small, 1))
   expect 8 * brain.size_in_bytes() <= 5 * brain.connection_count()
 }
+
+test "an anatomy may have no synapses" {
+  drawn = connections(Anatomy { neuron_count: 10, synapse_count: 0 }, 1)
+  brain = Wiring.new(10, drawn)
+  expect drawn.is_empty() and brain.connection_count() == 0 and brain.size_in_bytes() == 12
+  expect brain.inputs(9).is_empty() and brain.outputs(9).is_empty()
+}
+
+test "a lone neuron's synapses are one connection to itself" {
+  brain = Wiring.new(1, connections(Anatomy { neuron_count: 1, synapse_count: 50 }, -7))
+  expect brain.connection_count() == 1
+  expect brain.inputs(0) == [0] and brain.outputs(0) == [0]
+}

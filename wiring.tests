@@ -110,3 +110,9 @@ test "a refusal names the neuron" {
   refusal = UnknownNeuron { neuron: 7, neuron_count: 5 }
   expect "{refusal}" == "there is no neuron 7 in a brain of 5, numbered from 0"
 }
+
+test "a check with two unknown neurons is refused for its source" {
+  brain = Wiring.new(5, [])
+  expect brain.has_connection(7, 6) fails UnknownNeuron { neuron: 7, neuron_count: 5 }
+  expect brain.has_connection(6, 7) fails UnknownNeuron { neuron: 6, neuron_count: 5 }
+}
