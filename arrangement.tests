@@ -1,6 +1,4 @@
-fn link(source: Int, target: Int) -> Connection {
-  Connection { source: u32(source), target: u32(target) }
-}
+import ./fixtures/brains { link }
 
 test "clusters come first, then unwired neurons, and then giants" {
   // Neuron 0 is the giant, 1 is unwired, and the rest are in ten clusters of four.

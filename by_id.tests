@@ -1,3 +1,4 @@
+import ./fixtures/brains { with_ids }
 import ./synthetic { Anatomy }
 
 const a: Id = 720575940600000001
@@ -98,7 +99,7 @@ test "a clustered brain stays small under arbitrary ids, whatever the order and 
   anatomy = Anatomy { neuron_count: 1000, synapse_count: 20_000, cluster_size: 32 }
   numbered = synthetic.connections(anatomy, 1)
   roster = List.filled_by(1000, at => scrambled(u64(at)))
-  connections = numbered.map(each => link(roster[each.source], roster[each.target]))
+  connections = with_ids(numbered, roster)
   brain = IdWiring.new(roster, connections)
   expect 10 * brain.tree_bytes() <= 11 * Wiring.new(1000, numbered).size_in_bytes()
 

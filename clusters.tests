@@ -1,12 +1,11 @@
+import ./fixtures/brains { link }
 import ./wiring { Connection, NeuronCount }
 
 fn labels_of(neuron_count: NeuronCount, feeds: fn(Int, Int) -> Bool) -> List<u32> {
   var connections = List<Connection>()
   for source in 0..neuron_count {
     for target in 0..neuron_count {
-      if feeds(source, target) {
-        connections.push(Connection { source: u32(source), target: u32(target) })
-      }
+      if feeds(source, target) { connections.push(link(source, target)) }
     }
   }
 

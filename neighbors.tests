@@ -1,4 +1,4 @@
-fn link(source: Neuron, target: Neuron) -> Connection { Connection { source, target } }
+import ./fixtures/brains { link }
 
 test "neighbors are ascending and once each, and leave out the neuron itself" {
   graph = Neighbors.new(5, [link(4, 1), link(3, 1), link(1, 3), link(1, 0), link(2, 2), link(3, 1)])
@@ -10,8 +10,8 @@ test "neighbors are ascending and once each, and leave out the neuron itself" {
 
 // Neuron 0 feeds all the others, which are in pairs that feed one way.
 fn hub_and_pairs(pair_count: Size) -> List<Connection> {
-  List.filled_by(2 * pair_count, at => link(0, u32(at + 1)))
-    + List.filled_by(pair_count, at => link(u32(2 * at + 1), u32(2 * at + 2)))
+  List.filled_by(2 * pair_count, at => link(0, at + 1))
+    + List.filled_by(pair_count, at => link(2 * at + 1, 2 * at + 2))
 }
 
 test "a hub has over four times its neighbors' degree" {

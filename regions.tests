@@ -1,4 +1,5 @@
 import random
+import ./fixtures/brains { link }
 import ./same_trees { expect_same }
 
 fn plain_tree(height: Height, connections: [Connection]) -> Quadtree {
@@ -16,7 +17,7 @@ fn lumpy(neuron_count: NeuronCount, count: Size) -> List<Connection> {
       rng.below(neuron_count)
     }
 
-    Connection { source: u32(source), target: u32(target) }
+    link(source, target)
   })
 }
 

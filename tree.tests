@@ -1,5 +1,6 @@
 import random
 import ./all_plans { every_plan }
+import ./fixtures/brains { anywhere }
 import ./regions
 import ./wiring { Connection }
 import ./z_order
@@ -94,8 +95,7 @@ fn of_list(neuron_count: Side, connections: [Connection]) -> Tree {
 
 test "the order of the list and its repeats leave no trace" (seed: Int) {
   var rng = random.new(seed)
-  connections =
-    List.filled_by(120, _ => Connection { source: u32(rng.below(20)), target: u32(rng.below(20)) })
+  connections = anywhere(20, 120, edit rng)
   (one, other) = (of_list(20, connections), of_list(20, connections.reversed() + connections))
   expect one.top == other.top and one.levels == other.levels and one.leaves == other.leaves
   expect (one.side, one.cell_count, one.room) == (other.side, other.cell_count, other.room)

@@ -1,6 +1,5 @@
 import random
-
-fn link(source: Neuron, target: Neuron) -> Connection { Connection { source, target } }
+import ./fixtures/brains { link }
 
 // Compares every answer about these neurons with a plain search of the list.
 fn expect_plain_answers(neuron_count: NeuronCount, connections: [Connection], neurons: [Neuron]) {
@@ -27,7 +26,7 @@ fn random_wiring(neuron_count: NeuronCount, density: F64, seed: Int) -> List<Con
   var rng = random.new(seed), connections = List<Connection>()
   for source in 0..neuron_count {
     for target in 0..neuron_count {
-      if rng.chance(density) { connections.push(link(u32(source), u32(target))) }
+      if rng.chance(density) { connections.push(link(source, target)) }
     }
   }
 
@@ -52,7 +51,7 @@ test "every brain of three neurons agrees with a plain search" {
   for matrix in 0..1 << 9 {
     var connections = List<Connection>()
     for cell in 0..9 {
-      if (matrix >> cell) & 1 == 1 { connections.push(link(u32(cell / 3), u32(cell % 3))) }
+      if (matrix >> cell) & 1 == 1 { connections.push(link(cell / 3, cell % 3)) }
     }
 
     expect_plain_answers_for_all(3, connections)

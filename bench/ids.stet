@@ -1,20 +1,20 @@
 // Measures the brains of main.stet under random ids, and then some that are harder to arrange.
 import random
-import ../by_id { IdConnection, IdWiring }
-import ../checks/regional { RegionalAnatomy }
+import ../by_id { IdWiring }
+import ../fixtures/brains { isolated, link, loose, random_ids, scattered, usual, with_ids }
+import ../fixtures/regional { RegionalAnatomy }
 import ../synthetic { Anatomy }
 import ../wiring { Connection, NeuronCount, Wiring }
 
-const usual = Anatomy { neuron_count: 100_000, synapse_count: 5_000_000 }
 const layer_size = 64
 const layer_count = 1562
 const calls = 100_000
 
 fn main() {
-  generate("isolated clusters", Anatomy { ..usual, tract_share: 0.0, stray_share: 0.0 })
+  generate("isolated clusters", isolated)
   generate("tight clusters", usual)
-  generate("loose clusters", Anatomy { ..usual, cluster_size: 1000, stray_share: 0.1 })
-  generate("scattered", Anatomy { ..usual, tract_share: 0.0, stray_share: 1.0 })
+  generate("loose clusters", loose)
+  generate("scattered", scattered)
   for region_size in [1000, 400] {
     with_hubs = regional.connections(RegionalAnatomy { region_size }, 1)
     report("hubs in regions of {region_size}", usual.neuron_count, with_hubs)
@@ -33,7 +33,7 @@ fn ring_of_layers() -> List<Connection> {
   for source in 0..layer_count * layer_size {
     next = (source / layer_size + 1) % layer_count * layer_size
     for target in next..next + layer_size {
-      if rng.chance(0.5) { links.push(regional.link(source, target)) }
+      if rng.chance(0.5) { links.push(link(source, target)) }
     }
   }
 
@@ -46,9 +46,8 @@ fn generate(name: Str, anatomy: Anatomy) {
 
 fn report(name: Str, neuron_count: NeuronCount, numbered: [Connection]) {
   var rng = random.new(2)
-  ids = List.filled_by(neuron_count, _ => rng.next())
-  connections =
-    numbered.map(each => IdConnection { source: ids[each.source], target: ids[each.target] })
+  ids = random_ids(neuron_count, edit rng)
+  connections = with_ids(numbered, ids)
   start = Clock.monotonic()
   brain = IdWiring.new(ids, connections)
   Console.print("{name}: built in {(Clock.monotonic() - start).ms()} ms")

@@ -1,22 +1,20 @@
 // Measures the tree on brains of a hundred thousand neurons, from tightly clustered to scattered.
 import random
+import ../fixtures/brains { anywhere, isolated, loose, scattered, usual }
 import ../synthetic { Anatomy }
 import ../wiring { Connection, Wiring }
 
-const neuron_count = 100_000
-const usual = Anatomy { neuron_count, synapse_count: 5_000_000 }
-
 fn main() {
-  report("isolated clusters", Anatomy { ..usual, tract_share: 0.0, stray_share: 0.0 })
+  report("isolated clusters", isolated)
   report("tight clusters", usual)
-  report("loose clusters", Anatomy { ..usual, cluster_size: 1000, stray_share: 0.1 })
-  report("scattered", Anatomy { ..usual, tract_share: 0.0, stray_share: 1.0 })
+  report("loose clusters", loose)
+  report("scattered", scattered)
 }
 
 fn report(name: Str, anatomy: Anatomy) {
   connections = synthetic.connections(anatomy, 1)
   start = Clock.monotonic()
-  brain = Wiring.new(neuron_count, connections)
+  brain = Wiring.new(anatomy.neuron_count, connections)
   build_time = Clock.monotonic() - start
   bits = F64(8 * brain.size_in_bytes()) / F64(brain.connection_count())
   Console.print("{name}: {brain.connection_count().with_commas()} connections")
@@ -24,11 +22,7 @@ fn report(name: Str, anatomy: Anatomy) {
 
   var rng = random.new(2)
   present = connections[..1_000_000]
-  arbitrary = List.filled_by(present.size, _ => Connection {
-    source: u32(rng.below(neuron_count)),
-    target: u32(rng.below(neuron_count)),
-  })
-
+  arbitrary = anywhere(anatomy.neuron_count, present.size, edit rng)
   time("outputs", arbitrary[..20_000], pair => brain.outputs(pair.source).size)
   time("inputs", arbitrary[..20_000], pair => brain.inputs(pair.target).size)
   time(

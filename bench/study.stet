@@ -4,20 +4,18 @@
 // A digest of the answers goes to standard output, so that two builds can be compared, and the
 // times go to standard error.
 import random
-import ../synthetic { Anatomy }
+import ../fixtures/brains { loose, scattered, usual }
+import ../synthetic
 import ../wiring { Connection, Neuron, Wiring }
 
-const neuron_count = 100_000
-const tight = Anatomy { neuron_count, synapse_count: 5_000_000 }
-const loose = Anatomy { ..tight, cluster_size: 1000, stray_share: 0.1 }
-const scattered = Anatomy { ..tight, tract_share: 0.0, stray_share: 1.0 }
+const neuron_count = usual.neuron_count
 
 data Times { build: Duration = 0s, lists: Duration = 0s, checks: Duration = 0s }
 
 fn main() {
   runs = Env.args().first()?.to_int() else 3
   var total = 0s
-  for seed, anatomy in [tight, tight, tight, tight, loose, scattered] {
+  for seed, anatomy in [usual, usual, usual, usual, loose, scattered] {
     connections = synthetic.connections(anatomy, seed)
     var rng = random.new(100 + seed), times = Times {}
     neurons = List.filled_by(50_000, _ => any_neuron(edit rng))

@@ -1,5 +1,6 @@
 // Times brains that are unlike the usual ones, so that tuning for those doesn't slow these.
 import random
+import ../fixtures/brains { anywhere, link }
 import ../wiring { Connection, Wiring }
 
 fn main() {
@@ -11,14 +12,6 @@ fn main() {
   report("every possible neuron", 1 << 32, anywhere(1 << 32, 1_000_000, edit rng), runs: 3)
   report("a chain", 1_000_000, List.filled_by(999_999, at => link(at, at + 1)), runs: 3)
   report("one hub", 1_000_000, List.filled_by(1_000_000, at => link(7, at)), runs: 3)
-}
-
-fn link(source: Int, target: Int) -> Connection {
-  Connection { source: u32(source), target: u32(target) }
-}
-
-fn anywhere(neuron_count: Int, count: Size, edit rng: random.Rng) -> List<Connection> {
-  List.filled_by(count, _ => link(rng.below(neuron_count), rng.below(neuron_count)))
 }
 
 fn report(name: Str, neuron_count: Int, connections: [Connection], runs: Int) {

@@ -1,20 +1,20 @@
 // Builds brains of the size that the spec speaks of, and compares the answers for every neuron with
 // plain adjacency lists.
 import random
+import ../fixtures/brains { anywhere, loose, scattered, usual }
 import ../synthetic { Anatomy }
-import ../wiring { Connection, Neuron, NeuronCount, Wiring }
+import ../wiring { Neuron, NeuronCount, Wiring }
 
-const neuron_count = 100_000
-const clustered = Anatomy { neuron_count, synapse_count: 5_000_000 }
+const neuron_count = usual.neuron_count
 
 fn main() {
-  check("clustered", clustered, most_bits: 5)
-  check("scattered", Anatomy { ..clustered, tract_share: 0.0, stray_share: 1.0 }, most_bits: 28)
-  check("loose", Anatomy { ..clustered, cluster_size: 1000, stray_share: 0.1 }, most_bits: 16)
+  check("usual", usual, most_bits: 5)
+  check("scattered", scattered, most_bits: 28)
+  check("loose", loose, most_bits: 16)
 
   // For these, a faster mix of branching factors is only a few bytes over the limit.
   for synapse_count in [4_522_628, 4_522_700, 4_522_899] {
-    check("near the limit", Anatomy { neuron_count, synapse_count }, most_bits: 5)
+    check("near the limit", Anatomy { ..usual, synapse_count }, most_bits: 5)
   }
 
   // These take paths that the brains above don't: levels with more than 2^24 ones, cells that need
@@ -27,11 +27,7 @@ fn main() {
 // Compares the answers for some neurons of a scattered brain with a plain search of its list.
 fn check_sample(count: NeuronCount, synapse_count: Size) {
   var rng = random.new(count)
-  connections = List.filled_by(synapse_count, _ => Connection {
-    source: u32(rng.below(count)),
-    target: u32(rng.below(count)),
-  })
-
+  connections = anywhere(count, synapse_count, edit rng)
   brain = Wiring.new(count, connections)
   Console.print("{count} neurons: {brain.size_in_bytes()} bytes")
   for each in connections.first_items(100_000) {

@@ -1,8 +1,9 @@
 // Draws tightly clustered brains with hubs of many kinds, and checks their sizes under random ids.
 import parallel
 import random
-import ./regional { HubKind, RegionalAnatomy }
-import ../by_id { IdConnection, IdWiring }
+import ../by_id { IdWiring }
+import ../fixtures/brains { random_ids, with_ids }
+import ../fixtures/regional { HubKind, RegionalAnatomy }
 import ../wiring { Connection }
 
 const neuron_count = 20_000
@@ -31,11 +32,7 @@ fn bits_for_brain(seed: Int) -> F64 {
     links.append(regional.connections(anatomy, seed))
   }
 
-  ids = List.filled_by(neuron_count, _ => rng.next())
-  brain = IdWiring.new(ids, links.map(each => IdConnection {
-    source: ids[each.source],
-    target: ids[each.target],
-  }))
-
+  ids = random_ids(neuron_count, edit rng)
+  brain = IdWiring.new(ids, with_ids(links, ids))
   F64(8 * brain.tree_bytes()) / F64(brain.connection_count())
 }

@@ -2,13 +2,13 @@
 // every neuron.
 import parallel
 import random
-import ./regional { RegionalAnatomy, link }
-import ../by_id { Id, IdConnection, IdWiring }
+import ../by_id { Id, IdWiring }
+import ../fixtures/brains { isolated, link, loose, random_ids, scattered, usual, with_ids }
+import ../fixtures/regional { RegionalAnatomy }
 import ../synthetic { Anatomy }
 import ../wiring { Connection, Wiring }
 
-const neuron_count = 100_000
-const usual = Anatomy { neuron_count, synapse_count: 5_000_000 }
+const neuron_count = usual.neuron_count
 
 fn main() {
   clustered = synthetic.connections(usual, 1)
@@ -16,9 +16,6 @@ fn main() {
     panic("the numbered brain's size has changed")
   }
 
-  isolated = Anatomy { ..usual, tract_share: 0.0, stray_share: 0.0 }
-  loose = Anatomy { ..usual, cluster_size: 1000, stray_share: 0.1 }
-  scattered = Anatomy { ..usual, tract_share: 0.0, stray_share: 1.0 }
   check("usual", clustered, 3_451_577, most_bytes: 2_308_262)
   check("isolated", synthetic.connections(isolated, 1), 3_171_107, most_bytes: 1_203_171)
   check("loose", synthetic.connections(loose, 1), 4_881_385, most_bytes: 9_685_064)
@@ -72,19 +69,15 @@ fn feed_forward(source_count: Size, target_count: Size) -> List<Connection> {
 }
 
 // Item n is the id of the generator's neuron n.
-fn random_ids(seed: Int = 2) -> List<Id> {
+fn ids_for(seed: Int = 2) -> List<Id> {
   var rng = random.new(seed)
-  List.filled_by(neuron_count, _ => rng.next())
+  random_ids(neuron_count, edit rng)
 }
 
 fn shuffled(take ids: List<Id>) -> List<Id> {
   var rng = random.new(3)
   rng.shuffle(edit ids)
   ids
-}
-
-fn with_ids(numbered: [Connection], ids: [Id]) -> List<IdConnection> {
-  numbered.map(each => IdConnection { source: ids[each.source], target: ids[each.target] })
 }
 
 fn check(
@@ -94,7 +87,7 @@ fn check(
   most_bytes: Int,
   id_seed: Int = 2,
 ) {
-  ids = random_ids(id_seed)
+  ids = ids_for(id_seed)
   (roster, connections) = (shuffled(ids), with_ids(numbered, ids))
   start = Clock.monotonic()
   brain = IdWiring.new(roster, connections)
@@ -118,7 +111,7 @@ fn check(
 }
 
 fn check_order_and_repeats(numbered: [Connection]) {
-  ids = random_ids()
+  ids = ids_for()
   (roster, connections) = (shuffled(ids), with_ids(numbered, ids))
   brain = IdWiring.new(roster, connections)
   again = IdWiring.new(roster.reversed().repeat(2), connections.reversed().repeat(2))

@@ -1,6 +1,7 @@
 // Builds brains that are empty, tiny, lopsided, refused, or at a limit of the top or the regions,
 // and compares their answers with sorted copies of their lists.
 import random
+import ../fixtures/brains { anywhere, link }
 import ../wiring { Connection, Neuron, NeuronCount, UnknownNeuron, Wiring }
 
 // A list this long is built by regions, in stretches of the same length.
@@ -18,7 +19,7 @@ fn check_tiny() {
   for neuron_count in [0, 1, 100_000, 1 << 32] { check("empty", neuron_count, []) }
   for neuron_count in [1, 2, 3, 15, 16, 17, 33, 63, 64, 65, 127, 128, 129, 302, 513] {
     for count in [1, 15, 16, 17, 4 * neuron_count, long_list] {
-      check("tiny", neuron_count, anywhere(neuron_count, count))
+      check("tiny", neuron_count, drawn(neuron_count, count))
     }
 
     cells = neuron_count * neuron_count
@@ -43,7 +44,7 @@ fn check_lopsided() {
         List.filled_by(count - 1, at => link(last - at - 1, last - at)),
       )
       check("one link, repeated", neuron_count, List.filled(count, link(last, last)))
-      corner = anywhere(300, count).map(each => link(last - each.source, each.target))
+      corner = drawn(300, count).map(each => link(last - each.source, each.target))
       check("one corner", neuron_count, corner)
     }
   }
@@ -51,20 +52,20 @@ fn check_lopsided() {
 
 fn check_region_limits() {
   for count in [long_list - 1, long_list, long_list + 1, 2 * long_list, 2 * long_list + 1] {
-    check("whole stretches", 3000, anywhere(3000, count))
+    check("whole stretches", 3000, drawn(3000, count))
   }
 
   // Up to 2^22 neurons, a cell's number within its region just fits in 32 bits.
   for neuron_count in [(1 << 22) - 1, 1 << 22, (1 << 22) + 1] {
     edges = [0, (1 << 16) - 1, 1 << 16, (1 << 22) - 2, neuron_count - 1]
     corners = edges.flat_map(source => edges.map(target => link(source, target)))
-    check("the widest regions", neuron_count, anywhere(neuron_count, long_list) + corners)
+    check("the widest regions", neuron_count, drawn(neuron_count, long_list) + corners)
   }
 
   // A region of 1,024 by 1,024 is marked in a bitmap once it has 16,384 cells.
   for count in [16_383, 16_384] {
     elsewhere = List.filled(long_list, link(5000, 5000))
-    check("a crowded region", 1 << 16, anywhere(1024, count) + elsewhere)
+    check("a crowded region", 1 << 16, drawn(1024, count) + elsewhere)
   }
 }
 
@@ -86,7 +87,7 @@ fn check_refusals() {
   for count in [40, 2 * long_list + 40] {
     for at in 0..40 {
       for place in [at, count / 2 - 20 + at, count - 1 - at] {
-        var connections = anywhere(1000, count)
+        var connections = drawn(1000, count)
         connections[count - 1] = link(u32.max_value(), 0)
         connections[place] = if at % 3 == 0 { link(1000, 2000) } else { link(999, 1000) }
         check_refusal(1000, connections, 1000)
@@ -160,11 +161,8 @@ fn partners(pairs: [u64], neuron: Neuron) -> List<Neuron> {
   pairs[from..to].map(each => u32.wrap(each))
 }
 
-fn link(source: Int, target: Int) -> Connection {
-  Connection { source: u32(source), target: u32(target) }
-}
-
-fn anywhere(neuron_count: Int, count: Int) -> List<Connection> {
+// The list's size is its seed.
+fn drawn(neuron_count: Int, count: Size) -> List<Connection> {
   var rng = random.new(count)
-  List.filled_by(count, _ => link(rng.below(neuron_count), rng.below(neuron_count)))
+  anywhere(neuron_count, count, edit rng)
 }

@@ -6,6 +6,7 @@
 import random
 import unix { Process }
 import ../by_id { IdConnection, IdWiring }
+import ../fixtures/brains { link, random_ids }
 import ../wiring { Connection, NeuronCount, Wiring }
 
 // The connections are scattered within clusters, which fill the first `wired` neurons. `item_bytes`
@@ -86,7 +87,7 @@ fn check(name: Str, neuron_count: NeuronCount, connections: [Connection], item_b
 
 fn check_ids(brain: IdBrain) {
   var rng = random.new(1)
-  ids = List.filled_by(brain.neuron_count, _ => rng.next())
+  ids = random_ids(brain.neuron_count, edit rng)
   connections = List.filled_by(brain.list_size, _ => {
     drawn = rng.below(brain.neuron_count)
     first = drawn / brain.cluster * brain.cluster
@@ -111,7 +112,7 @@ fn in_clusters(wired: Size, cluster: Size, list_size: Size) -> List<Connection> 
   var rng = random.new(1)
   List.filled_by(list_size, _ => {
     source = rng.below(wired)
-    Connection { source: u32(source), target: u32(source / cluster * cluster + rng.below(cluster)) }
+    link(source, source / cluster * cluster + rng.below(cluster))
   })
 }
 
