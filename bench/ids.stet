@@ -1,5 +1,6 @@
 // Measures the brains of main.stet under random ids, and then some that are harder to arrange.
 import random
+import ./timing { time }
 import ../by_id { IdWiring }
 import ../fixtures/brains { isolated, link, loose, random_ids, scattered, usual, with_ids }
 import ../fixtures/regional { RegionalAnatomy }
@@ -58,21 +59,14 @@ fn report(name: Str, neuron_count: NeuronCount, numbered: [Connection]) {
     Wiring.new(neuron_count, numbered).size_in_bytes(),
     brain.connection_count(),
   )
-  time("outputs", _ => brain.outputs(ids[rng.below(neuron_count)]).size)
-  time("inputs", _ => brain.inputs(ids[rng.below(neuron_count)]).size)
-  time("check", at => Int(brain.has_connection(connections[at].source, connections[at].target)))
+  time("outputs", calls, _ => brain.outputs(ids[rng.below(neuron_count)]).size)
+  time("inputs", calls, _ => brain.inputs(ids[rng.below(neuron_count)]).size)
+  time("check", calls, at => {
+    Int(brain.has_connection(connections[at].source, connections[at].target))
+  })
 }
 
 fn print_size(name: Str, bytes: Int, connection_count: Size) {
   bits = F64(8 * bytes) / F64(connection_count)
   Console.print("  {name}: {bytes.with_commas()} bytes, {bits.to_fixed(2)} bits each")
-}
-
-// Printing how much was found keeps the compiler from dropping the work.
-fn time<E>(name: Str, ask: fn(Int) -> Int fails E) fails E {
-  start = Clock.monotonic()
-  var found = 0
-  for at in 0..calls { found += ask(at) }
-  nanoseconds = (Clock.monotonic() - start).micros() * 1000 / calls
-  Console.print("  {name}: {nanoseconds.with_commas()} ns a call, {found.with_commas()} found")
 }

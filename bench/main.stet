@@ -1,5 +1,6 @@
 // Measures the tree on brains of a hundred thousand neurons, from tightly clustered to scattered.
 import random
+import ./timing { time }
 import ../fixtures/brains { anywhere, isolated, loose, scattered, usual }
 import ../synthetic { Anatomy }
 import ../wiring { Connection, Wiring }
@@ -23,21 +24,12 @@ fn report(name: Str, anatomy: Anatomy) {
   var rng = random.new(2)
   present = connections[..1_000_000]
   arbitrary = anywhere(anatomy.neuron_count, present.size, edit rng)
-  time("outputs", arbitrary[..20_000], pair => brain.outputs(pair.source).size)
-  time("inputs", arbitrary[..20_000], pair => brain.inputs(pair.target).size)
-  time(
-    "check of a connection",
-    present,
-    pair => Int(brain.has_connection(pair.source, pair.target)),
-  )
-  time("check of any pair", arbitrary, pair => Int(brain.has_connection(pair.source, pair.target)))
+  time("outputs", 20_000, at => brain.outputs(arbitrary[at].source).size)
+  time("inputs", 20_000, at => brain.inputs(arbitrary[at].target).size)
+  time_checks("check of a connection", brain, present)
+  time_checks("check of any pair", brain, arbitrary)
 }
 
-// Printing how much was found keeps the compiler from dropping the work.
-fn time<E>(name: Str, pairs: [Connection], ask: fn(Connection) -> Int fails E) fails E {
-  start = Clock.monotonic()
-  var found = 0
-  for pair in pairs { found += ask(pair) }
-  nanoseconds = (Clock.monotonic() - start).micros() * 1000 / pairs.size
-  Console.print("  {name}: {nanoseconds.with_commas()} ns a call, {found.with_commas()} found")
+fn time_checks(name: Str, brain: Wiring, pairs: [Connection]) {
+  time(name, pairs.size, at => Int(brain.has_connection(pairs[at].source, pairs[at].target)))
 }

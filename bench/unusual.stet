@@ -1,5 +1,6 @@
 // Times brains that are unlike the usual ones, so that tuning for those doesn't slow these.
 import random
+import ./timing { time }
 import ../fixtures/brains { anywhere, link }
 import ../wiring { Connection, Wiring }
 
@@ -15,28 +16,15 @@ fn main() {
 }
 
 fn report(name: Str, neuron_count: Int, connections: [Connection], runs: Int) {
-  var found = 0, rng = random.new(2)
-  build = time(runs, _ => {
-    found += Wiring.new(neuron_count, connections).connection_count()
-  })
-
   brain = Wiring.new(neuron_count, connections)
+  Console.print("{name}: {brain.size_in_bytes().with_commas()} bytes")
+  time("build", runs, _ => Wiring.new(neuron_count, connections).connection_count())
+
+  var rng = random.new(2)
   pairs = List.filled_by(100_000, _ => connections[rng.below(connections.size)])
-  lists = time(100 * runs.isqrt(), at => {
-    found += brain.outputs(pairs[at].source).size + brain.inputs(pairs[at].target).size
+  time("both lists", 100 * runs.isqrt(), at => {
+    brain.outputs(pairs[at].source).size + brain.inputs(pairs[at].target).size
   })
 
-  check = time(pairs.size, at => {
-    found += Int(brain.has_connection(pairs[at].source, pairs[at].target))
-  })
-
-  Console.print("{name}: {brain.size_in_bytes().with_commas()} bytes, {found} found")
-  Console.print("  ns for a build {build}, for both lists {lists}, for a check {check}")
-}
-
-// Returns the nanoseconds that a call takes.
-fn time<E>(calls: Int, call: fn(Int) fails E) -> Text fails E {
-  start = Clock.monotonic()
-  for at in 0..calls { call(at) }
-  ((Clock.monotonic() - start).micros() * 1000 / calls).with_commas()
+  time("check", pairs.size, at => Int(brain.has_connection(pairs[at].source, pairs[at].target)))
 }
