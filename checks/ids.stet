@@ -10,36 +10,50 @@ import ../wiring { Connection, Wiring }
 
 const neuron_count = usual.neuron_count
 
+// The sizes of these brains' trees under the generator's own numbers, with seed 1. They're written
+// out so that the limits below don't grow if a numbered tree does.
+const usual_bytes = 2_098_420
+const isolated_bytes = 1_093_792
+const loose_bytes = 8_804_604
+const giant_bytes = 2_203_380
+
+// What README.md allows those brains under ids.
+fn a_tenth_over(bytes: Int) -> Int { bytes * 11 / 10 }
+
+fn bytes_for(count: Size, bits_each: Int) -> Int { count * bits_each / 8 }
+
 fn main() {
   clustered = synthetic.connections(usual, 1)
-  if Wiring.new(neuron_count, clustered).size_in_bytes() != 2_098_420 {
+  if Wiring.new(neuron_count, clustered).size_in_bytes() != usual_bytes {
     panic("the numbered brain's size has changed")
   }
 
-  check("usual", clustered, 3_451_577, most_bytes: 2_308_262)
-  check("isolated", synthetic.connections(isolated, 1), 3_171_107, most_bytes: 1_203_171)
-  check("loose", synthetic.connections(loose, 1), 4_881_385, most_bytes: 9_685_064)
-  check("giant", clustered + giants(1), 3_651_498, most_bytes: 2_423_718)
-  check("scattered", synthetic.connections(scattered, 1), 4_998_036, most_bytes: 17_500_000)
+  check("usual", clustered, 3_451_577, a_tenth_over(usual_bytes))
+  check("isolated", synthetic.connections(isolated, 1), 3_171_107, a_tenth_over(isolated_bytes))
+  check("loose", synthetic.connections(loose, 1), 4_881_385, a_tenth_over(loose_bytes))
+  check("giant", clustered + giants(1), 3_651_498, a_tenth_over(giant_bytes))
 
-  // These are tightly clustered in ways that the generator's brains aren't. Each may take 2 bits a
-  // connection.
-  check("feed-forward", feed_forward(50, 50), 2_500_000, most_bytes: 625_000)
-  check("local giants", feed_forward(10, 4990), 998_000, most_bytes: 249_500)
+  // No order helps scattered wiring, so it gets the 28 bits that full_size.stet gives it numbered.
+  most_bytes = bytes_for(scattered.synapse_count, bits_each: 28)
+  check("scattered", synthetic.connections(scattered, 1), 4_998_036, most_bytes)
+
+  // These are tightly clustered in ways that the generator's brains aren't.
+  check("feed-forward", feed_forward(50, 50), 2_500_000, bytes_for(2_500_000, bits_each: 2))
+  check("local giants", feed_forward(10, 4990), 998_000, bytes_for(998_000, bits_each: 2))
 
   // Here a neuron has more links with the giants than with its own cluster.
   crowded = synthetic.connections(Anatomy { ..usual, synapse_count: 1_000_000 }, 1) + giants(20)
   numbered = Wiring.new(neuron_count, crowded)
-  most_bytes = numbered.size_in_bytes() * 11 / 10
-  check("many giants", crowded, numbered.connection_count(), most_bytes)
+  check("many giants", crowded, numbered.connection_count(), a_tenth_over(numbered.size_in_bytes()))
 
   check_order_and_repeats(clustered)
 
+  // NOTES.md gives the limit for these.
   for region_size in [1000, 400] {
     for seed in 1..=3 {
       with_hubs = regional.connections(RegionalAnatomy { region_size }, seed)
       count = Wiring.new(neuron_count, with_hubs).connection_count()
-      check("regions of {region_size}", with_hubs, count, most_bytes: 5 * count / 8, id_seed: seed)
+      check("regions of {region_size}", with_hubs, count, bytes_for(count, bits_each: 5), seed)
     }
   }
 
