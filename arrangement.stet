@@ -2,8 +2,8 @@
 // would cost memory and time, but no answer depends on it.
 
 import ./clusters
+import ./connection { Connection, Neuron, NeuronCount }
 import ./neighbors { Neighbors }
-import ./wiring { Connection, Neuron, NeuronCount }
 
 // Neurons are sorted by these, in this order.
 data Place {

@@ -4,8 +4,8 @@
 // connections with.
 
 import random
+import ./connection { Neuron }
 import ./neighbors { Neighbors }
-import ./wiring { Neuron }
 
 // Clustered wiring settles sooner than this. It limits the time spent on wiring that doesn't.
 const most_rounds = 24

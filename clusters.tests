@@ -1,5 +1,5 @@
+import ./connection { Connection, NeuronCount }
 import ./fixtures/brains { link }
-import ./wiring { Connection, NeuronCount }
 
 fn labels_of(neuron_count: NeuronCount, feeds: fn(Int, Int) -> Bool) -> List<u32> {
   var connections = List<Connection>()

@@ -1,6 +1,6 @@
 // Plain adjacency lists, for working out an arrangement. They're only kept during a build.
 
-import ./wiring { Connection, Neuron, NeuronCount }
+import ./connection { Connection, Neuron, NeuronCount }
 
 // A hub has over this many times the degree of a good share of its neighbors. The busiest neurons
 // of an ordinary cluster seldom do. The share is under half, since hubs may be wired to each other.

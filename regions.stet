@@ -8,11 +8,13 @@ part proofs/regions, proofs/sorting_by_region
 
 import parallel
 import ./branching { Height }
+import ./connection {
+  Connection, NeuronCount, UnknownNeuron, are_known, cells_of, check_connections, names_unknown,
+}
 import ./model/bits { bit_at }
 import ./model/squares as model { ancestor, area, is_occupied, node_of, occupied_count }
 import ./quadtree { Level, Quadtree }
 import ./short_cells
-import ./wiring { Connection, NeuronCount, UnknownNeuron, cells_of }
 import ./z_order
 
 // A shorter list is built in less time than it takes to set up the regions.
@@ -27,7 +29,7 @@ const max_regions = 1 << (2 * max_grid_height)
 pub fn quadtree_of(height: Height, neuron_count: NeuronCount, connections: [Connection]) -> Quadtree
     fails UnknownNeuron {
   require neuron_count <= 1 << height
-  claim fails == connections.any(each => each.source >= neuron_count or each.target >= neuron_count)
+  claim fails == names_unknown(connections, neuron_count)
   claim if fails UnknownNeuron(refusal) { refusal.names_first_unknown(connections, neuron_count) }
   claim if succeeds {
     result.levels.size == height
@@ -39,7 +41,7 @@ pub fn quadtree_of(height: Height, neuron_count: NeuronCount, connections: [Conn
     return by_regions(height, neuron_count, connections, usual_stretch)
   }
 
-  wiring.check_connections(connections, neuron_count)
+  check_connections(connections, neuron_count)
   Quadtree.of_cells(height, connections.map(each => z_order.cell(each.source, each.target)))
 }
 
@@ -51,7 +53,7 @@ fn by_regions(
 ) -> Quadtree fails UnknownNeuron {
   require stretch > 0
   proved require stretch < 1 << 32, neuron_count <= 1 << height
-  claim fails == connections.any(each => each.source >= neuron_count or each.target >= neuron_count)
+  claim fails == names_unknown(connections, neuron_count)
   claim if fails UnknownNeuron(refusal) { refusal.names_first_unknown(connections, neuron_count) }
   claim if succeeds {
     result.levels.size == height
@@ -144,7 +146,7 @@ fn sort_stretches<Cell: Plain>(
   require stretch > 0
   proved require stretch < 1 << 32
   proved require 1 <= region_height < 32, neuron_count <= 1 << (region_height + max_grid_height)
-  claim fails == connections.any(each => each.source >= neuron_count or each.target >= neuron_count)
+  claim fails == names_unknown(connections, neuron_count)
   claim if fails UnknownNeuron(refusal) { refusal.names_first_unknown(connections, neuron_count) }
   claim if succeeds {
     result.has_stretches(cells_of(connections), region_height, narrow)
@@ -174,11 +176,11 @@ fn sort_stretches<Cell: Plain>(
     }
 
     invariant every done in 0..at {
-      is_known[done] == wiring.are_known(stretch_of(connections, done, stretch), neuron_count)
+      is_known[done] == are_known(stretch_of(connections, done, stretch), neuron_count)
     }
 
     part = connections.chunk_up_to(at, stretch)
-    is_known[at] = wiring.are_known(part, neuron_count)
+    is_known[at] = are_known(part, neuron_count)
     edit own_cells = cells.chunk_up_to(at, stretch)
     if is_known[at] {
       prove cells_of(part) == stretch_of(given, at, stretch)
@@ -187,7 +189,7 @@ fn sort_stretches<Cell: Plain>(
   })
 
   // This finds the first unknown neuron in the list, whichever core came across one first.
-  if not is_known.all(known => known) { wiring.check_connections(connections, neuron_count) }
+  if not is_known.all(known => known) { check_connections(connections, neuron_count) }
   Sorted { cells, stretch, starts }
 }
 

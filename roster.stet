@@ -1,7 +1,7 @@
 // Translates between a researcher's ids and the numbers that the tree knows neurons by.
 
 import ./arrangement { is_order }
-import ./wiring { Neuron }
+import ./connection { Neuron }
 
 pub type Id = u64
 

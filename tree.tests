@@ -1,8 +1,8 @@
 import random
 import ./all_plans { every_plan }
+import ./connection { Connection }
 import ./fixtures/brains { anywhere }
 import ./regions
-import ./wiring { Connection }
 import ./z_order
 
 fn with_plan(side: Side, ones: [(u32, u32)], plan: [Split]) -> Tree {

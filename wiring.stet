@@ -11,37 +11,21 @@ must not panic
 
 part proofs/wiring
 
+import ./connection { cells_of, check_neuron, names_unknown }
 import ./model/squares as model { are_inside, is_occupied, node_of, occupied_count }
 import ./regions
 import ./tree { Tree }
 import ./z_order
 
-pub type Neuron = u32
-pub type NeuronCount = Int where 0 <= it <= 1 << 32
+// A neuron's number is a u32, so a brain can have up to 2^32 of them.
+pub type Neuron = connection.Neuron
+pub type NeuronCount = connection.NeuronCount
 
-// The source feeds the target. A neuron may feed itself.
-pub data Connection { source: Neuron, target: Neuron }
+// Its `source` feeds its `target`. A neuron may feed itself.
+pub type Connection = connection.Connection
 
-// A connection or a question named a neuron that the brain doesn't have.
-pub data UnknownNeuron { neuron: Neuron, neuron_count: NeuronCount }
-
-UnknownNeuron is Shown {
-  fn text(self) -> LogLine {
-    "there is no neuron {@neuron} in a brain of {@neuron_count}, numbered from 0"
-  }
-}
-
-// A connection's source is taken before its target.
-pub spec fn UnknownNeuron.names_first_unknown(
-  self,
-  connections: [Connection],
-  neuron_count: Int,
-) -> Bool {
-  at = connections.find_where(each => max(each.source, each.target) >= neuron_count)
-    else return false
-  Connection { source, target } = connections[at]
-  @neuron_count == neuron_count and @neuron == if source >= neuron_count { source } else { target }
-}
+// A connection or a question named a `neuron` that a brain of `neuron_count` doesn't have.
+pub type UnknownNeuron = connection.UnknownNeuron
 
 // The matrix has a row for each source and a column for each target, padded to a power of two.
 pub type Wiring {
@@ -61,7 +45,7 @@ pub type Wiring {
 pub fn Wiring.new(neuron_count: NeuronCount, connections: [Connection]) -> Wiring
     fails UnknownNeuron {
   claim terminates
-  claim fails == connections.any(each => each.source >= neuron_count or each.target >= neuron_count)
+  claim fails == names_unknown(connections, neuron_count)
   claim if fails UnknownNeuron(refusal) { refusal.names_first_unknown(connections, neuron_count) }
   claim if succeeds {
     result.neuron_count == neuron_count and result.connections == connections
@@ -159,36 +143,3 @@ pub fn Wiring.connection_count(self) -> Size {
 // The memory that the tree's bits and its counting index take. It leaves out the fixed-size records
 // that point to them, which come to about a hundred bytes for each level.
 pub fn Wiring.size_in_bytes(self) -> Int { @matrix.size_in_bytes() }
-
-fn check_neuron(neuron: Neuron, neuron_count: NeuronCount) fails UnknownNeuron {
-  if neuron >= neuron_count { fail UnknownNeuron { neuron, neuron_count } }
-}
-
-// Fails for the first unknown neuron, taking a source before its target.
-internal fn check_connections(connections: [Connection], neuron_count: NeuronCount)
-    fails UnknownNeuron {
-  claim fails == connections.any(each => each.source >= neuron_count or each.target >= neuron_count)
-  claim if fails UnknownNeuron(refusal) { refusal.names_first_unknown(connections, neuron_count) }
-
-  for connection in connections {
-    check_neuron(connection.source, neuron_count)
-    check_neuron(connection.target, neuron_count)
-  }
-}
-
-// Whether check_connections would pass. This can use vectors, since it doesn't stop early.
-internal simd fn are_known(connections: [Connection], neuron_count: NeuronCount) -> Bool {
-  claim result == connections.all(each => each.source < neuron_count and each.target < neuron_count)
-
-  var largest: Neuron = 0
-  for each in connections { largest = max(largest, max(each.source, each.target)) }
-  connections.is_empty() or largest < neuron_count
-}
-
-// The cell of the matrix that each connection marks.
-internal spec fn cells_of(connections: [Connection]) -> [u64] {
-  claim result.size == connections.size
-  claim every at, each in connections { result[at] == z_order.cell(each.source, each.target) }
-
-  connections.map(each => z_order.cell(each.source, each.target))
-}
