@@ -13,6 +13,7 @@ part proofs/by_id
 import parallel
 import ./arrangement { is_order }
 import ./endings { has_ending, is_ending, is_the_problem }
+import ./model/lists
 import ./roster as rosters { Roster }
 import ./wiring { Connection, Neuron, NeuronCount, Wiring }
 
@@ -49,9 +50,8 @@ spec fn are_numbered(connections: [IdConnection], ids: [Id], numbered: [Connecti
   }
 }
 
-pub spec fn distinct_count<T: Exact + Equal>(items: [T]) -> Int {
-  range_list(0, items.size).count(at => not items[..at].has(items[at]))
-}
+// This gives importers the term for their own claims.
+pub spec fn distinct_count<T: Exact + Equal>(items: [T]) -> Int { lists.distinct_count(items) }
 
 // The first id in the list that isn't on the roster, taking a source before its target.
 pub spec fn first_unknown(roster: [Id], connections: [IdConnection]) -> Id? {

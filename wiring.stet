@@ -12,6 +12,7 @@ must not panic
 part proofs/wiring
 
 import ./connection { cells_of, check_neuron, names_unknown }
+import ./model/lists { distinct_count }
 import ./model/squares as model { are_inside, is_occupied, node_of, occupied_count }
 import ./regions
 import ./tree { Tree }
@@ -133,8 +134,7 @@ pub fn Wiring.has_connection(self, source: Neuron, target: Neuron) -> Bool fails
 
 // The number of distinct connections.
 pub fn Wiring.connection_count(self) -> Size {
-  claim result
-    == range_list(0, @connections.size).count(at => not @connections[..at].has(@connections[at]))
+  claim result == distinct_count(@connections)
 
   proof cells_count_the_connections(@connections, @connections.size)
   @matrix.cell_count
