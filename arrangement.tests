@@ -46,3 +46,19 @@ test "the list's order and repeats don't change the order" (pairs: [(FewNeurons,
   expect order.sorted() == List.filled_by(21, neuron => neuron)
   expect order_for(21, connections.reversed() + connections.first_items(5)) == order
 }
+
+test "a neuron in no cluster is sorted among those of cluster 0" {
+  // Neuron 11 is a hub that feeds the rest. The clusters are 0 with 2, and 6 with 7.
+  connections = List.filled_by(11, at => link(11, at)) + [link(2, 0), link(7, 6)]
+  expect order_for(12, connections) == [0, 1, 3, 4, 5, 8, 9, 10, 2, 6, 7, 11]
+}
+
+test "a hub that feeds nothing is sorted as if it fed neuron 0" {
+  // Hubs 20 and 22 feed the first twenty neurons, and hub 21 is fed by them.
+  var connections = List<Connection>()
+  for at in 0..20 {
+    connections.extend([link(20, at), link(at, 21), link(22, at)])
+  }
+
+  expect order_for(23, connections)[20..] == [20, 21, 22]
+}
