@@ -227,7 +227,7 @@ neurons and 50 million synapses took 27 s and 1.1 GB if clustered, and 54 s and 
   vector (walk.stet).
 - **A brain with ids** is a numbered brain and a roster, which holds each neuron's id, and the
   neurons in order of id (by_id.stet, roster.stet). To choose the numbers, the build makes temporary
-  adjacency lists (neighbors.stet), and finds the clusters by label propagation (clusters.stet). It
+  adjacency lists (graph.stet), and finds the clusters by label propagation (clusters.stet). It
   leaves out the hubs, which have far more connections than their neighbors, and then uses those to
   group the clusters into regions. Each cluster gets consecutive numbers, a region's hubs follow its
   clusters, and giant neurons go last (arrangement.stet).

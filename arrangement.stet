@@ -3,7 +3,7 @@
 
 import ./clusters
 import ./connection { Connection, Neuron, NeuronCount }
-import ./neighbors { Neighbors }
+import ./graph as graphs { Edges, Graph }
 
 // Neurons are sorted by these, in this order.
 data Place {
@@ -35,8 +35,8 @@ pub fn order_for(neuron_count: NeuronCount, connections: [Connection]) -> List<I
   proved require every each in connections { max(each.source, each.target) < neuron_count }
   claim is_order(result, neuron_count)
 
-  var graph = Neighbors.new(neuron_count, connections)
-  is_hub = graph.hubs()
+  graph = graph_of_neurons(neuron_count, connections)
+  is_hub = find_hubs(graph)
 
   // Two neurons of this degree would be wired together by chance alone.
   giant_degree = graph.volume().sqrt()
@@ -49,16 +49,60 @@ pub fn order_for(neuron_count: NeuronCount, connections: [Connection]) -> List<I
   })
 
   // Hubs would merge all the clusters that they reach, so those are found without them.
-  graph.disconnect(is_hub)
-  labels = clusters.labels(graph)
+  without_hubs = graph.without(is_hub)
+  labels = clusters.labels(without_hubs)
   for neuron, edit place in places {
-    if graph.degree(neuron) > 0.0 { place.cluster = labels[neuron] }
+    if without_hubs.degree(neuron) > 0.0 { place.cluster = labels[neuron] }
   }
 
   // A region is a cluster of clusters and hubs. Its graph reuses this one's memory.
-  drop(graph)
-  regions = clusters.labels(Neighbors.through_hubs(connections, is_hub, labels))
+  drop(without_hubs)
+  regions = clusters.labels(graph_of_clusters(connections, is_hub, labels))
   for neuron, edit place in places { place.region = regions[labels[neuron]] }
 
   places.sorted_indexes((a, b) => a < b)
+}
+
+fn graph_of_neurons(neuron_count: NeuronCount, connections: [Connection]) -> Graph {
+  proved require every each in connections { max(each.source, each.target) < neuron_count }
+  claim result.vertex_count == neuron_count
+
+  var edges = Edges.new(neuron_count)
+  for each in connections { edges.add(each.source, each.target) }
+  Graph.new(edges)
+}
+
+// A hub has over this many times the degree of a good share of its neighbors. The busiest neurons
+// of an ordinary cluster seldom do. The share is under half, since hubs may be wired to each other.
+const hub_ratio = 4.0
+const hub_share = 0.25
+
+// Item n says whether neuron n is a hub.
+fn find_hubs(graph: Graph) -> List<Bool> {
+  claim result.size == graph.vertex_count
+
+  degrees = List.filled_by(graph.vertex_count, neuron => graph.degree(neuron))
+  List.filled_by(graph.vertex_count, neuron => {
+    most = degrees[neuron] / hub_ratio
+    lesser = graph.outputs[neuron].count(other => degrees[other] < most)
+      + graph.inputs[neuron].count(other => degrees[other] < most)
+    F64(lesser) > hub_share * degrees[neuron]
+  })
+}
+
+// The graph of just the hubs' connections, with a vertex for each label.
+fn graph_of_clusters(connections: [Connection], is_hub: [Bool], labels: [u32]) -> Graph {
+  proved require is_hub.size == labels.size <= 1 << 32,
+    every label in labels { label < labels.size }
+  proved require every each in connections { max(each.source, each.target) < labels.size }
+  claim result.vertex_count == labels.size
+
+  var edges = Edges.new(labels.size)
+  for each in connections {
+    if is_hub[each.source] or is_hub[each.target] {
+      edges.add(labels[each.source], labels[each.target])
+    }
+  }
+
+  Graph.new(edges)
 }

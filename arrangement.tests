@@ -1,5 +1,25 @@
 import ./fixtures/brains { link }
 
+// Neuron 0 feeds all the others, which are in pairs that feed one way.
+fn hub_and_pairs(pair_count: Size) -> List<Connection> {
+  List.filled_by(2 * pair_count, at => link(0, at + 1))
+    + List.filled_by(pair_count, at => link(2 * at + 1, 2 * at + 2))
+}
+
+test "a hub has over four times its neighbors' degree" {
+  expect find_hubs(graph_of_neurons(9, hub_and_pairs(4))) == List.filled(9, false)
+  expect find_hubs(graph_of_neurons(11, hub_and_pairs(5))) == [true] + List.filled(10, false)
+}
+
+test "a hub's connections are in the regions' graph, and the rest are in the clusters'" {
+  (connections, is_hub) = (hub_and_pairs(2) + [link(4, 0)], [true, false, false, false, false])
+  within = graph_of_neurons(5, connections).without(is_hub)
+  expect within.outputs == [[], [2], [], [4], []] and within.inputs == [[], [], [1], [], [3]]
+
+  between = graph_of_clusters(connections, is_hub, [0, 2, 2, 3, 3])
+  expect between.outputs == [[2, 3], [], [], [0], []] and between.inputs == [[3], [], [0], [0], []]
+}
+
 test "clusters come first, then unwired neurons, and then giants" {
   // Neuron 0 is the giant, 1 is unwired, and the rest are in ten clusters of four.
   var connections = List<Connection>()

@@ -1,11 +1,10 @@
-// Finds the clusters of neurons that are wired together, by label propagation.
+// Finds the clusters of a graph's vertices, by label propagation.
 //
-// Each neuron starts alone. Round after round, each moves to the cluster that it has the most
-// connections with.
+// Each vertex starts alone. Round after round, each moves to the cluster that it has the most
+// links with.
 
 import random
-import ./connection { Neuron }
-import ./neighbors { Neighbors }
+import ./graph as graphs { Graph, Vertex }
 
 // Clustered wiring settles sooner than this. It limits the time spent on wiring that doesn't.
 const most_rounds = 24
@@ -13,11 +12,11 @@ const most_rounds = 24
 // The counts are floats because they're only weighed against each other, and against shares.
 data Cluster {
   size: F64,
-  volume: F64,       // The total of its neurons' degrees.
-  links: F64 = 0.0,  // Its connections with the neuron that's choosing. This is 0 between turns.
+  volume: F64,       // The total of its vertices' degrees.
+  links: F64 = 0.0,  // Its edges with the vertex that's choosing. This is 0 between turns.
 }
 
-// A neuron with this share of the brain's volume prefers the cluster where it has the most links,
+// A vertex with this share of the graph's volume prefers the cluster where it has the most links,
 // and then the larger one. Links don't count if chance alone would give it twice as many, which
 // keeps giant neurons from gathering in one cluster and drawing everything in after them.
 //
@@ -31,13 +30,13 @@ type Partition { cluster_of: List<u32>, clusters: List<Cluster> }
   claim @clusters.size == @cluster_of.size,
     every cluster in @cluster_of { cluster < @clusters.size }
 
-// Returns a label for each neuron, which it shares with just the others of its cluster.
-pub fn labels(graph: Neighbors) -> List<u32> {
-  claim result.size == graph.neuron_count, every label in result { label < result.size }
+// Returns a label for each vertex, which it shares with just the others of its cluster.
+pub fn labels(graph: Graph) -> List<u32> {
+  claim result.size == graph.vertex_count, every label in result { label < result.size }
 
   var partition = Partition {
-    cluster_of: List.filled_by(graph.neuron_count, at => u32(at)),
-    clusters: List.filled_by(graph.neuron_count, at => Cluster {
+    cluster_of: List.filled_by(graph.vertex_count, at => u32(at)),
+    clusters: List.filled_by(graph.vertex_count, at => Cluster {
       size: 1.0,
       volume: graph.degree(at),
     }),
@@ -48,13 +47,13 @@ pub fn labels(graph: Neighbors) -> List<u32> {
   // limit that doubles with each round.
   var turns = copy partition.cluster_of, rng = random.new(1), size_limit = 1.0
   rng.shuffle(edit turns)
-  turns = turns.filter(neuron => graph.degree(neuron) > 0.0)
+  turns = turns.filter(vertex => graph.degree(vertex) > 0.0)
   volume = graph.volume()
   for _ in 0..most_rounds {
     size_limit *= 2.0
     var has_moved = false
-    for neuron in turns {
-      if partition.take_turn(graph, neuron, volume, size_limit) { has_moved = true }
+    for vertex in turns {
+      if partition.take_turn(graph, vertex, volume, size_limit) { has_moved = true }
     }
 
     if not has_moved and partition.clusters.all(cluster => cluster.size < size_limit) { break }
@@ -63,23 +62,23 @@ pub fn labels(graph: Neighbors) -> List<u32> {
   partition.cluster_of
 }
 
-// Puts a neuron in the best cluster that has room, and returns whether that's a new one for it.
+// Puts a vertex in the best cluster that has room, and returns whether that's a new one for it.
 fn Partition.take_turn(
   edit self,
-  graph: Neighbors,
-  neuron: Neuron,
+  graph: Graph,
+  vertex: Vertex,
   volume: F64,
   size_limit: F64,
 ) -> Bool {
-  proved require neuron < graph.neuron_count, @cluster_of.size == graph.neuron_count
-  claim @cluster_of.size == graph.neuron_count
+  proved require vertex < graph.vertex_count, @cluster_of.size == graph.vertex_count
+  claim @cluster_of.size == graph.vertex_count
 
-  degree = graph.degree(neuron)
-  own = @cluster_of[neuron]
+  degree = graph.degree(vertex)
+  own = @cluster_of[vertex]
   @clusters[own].size -= 1.0
   @clusters[own].volume -= degree
 
-  sides = [graph.outputs[neuron][..], graph.inputs[neuron][..]]
+  sides = [graph.outputs[vertex][..], graph.inputs[vertex][..]]
   for others in sides {
     for other in others { @clusters[@cluster_of[other]].links += 1.0 }
   }
@@ -99,7 +98,7 @@ fn Partition.take_turn(
     }
   }
 
-  @cluster_of[neuron] = best
+  @cluster_of[vertex] = best
   @clusters[best].size += 1.0
   @clusters[best].volume += degree
   best != own

@@ -1,15 +1,14 @@
-import ./connection { Connection, NeuronCount }
-import ./fixtures/brains { link }
+import ./graph as graphs { Edges, VertexCount }
 
-fn labels_of(neuron_count: NeuronCount, feeds: fn(Int, Int) -> Bool) -> List<u32> {
-  var connections = List<Connection>()
-  for source in 0..neuron_count {
-    for target in 0..neuron_count {
-      if feeds(source, target) { connections.push(link(source, target)) }
+fn labels_of(vertex_count: VertexCount, feeds: fn(Int, Int) -> Bool) -> List<Vertex> {
+  var edges = Edges.new(vertex_count)
+  for source in 0..vertex_count {
+    for target in 0..vertex_count {
+      if feeds(source, target) { edges.add(u32(source), u32(target)) }
     }
   }
 
-  labels(Neighbors.new(neuron_count, connections))
+  labels(Graph.new(edges))
 }
 
 // Neuron n belongs in cluster n % cluster_count.
