@@ -1,27 +1,12 @@
 // Works out an order for the neurons that keeps the tree small, from the wiring alone. A poor order
 // would cost memory and time, but no answer depends on it.
+//
+// Hubs would merge all the clusters that they reach, so they're found first, and the clusters are
+// found without them. The hubs' connections then group those clusters into regions.
 
 import ./clusters
 import ./connection { Connection, Neuron, NeuronCount }
-import ./graph as graphs { Edges, Graph }
-
-// Neurons are sorted by these, in this order.
-data Place {
-  // Giants fill whole rows or columns, which take fewer bits side by side. They also slow down the
-  // lists of the neurons beside them.
-  is_giant: Bool,
-  is_unwired: Bool,
-  region: u32 = 0,
-  is_hub: Bool,
-  cluster: u32 = 0,  // This is 0 if it's only wired through hubs, or is one.
-
-  // Within a cluster, these bring similar rows together. Hubs go by their first outputs alone,
-  // which say more of what they reach.
-  output_count: Size,
-  first_output: Neuron,  // This is 0 if it has none.
-}
-
-Place is Ordered
+import ./graph as graphs { Edges, Graph, Vertex }
 
 // Whether the list has each neuron exactly once.
 pub spec fn is_order(neurons: [Int], neuron_count: Int) -> Bool {
@@ -37,30 +22,54 @@ pub fn order_for(neuron_count: NeuronCount, connections: [Connection]) -> List<I
 
   graph = graph_of_neurons(neuron_count, connections)
   is_hub = find_hubs(graph)
+  sections = find_sections(graph)
+  rows = graph.outputs.map(outputs => Row { size: outputs.size, first: outputs.first() })
+  cluster_of = find_clusters(graph, is_hub)
+  region_of = find_regions(connections, is_hub, cluster_of)
 
-  // Two neurons of this degree would be wired together by chance alone.
-  giant_degree = graph.volume().sqrt()
-  var places = List.filled_by(neuron_count, neuron => Place {
-    is_giant: graph.degree(neuron) > giant_degree,
-    is_unwired: graph.degree(neuron) == 0.0,
-    is_hub: is_hub[neuron],
-    output_count: if is_hub[neuron] { 0 } else { graph.outputs[neuron].size },
-    first_output: graph.outputs[neuron].first() else 0,
+  keys = List.filled_by(neuron_count, neuron => {
+    sort_key(sections[neuron], region_of[neuron], is_hub[neuron], cluster_of[neuron], rows[neuron])
   })
 
-  // Hubs would merge all the clusters that they reach, so those are found without them.
-  without_hubs = graph.without(is_hub)
-  labels = clusters.labels(without_hubs)
-  for neuron, edit place in places {
-    if without_hubs.degree(neuron) > 0.0 { place.cluster = labels[neuron] }
+  keys.sorted_indexes((a, b) => a < b)
+}
+
+// These come in this order. Giants fill whole rows or columns, which take fewer bits side by side.
+// They also slow down the lists of the neurons beside them.
+type Section = wired | unwired | giant
+
+// A cluster or a region is labeled with the number of the neuron that it grew from.
+type Label = Vertex
+
+// How many other neurons one feeds, and the first of those.
+data Row { size: Size, first: Neuron? }
+
+// Neurons are sorted by these, in this order. A region's clusters come before its hubs, and within
+// a cluster, the last two bring similar rows together.
+data SortKey {
+  section: u8,
+  region: Label,
+  is_hub: Bool,
+  cluster: Label,
+  row_size: Size,
+  first_output: Neuron,
+}
+
+SortKey is Ordered
+
+// Having no cluster ties with being in cluster 0, and having no outputs with feeding neuron 0
+// first. Breaking those ties would change the order, and so the sizes of users' trees.
+fn sort_key(section: Section, region: Label, is_hub: Bool, cluster: Label?, row: Row) -> SortKey {
+  SortKey {
+    section: u8(Int(section)),
+    region,
+    is_hub,
+    cluster: cluster else 0,
+
+    // Hubs go by their first outputs alone, which say more of what they reach.
+    row_size: if is_hub { 0 } else { row.size },
+    first_output: row.first else 0,
   }
-
-  // A region is a cluster of clusters and hubs. Its graph reuses this one's memory.
-  drop(without_hubs)
-  regions = clusters.labels(graph_of_clusters(connections, is_hub, labels))
-  for neuron, edit place in places { place.region = regions[labels[neuron]] }
-
-  places.sorted_indexes((a, b) => a < b)
 }
 
 fn graph_of_neurons(neuron_count: NeuronCount, connections: [Connection]) -> Graph {
@@ -70,6 +79,17 @@ fn graph_of_neurons(neuron_count: NeuronCount, connections: [Connection]) -> Gra
   var edges = Edges.new(neuron_count)
   for each in connections { edges.add(each.source, each.target) }
   Graph.new(edges)
+}
+
+fn find_sections(graph: Graph) -> List<Section> {
+  claim result.size == graph.vertex_count
+
+  // Two neurons of this degree would be wired together by chance alone.
+  giant_degree = graph.volume().sqrt()
+  List.filled_by(graph.vertex_count, neuron => {
+    degree = graph.degree(neuron)
+    if degree > giant_degree { :giant } else if degree == 0.0 { :unwired } else { :wired }
+  })
 }
 
 // A hub has over this many times the degree of a good share of its neighbors. The busiest neurons
@@ -90,19 +110,54 @@ fn find_hubs(graph: Graph) -> List<Bool> {
   })
 }
 
-// The graph of just the hubs' connections, with a vertex for each label.
-fn graph_of_clusters(connections: [Connection], is_hub: [Bool], labels: [u32]) -> Graph {
-  proved require is_hub.size == labels.size <= 1 << 32,
-    every label in labels { label < labels.size }
-  proved require every each in connections { max(each.source, each.target) < labels.size }
-  claim result.vertex_count == labels.size
+spec fn are_labels(cluster_of: [Label?]) -> Bool {
+  cluster_of.size <= 1 << 32 and every cluster in cluster_of {
+    if cluster is some(label) { label < cluster_of.size }
+  }
+}
 
-  var edges = Edges.new(labels.size)
+// Item n is neuron n's cluster. It has none if it's a hub, or is wired to nothing but hubs. This
+// takes the graph, so that the next step's graph can reuse its memory.
+fn find_clusters(take graph: Graph, is_hub: [Bool]) -> List<Label?> {
+  proved require is_hub.size == graph.vertex_count
+  claim result.size == is_hub.size, are_labels(result)
+
+  without_hubs = graph.without(is_hub)
+  labels = clusters.labels(without_hubs)
+  List.filled_by(labels.size, neuron => {
+    if without_hubs.degree(neuron) > 0.0 { labels[neuron] } else { none }
+  })
+}
+
+// Item n is neuron n's region, which is a cluster of clusters and hubs.
+fn find_regions(connections: [Connection], is_hub: [Bool], cluster_of: [Label?]) -> List<Label> {
+  proved require is_hub.size == cluster_of.size, are_labels(cluster_of)
+  proved require every each in connections { max(each.source, each.target) < is_hub.size }
+  claim result.size == is_hub.size
+
+  labels = clusters.labels(graph_of_clusters(connections, is_hub, cluster_of))
+  List.filled_by(labels.size, neuron => labels[vertex_for(u32(neuron), cluster_of)])
+}
+
+// The graph of just the hubs' connections, in which each cluster is one vertex.
+fn graph_of_clusters(connections: [Connection], is_hub: [Bool], cluster_of: [Label?]) -> Graph {
+  proved require is_hub.size == cluster_of.size, are_labels(cluster_of)
+  proved require every each in connections { max(each.source, each.target) < is_hub.size }
+  claim result.vertex_count == is_hub.size
+
+  var edges = Edges.new(is_hub.size)
   for each in connections {
     if is_hub[each.source] or is_hub[each.target] {
-      edges.add(labels[each.source], labels[each.target])
+      edges.add(vertex_for(each.source, cluster_of), vertex_for(each.target, cluster_of))
     }
   }
 
   Graph.new(edges)
+}
+
+// A neuron that's in no cluster is a vertex by itself. No cluster has its number as a label.
+fn vertex_for(neuron: Neuron, cluster_of: [Label?]) -> Vertex {
+  proved require neuron < cluster_of.size
+
+  cluster_of[neuron] else neuron
 }

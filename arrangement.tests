@@ -16,7 +16,7 @@ test "a hub's connections are in the regions' graph, and the rest are in the clu
   within = graph_of_neurons(5, connections).without(is_hub)
   expect within.outputs == [[], [2], [], [4], []] and within.inputs == [[], [], [1], [], [3]]
 
-  between = graph_of_clusters(connections, is_hub, [0, 2, 2, 3, 3])
+  between = graph_of_clusters(connections, is_hub, [none, 2, 2, 3, 3])
   expect between.outputs == [[2, 3], [], [], [0], []] and between.inputs == [[3], [], [0], [0], []]
 }
 
