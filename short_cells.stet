@@ -12,12 +12,13 @@ import ./model/squares as model {
 }
 import ./quadtree { Level, Quadtree, first_of_each_node }
 
-pub type Height = Int where 1 <= it <= 16
+// A matrix of up to 2^16 rows has such cells.
+pub type ShortHeight = Int where 1 <= it <= 16
 
 // A batch reads this far past the last cell, so a caller may want to reserve room for it.
 pub const spare_cells = lanes + 3
 
-pub fn quadtree_of(height: Height, take cells: List<u32>) -> Quadtree {
+pub fn quadtree_of(height: ShortHeight, take cells: List<u32>) -> Quadtree {
   proved require every cell in cells { cell < area(height) }
   claim result.levels.size == height, result.cells == old cells, result.holds_its_cells()
 
@@ -32,7 +33,7 @@ pub fn quadtree_of(height: Height, take cells: List<u32>) -> Quadtree {
   }
 }
 
-fn by_sorting(height: Height, take cells: List<u32>) -> Quadtree {
+fn by_sorting(height: ShortHeight, take cells: List<u32>) -> Quadtree {
   require not cells.is_empty()
   claim result.levels.size == height, result.cells == old cells, result.holds_its_cells()
 
@@ -182,13 +183,13 @@ simd fn packed(edit nodes: [u32], node_count: Size) -> Level {
 }
 
 // A bitmap is read four words at a time, which make one word of the next.
-fn bitmap_words(height: Height) -> Size {
+fn bitmap_words(height: ShortHeight) -> Size {
   claim area(height) <= 64 * result
 
   1 << max(2 * height - 6, 2)
 }
 
-simd fn by_marking(height: Height, cells: [u32]) -> Quadtree {
+simd fn by_marking(height: ShortHeight, cells: [u32]) -> Quadtree {
   proved require every cell in cells { cell < area(height) }
   claim result.levels.size == height, result.cells == cells, result.holds_its_cells()
 

@@ -1,7 +1,7 @@
 import random
 import ./same_trees { expect_same }
 
-fn expect_plain_tree(height: Height, cells: [u32]) {
+fn expect_plain_tree(height: ShortHeight, cells: [u32]) {
   plain = Quadtree.of_cells(height, cells.map(cell => u64(cell)))
   expect_same(quadtree_of(height, cells), plain)
   if cells.is_empty() { return }

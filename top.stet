@@ -24,8 +24,9 @@ import ./z_order
 // How many of the matrix's rows and columns are in use.
 pub type Side = Int where 1 <= it <= 1 << 32
 
-// Each of the top's squares has a side of 2^shift.
-pub type Shift = Int where 1 <= it <= 32 - tile_split
+// Each of the top's squares has a side of 2^shift. They're never single cells, and a tile of them
+// fits in the matrix.
+pub type TopShift = Int where 1 <= it <= 32 - tile_split
 
 pub const tile_split = 3
 const patch_split = 2 * tile_split
@@ -34,7 +35,7 @@ const patch_bits = 64 * patch_tiles
 const max_patches_across = 512
 
 pub type Top {
-  pub readonly shift: Shift,
+  pub readonly shift: TopShift,
   pub readonly bits: RankedBits,
   patches_across: u32 where it <= max_patches_across,
 
@@ -109,27 +110,27 @@ pub spec fn has_square(
 
 // Whether a top can have squares of this size. Its positions have to fit a batch, and its index
 // can only be rearranged if it has no spans.
-pub fn can_have(side: Side, shift: Shift, occupied: Size) -> Bool {
+pub fn can_have(side: Side, shift: TopShift, occupied: Size) -> Bool {
   claim result == has_room(side, shift, occupied)
 
   tiles_across(side, shift) <= 8 * max_patches_across and occupied < rank.span_bits
 }
 
 // The same for a `proved require`, which mustn't call code (slow/importing.sh).
-pub spec fn has_room(side: Side, shift: Shift, occupied: Int) -> Bool {
+pub spec fn has_room(side: Side, shift: TopShift, occupied: Int) -> Bool {
   side <= (64 * max_patches_across) << shift and occupied < rank.span_bits
 }
 
 // How many tiles are stored. A lone patch needn't be whole, since Z order fills a corner first.
-pub fn tile_count(side: Side, shift: Shift) -> Int {
+pub fn tile_count(side: Side, shift: TopShift) -> Int {
   across = tiles_across(side, shift)
   if across < 8 { 1 << (2 * (across - 1).bit_width()) } else { across.round_up(8).pow(2) }
 }
 
-fn tiles_across(side: Side, shift: Shift) -> Int { side.ceil_div(1 << (shift + tile_split)) }
+fn tiles_across(side: Side, shift: TopShift) -> Int { side.ceil_div(1 << (shift + tile_split)) }
 
 // Makes the top out of the plain tree's levels that are above its squares, and removes those.
-pub fn Top.new(side: Side, shift: Shift, edit plain: Quadtree) -> Top {
+pub fn Top.new(side: Side, shift: TopShift, edit plain: Quadtree) -> Top {
   require shift + tile_split <= plain.levels.size <= 32
   proved require plain.holds_its_cells(),
     are_inside(plain.cells, side),
@@ -315,7 +316,7 @@ type Track {
   stride: u32 where it <= max_patches_across * patch_bits,
   along_shift: Int where 0 <= it <= 1,
   line: ProofOnly<Line>,
-  shift: ProofOnly<Shift>,
+  shift: ProofOnly<TopShift>,
   patches_across: ProofOnly<u32>,
 }
   claim @is_aligned(), @follows_its_line()

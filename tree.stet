@@ -242,7 +242,7 @@ fn Tree.line_by_nodes(self, line: Line) -> List<u32> {
       node_size(@top, @levels, at),
     )
 
-    spec step = step_from(visits, line, level.bits.words, level.split, level.shift)
+    spec step = step_from_nodes(visits, line, level.bits.words, level.shift, 1 << level.split)
     proof {
       lines.step_is_valid(step, @cells)
       lines.step_finds_the_parts(step, @cells)
@@ -267,7 +267,7 @@ fn Tree.line_by_nodes(self, line: Line) -> List<u32> {
       starts_of(visits) == step.starts_found(step.part_count())
   }
 
-  spec last = step_from(visits, line, @leaves.words, @leaves.split, 0)
+  spec last = step_from_nodes(visits, line, @leaves.words, 0, 1 << @leaves.split)
   proof {
     lines.step_is_valid(last, @cells)
     lines.step_finds_the_parts(last, @cells)
@@ -282,7 +282,7 @@ fn Tree.line_by_nodes(self, line: Line) -> List<u32> {
 data Visit { number: u64, start: u32 }
 
 fn ones_on(line: Line, words: [u64], split: Split, shift: Shift, nodes: [Visit]) -> List<Visit> {
-  spec step = step_from(nodes, line, words, split, shift)
+  spec step = step_from_nodes(nodes, line, words, shift, 1 << split)
 
   proved require step.is_valid()
   claim are_found(result, step, step.part_count())

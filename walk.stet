@@ -10,7 +10,7 @@ import cpu/simd
 import cpu/simd512
 import ./batch { Batch, lanes, picked }
 import ./branching { Split }
-import ./model/bits as model { bit_at, ones_before, ones_below }
+import ./model/bits { bit_at, ones_before, ones_below, ones_below_by_mask, ones_of_part }
 import ./model/lines { Step, bit_for, split_of }
 import ./rank { RankedBits }
 import ./top { Top }
@@ -186,11 +186,11 @@ inline fn follow<k>(
 
       proof lines.finds_at_most_every_part(step, k * at + group * lanes)
       if found > half - 2 * lanes { return false }
-      bits = by_part<k>(grids.near, grids.far, group)
+      halves = by_part<k>(grids.near, grids.far, group)
       firsts = by_part<k>(near, far, group)
       children =
-        batch.of(lane => firsts[lane] + u32((bits[lane] & course.below[lane]).count_ones()))
-      occupied = batch.select(lane => bits[lane] & course.bit[lane] != 0)
+        batch.of(lane => firsts[lane] + u32((halves[lane] & course.below[lane]).count_ones()))
+      occupied = batch.select(lane => halves[lane] & course.bit[lane] != 0)
       along = part_starts<k>(starts, course, group)
       prove every lane in 0..lanes {
         is_part(step, k * at + group * lanes + lane, has_bit(occupied, lane), along[lane])
@@ -247,8 +247,8 @@ simd fn find_ones<k>(leaves: [u64], line: Line, visits: Visits, edit ones: [u32]
     for group in 0..k {
       invariant 0 <= found <= ones.size, ones[..found] == step.starts_found(k * at + group * lanes)
 
-      bits = by_part<k>(grids.near, grids.far, group)
-      occupied = batch.select(lane => bits[lane] & course.bit[lane] != 0)
+      halves = by_part<k>(grids.near, grids.far, group)
+      occupied = batch.select(lane => halves[lane] & course.bit[lane] != 0)
       along = part_starts<k>(starts, course, group)
       prove every lane in 0..lanes {
         is_part(step, k * at + group * lanes + lane, has_bit(occupied, lane), along[lane])

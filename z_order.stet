@@ -83,7 +83,8 @@ pub proof fn small_cell(row: u32, column: u32) {
   claim cell(row, column) == (spread_3(row) << 1) | spread_3(column)
 }
 
-pub proof fn cell_is_inside(row: u32, column: u32, size: Int) {
+// The first square of this size has a side of 2^size.
+pub proof fn cell_is_in_first_square(row: u32, column: u32, size: Int) {
   require 0 <= size <= 32, row < 1 << size, column < 1 << size
   claim cell(row, column) < 1 << (2 * size)
 }

@@ -23,7 +23,7 @@ pub spec fn Top.crosses(self, line: Line, count: Int, nodes: [Int], starts: [Int
   }
 }
 
-proof fn start_of_a_square(line: Line, shift: Shift, along: u32) {
+proof fn start_of_a_square(line: Line, shift: TopShift, along: u32) {
   require along << shift < 1 << 32
   claim is_start(shift, along << shift)
   claim square_on(line, shift, along << shift)
@@ -62,7 +62,13 @@ proof fn ones_are_listed(grid: Top, line: Line, count: Int) {
   if count > 0 { ones_are_listed(grid, line, count - 1) }
 }
 
-proof fn crossed_square_is_inside(cells: [u64], side: Side, line: Line, shift: Shift, start: Int) {
+proof fn crossed_square_is_inside(
+  cells: [u64],
+  side: Side,
+  line: Line,
+  shift: TopShift,
+  start: Int,
+) {
   require are_inside(cells, side), is_crossed(cells, line, shift, start)
   claim start < side, (u32(start) >> shift) << shift == start
 

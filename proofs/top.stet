@@ -5,7 +5,7 @@ proof fn patch_and_place(row: u32, column: u32) {
   claim z_order.cell(row, column) % 4096 == z_order.cell(row % 64, column % 64) by bits
 }
 
-proof fn place_of_cell(patches_across: Int, row: u32, column: u32, shift: Shift) {
+proof fn place_of_cell(patches_across: Int, row: u32, column: u32, shift: TopShift) {
   claim place_of(patches_across, row >> shift, column >> shift)
     == (
       (u64(row) >> (shift + patch_split)) * patches_across + (u64(column) >> (shift + patch_split))
@@ -16,7 +16,7 @@ proof fn place_of_cell(patches_across: Int, row: u32, column: u32, shift: Shift)
   prove u64(row) >> (shift + patch_split) == (row >> shift) / 64 by bits
 }
 
-proof fn tiles_cover_the_side(side: Side, shift: Shift, levels: Int) {
+proof fn tiles_cover_the_side(side: Side, shift: TopShift, levels: Int) {
   across = tiles_across(side, shift)
 
   require levels >= tile_split, shift + levels <= 32, side <= 1 << (shift + levels)
@@ -52,13 +52,13 @@ proof fn square_below_the_root(
   claim ones_before(words, square) == node_of(cells, size, square)
 
   model.one_square_holds_all(cells, side, size + count)
-  z_order.cell_is_inside(row, column, count)
+  z_order.cell_is_in_first_square(row, column, count)
   model.area_is_power(count)
   model.ancestor_divides(square, count)
   quadtree.position_is_in_its_node(cells, size, count, square)
 }
 
-proof fn tiles_are_stored(side: Side, shift: Shift, row: u32, column: u32) {
+proof fn tiles_are_stored(side: Side, shift: TopShift, row: u32, column: u32) {
   across = tiles_across(side, shift)
   reach = 8 * min(across, 8) * across.ceil_div(8)
 
@@ -69,7 +69,7 @@ proof fn tiles_are_stored(side: Side, shift: Shift, row: u32, column: u32) {
     place_of(across.ceil_div(8), row, column) == z_order.cell(row, column)
   }
 
-  z_order.cell_is_inside(row % 64, column % 64, 6)
+  z_order.cell_is_in_first_square(row % 64, column % 64, 6)
   if across >= 8 {
     patches = across.ceil_div(8)
     prove tile_count(side, shift) == 64 * patches * patches
@@ -82,7 +82,7 @@ proof fn square_in_z_order(
   merged: [u64],
   cells: [u64],
   side: Side,
-  shift: Shift,
+  shift: TopShift,
   levels: Int,
   row: u32,
   column: u32,
@@ -235,7 +235,7 @@ spec fn are_patches(
   tiles: [u64],
   cells: [u64],
   side: Side,
-  shift: Shift,
+  shift: TopShift,
   levels: Int,
   patches_across: Int,
 ) -> Bool {
@@ -256,7 +256,7 @@ proof fn patches_are_ranked(
   tiles: [u64],
   cells: [u64],
   side: Side,
-  shift: Shift,
+  shift: TopShift,
   levels: Int,
   patches_across: Int,
 ) {
@@ -286,7 +286,7 @@ proof fn square_in_rows(
   tiles: [u64],
   cells: [u64],
   side: Side,
-  shift: Shift,
+  shift: TopShift,
   levels: Int,
   patches_across: u32,
   row: u32,

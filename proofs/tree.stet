@@ -78,10 +78,8 @@ proof fn cell_in_a_level(
 spec fn numbers_of(visits: [Visit]) -> [Int] { visits.map(visit => visit.number) }
 spec fn starts_of(visits: [Visit]) -> [Int] { visits.map(visit => Int(visit.start)) }
 
-spec fn step_from(visits: [Visit], line: Line, words: [u64], split: Split, size: Int) -> Step {
-  claim lines.split_of(result.k) == split, result.k == 2 or result.k == 4 or result.k == 8
-
-  Step { words, nodes: numbers_of(visits), starts: starts_of(visits), line, size, k: 1 << split }
+spec fn step_from_nodes(visits: [Visit], line: Line, words: [u64], size: Int, k: Int) -> Step {
+  Step { words, nodes: numbers_of(visits), starts: starts_of(visits), line, size, k }
 }
 
 // Whether these are the ones among a step's first `count` parts.

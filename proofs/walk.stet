@@ -161,8 +161,8 @@ proof fn ones_in_a_half(words: [u64], position: Int, half: u32, k: Int, place: I
   claim ones_before(words, position + place)
     == ones_before(words, position) + (half & u32((1 << place) - 1)).count_ones()
 
-  model.ones_of_part(words, position, half, place)
-  model.ones_below_by_mask(half, place)
+  ones_of_part(words, position, half, place)
+  ones_below_by_mask(half, place)
 }
 
 proof fn ones_in_a_whole_half(words: [u64], position: Int, half: u32) {
@@ -170,7 +170,7 @@ proof fn ones_in_a_whole_half(words: [u64], position: Int, half: u32) {
   claim ones_before(words, position + 32)
     == ones_before(words, position) + (half & u32.max_value()).count_ones()
 
-  model.ones_of_part(words, position, half, 32)
+  ones_of_part(words, position, half, 32)
 }
 
 proof fn lane_is_a_part(

@@ -38,8 +38,8 @@ pub proof fn square_of_a_part(line: Line, size: Int, k: Int, start: Int, part: I
 
   bits_of_a_part(line, size, split_of(k), u32(start), u32(part))
   unfold square_on(line, size + split_of(k), start)
-  z_order.cell_is_inside((line.number >> size) % u32(k), u32(part), split_of(k))
-  z_order.cell_is_inside(u32(part), (line.number >> size) % u32(k), split_of(k))
+  z_order.cell_is_in_first_square((line.number >> size) % u32(k), u32(part), split_of(k))
+  z_order.cell_is_in_first_square(u32(part), (line.number >> size) % u32(k), split_of(k))
 }
 
 proof fn starts_are_apart(size: Int, start: Int, later: Int) {
