@@ -5,7 +5,7 @@
 // order, so the rank of a 1 is the number of its child. The last level's parts are single cells.
 // Each level has its own k, which is 2^split. The first level is one large grid (top.stet).
 
-part proofs/tree
+part tree_by_nodes, proofs/tree, proofs/tree_by_nodes
 
 import ./branching { Height, Split }
 import ./model/bits { bit_at, ones_before }
@@ -204,103 +204,6 @@ inline fn Tree.line_by_batches(self, line: Line) -> List<u32> {
     @leaves.split,
   )
   path.finish(@leaves.words, @leaves.split)
-}
-
-// A walk numbers nodes in 32 bits, so a tree with billions of cells takes them one at a time.
-fn Tree.line_by_nodes(self, line: Line) -> List<u32> {
-  proved require line.number < @side
-  claim are_crossed(result, @cells, line, 0)
-
-  var visits = List<Visit>()
-  for along in 0..@side.ceil_div(1 << @top.shift) {
-    invariant @top.crosses(line, along, numbers_of(visits), starts_of(visits))
-
-    start = u32(along << @top.shift)
-    (row, column) = line.crossing(start)
-    proof square_in_the_top(self, line, along)
-    position = @top.position_of(row, column, line.cell(start))
-    if is_set(@top.bits.words, position) {
-      visits.push(Visit { number: @top.bits.rank(position), start })
-    }
-  }
-
-  proof top.crossing_starts_the_walk(
-    @top,
-    @cells,
-    @side,
-    line,
-    @side.ceil_div(1 << @top.shift),
-    numbers_of(visits),
-    starts_of(visits),
-  )
-  for at, level in @levels {
-    invariant are_visited(
-      numbers_of(visits),
-      starts_of(visits),
-      @cells,
-      line,
-      node_size(@top, @levels, at),
-    )
-
-    spec step = step_from_nodes(visits, line, level.bits.words, level.shift, 1 << level.split)
-    proof {
-      lines.step_is_valid(step, @cells)
-      lines.step_finds_the_parts(step, @cells)
-    }
-
-    visits = ones_on(line, level.bits.words, level.split, level.shift, visits)
-    spec ones = visits
-    for done, edit visit in visits {
-      invariant every each, one in ones {
-        visits[each].start == one.start
-          and if each < done {
-            visits[each].number == ones_before(level.bits.words, one.number)
-          } else {
-            visits[each].number == one.number
-          }
-      }
-
-      visit.number = level.bits.rank(visit.number)
-    }
-
-    prove numbers_of(visits) == step.ranks_found(step.part_count()),
-      starts_of(visits) == step.starts_found(step.part_count())
-  }
-
-  spec last = step_from_nodes(visits, line, @leaves.words, 0, 1 << @leaves.split)
-  proof {
-    lines.step_is_valid(last, @cells)
-    lines.step_finds_the_parts(last, @cells)
-  }
-
-  found = ones_on(line, @leaves.words, @leaves.split, 0, visits).map(one => one.start)
-  prove found == last.starts_found(last.part_count())
-  found
-}
-
-// The number of a node, or the position of a 1, with how far along the line its square starts.
-data Visit { number: u64, start: u32 }
-
-fn ones_on(line: Line, words: [u64], split: Split, shift: Shift, nodes: [Visit]) -> List<Visit> {
-  spec step = step_from_nodes(nodes, line, words, shift, 1 << split)
-
-  proved require step.is_valid()
-  claim are_found(result, step, step.part_count())
-
-  var ones = List<Visit>()
-  for at, node in nodes {
-    for along in 0..1 << split {
-      invariant are_found(ones, step, at * step.k + along)
-
-      proof part_of_a_node(step, split, at, along)
-      start = node.start + (u32(along) << shift)
-      position = position_of(node.number, split, line.cell(start) >> (2 * shift))
-      prove position == step.position(at * step.k + along), start == step.start(at * step.k + along)
-      if is_set(words, position) { ones.push(Visit { number: position, start }) }
-    }
-  }
-
-  ones
 }
 
 // The memory that the levels and their indexes take.

@@ -75,52 +75,6 @@ proof fn cell_in_a_level(
   quadtree.square_in_a_level(words, cells, size, split, cell >> (2 * size))
 }
 
-spec fn numbers_of(visits: [Visit]) -> [Int] { visits.map(visit => visit.number) }
-spec fn starts_of(visits: [Visit]) -> [Int] { visits.map(visit => Int(visit.start)) }
-
-spec fn step_from_nodes(visits: [Visit], line: Line, words: [u64], size: Int, k: Int) -> Step {
-  Step { words, nodes: numbers_of(visits), starts: starts_of(visits), line, size, k }
-}
-
-// Whether these are the ones among a step's first `count` parts.
-spec fn are_found(ones: [Visit], step: Step, count: Int) -> Bool {
-  ones.size == step.starts_found(count).size and every at, one in ones {
-    one.start == step.starts_found(count)[at]
-      and one.number < 64 * step.words.size
-      and ones_before(step.words, one.number) == step.ranks_found(count)[at]
-  }
-}
-
-proof fn square_in_the_top(tree: Tree, line: Line, along: Int) {
-  shift = tree.top.shift
-
-  require line.number < tree.side, 0 <= along < tree.side.ceil_div(1 << shift)
-
-  claim along << shift < tree.side, along < tree.top.reach(), u32(along << shift) >> shift == along
-  claim 0 <= tree.top.place_on(line, along) < 64 * tree.top.bits.words.size
-
-  prove along << shift < tree.side, along < tree.top.reach() by { cases shift }
-  line_is_in_the_top(tree, line.number)
-  top.square_on_a_line(tree.top, tree.cells, line, along)
-}
-
-proof fn part_of_a_node(step: Step, split: Split, at: Int, along: Int) {
-  part = at * step.k + along
-
-  require step.is_valid(), step.k == 1 << split, 0 <= at < step.nodes.size, 0 <= along < step.k
-
-  claim step.start(part) == step.starts[at] + (along << step.size) < 1 << 32
-  claim step.position(part)
-    == step.nodes[at] * area(split)
-      + (step.line.cell(u32(step.start(part))) >> (2 * step.size)) % area(split)
-  claim 0 <= step.position(part) < 64 * step.words.size
-
-  prove part / step.k == at, part % step.k == along by { cases split }
-  lines.square_of_a_part(step.line, step.size, step.k, step.starts[at], along)
-  model.area_is_power(split)
-  unfold square_on(step.line, step.size, step.start(part))
-}
-
 proof fn batch_takes_the_step(step: Step, cells: [u64], split: Split) {
   require step.k == 1 << split,
     step.size >= 0,
