@@ -70,14 +70,24 @@ pub spec fn is_place(ranked: RankedBits, position: Int) -> Bool {
 pub spec fn Top.holds(self, cells: [u64]) -> Bool {
   opaque
 
+  has_squares(@bits, @patches_across, @reach(), cells, @shift)
+}
+
+spec fn has_squares(
+  ranked: RankedBits,
+  patches_across: Int,
+  reach: Int,
+  cells: [u64],
+  size: Int,
+) -> Bool {
   every row: u32 {
     every column: u32 {
-      if row < @reach() and column < @reach() {
+      if row < reach and column < reach {
         has_square(
-          @bits,
-          place_of(@patches_across, row, column),
+          ranked,
+          place_of(patches_across, row, column),
           cells,
-          @shift,
+          size,
           z_order.cell(row, column),
         )
       }
@@ -148,64 +158,25 @@ pub fn Top.new(side: Side, shift: TopShift, edit plain: Quadtree) -> Top {
     model.nothing_is_occupied(plain.cells, 0)
   }
 
-  spec reach = 8 * min(across, 8) * patches_across
   ranked = if levels > patch_split and plain.cell_count > 0 {
     occupied = RankedBits.new(plain.merge_top(levels - patch_split))
     tiles = plain.merge_top(patch_split)
     spec merged = tiles
     proof patches_are_ranked(occupied, merged, plain.cells, side, shift, levels, patches_across)
     rows = in_rows(patches_across, occupied, tiles)
-    prove every row: u32 {
-      every column: u32 {
-        if row < reach and column < reach {
-          has_square(
-            rows,
-            place_of(patches_across, row, column),
-            plain.cells,
-            shift,
-            z_order.cell(row, column),
-          )
-        }
-      }
-    } by {
-      square_in_rows(
-        rows, occupied, merged, plain.cells, side, shift, levels, patches_across, row, column,
-      )
-    }
-
+    proof squares_in_rows(rows, occupied, merged, plain.cells, side, shift, levels, patches_across)
     rows
   } else {
     // An empty matrix has no root to merge into, but its top still has every tile.
     var tiles = plain.merge_top(levels)
     spec merged = tiles
     tiles.grow_to(tile_count(side, shift), 0)
-    proof {
-      bits.zeros_add_nothing(merged, tiles, 64 * tiles.size)
-      bits.ones_are_counted(merged, 64 * tiles.size)
-    }
-
     whole = RankedBits.new(tiles)
-    prove every row: u32 {
-      every column: u32 {
-        if row < reach and column < reach {
-          has_square(
-            whole,
-            place_of(patches_across, row, column),
-            plain.cells,
-            shift,
-            z_order.cell(row, column),
-          )
-        }
-      }
-    } by {
-      square_in_z_order(whole, merged, plain.cells, side, shift, levels, row, column)
-    }
-
+    proof squares_in_z_order(whole, merged, plain.cells, side, shift, levels)
     whole
   }
 
-  grid = Top { shift, bits: ranked, patches_across, tiles_across_patch: min(across, 8) }
-  grid
+  Top { shift, bits: ranked, patches_across, tiles_across_patch: min(across, 8) }
 }
 
 // Lays out every patch, given a bit for each in Z order and the tiles of those that are occupied.

@@ -77,6 +77,27 @@ proof fn tiles_are_stored(side: Side, shift: TopShift, row: u32, column: u32) {
   }
 }
 
+// Whether `whole` is a lone patch, or an empty top, made of the merged levels and then zeros.
+spec fn is_in_z_order(
+  whole: RankedBits,
+  merged: [u64],
+  cells: [u64],
+  side: Side,
+  shift: TopShift,
+  levels: Int,
+) -> Bool {
+  levels >= tile_split
+    and shift + levels <= 32
+    and side <= 1 << (shift + levels)
+    and are_inside(cells, side)
+    and (levels <= patch_split or cells.is_empty())
+    and has_room(side, shift, occupied_count(cells, shift))
+    and splits(merged, cells, shift, levels)
+    and whole.counts_its_ones()
+    and whole.words.size >= merged.size
+    and every at, word in whole.words { word == bits.word_at(merged, at) }
+}
+
 proof fn square_in_z_order(
   whole: RankedBits,
   merged: [u64],
@@ -90,19 +111,9 @@ proof fn square_in_z_order(
   across = tiles_across(side, shift)
   reach = 8 * min(across, 8) * across.ceil_div(8)
 
-  require levels >= tile_split,
-    shift + levels <= 32,
-    side <= 1 << (shift + levels),
-    are_inside(cells, side)
-  require levels <= patch_split or cells.is_empty(),
-    across <= 8 * max_patches_across,
-    row < reach,
-    column < reach
-  require splits(merged, cells, shift, levels),
-    occupied_count(cells, shift) < rank.span_bits,
-    whole.counts_its_ones()
-  require whole.words.size >= max(merged.size, tile_count(side, shift)),
-    every at, word in whole.words { word == bits.word_at(merged, at) }
+  require is_in_z_order(whole, merged, cells, side, shift, levels),
+    whole.words.size >= tile_count(side, shift)
+  require row < reach, column < reach
 
   claim has_square(
     whole,
@@ -123,6 +134,42 @@ proof fn square_in_z_order(
   } else {
     prove across <= 8
     square_below_the_root(merged, cells, side, shift, levels, row, column)
+  }
+}
+
+proof fn squares_in_z_order(
+  whole: RankedBits,
+  merged: [u64],
+  cells: [u64],
+  side: Side,
+  shift: TopShift,
+  levels: Int,
+) {
+  across = tiles_across(side, shift)
+  (patches_across, reach) = (across.ceil_div(8), 8 * min(across, 8) * across.ceil_div(8))
+
+  require is_in_z_order(whole, merged, cells, side, shift, levels),
+    whole.words.size >= tile_count(side, shift)
+
+  claim has_squares(whole, patches_across, reach, cells, shift)
+  claim ones_before(whole.words, 64 * whole.words.size) < rank.span_bits
+
+  bits.zeros_add_nothing(merged, whole.words, 64 * whole.words.size)
+  bits.ones_are_counted(merged, 64 * whole.words.size)
+  prove every row: u32 {
+    every column: u32 {
+      if row < reach and column < reach {
+        has_square(
+          whole,
+          place_of(patches_across, row, column),
+          cells,
+          shift,
+          z_order.cell(row, column),
+        )
+      }
+    }
+  } by {
+    square_in_z_order(whole, merged, cells, side, shift, levels, row, column)
   }
 }
 
@@ -323,5 +370,36 @@ proof fn square_in_rows(
     prove position_in(cells, shift, patch_split, square) == from
   } else {
     prove from >= 64 * tiles.size
+  }
+}
+
+proof fn squares_in_rows(
+  rows: RankedBits,
+  occupied: RankedBits,
+  tiles: [u64],
+  cells: [u64],
+  side: Side,
+  shift: TopShift,
+  levels: Int,
+  patches_across: u32,
+) {
+  require are_patches(occupied, tiles, cells, side, shift, levels, patches_across),
+    is_in_rows(rows, patches_across, occupied, tiles)
+  claim has_squares(rows, patches_across, 64 * patches_across, cells, shift)
+
+  prove every row: u32 {
+    every column: u32 {
+      if row < 64 * patches_across and column < 64 * patches_across {
+        has_square(
+          rows,
+          place_of(patches_across, row, column),
+          cells,
+          shift,
+          z_order.cell(row, column),
+        )
+      }
+    }
+  } by {
+    square_in_rows(rows, occupied, tiles, cells, side, shift, levels, patches_across, row, column)
   }
 }
