@@ -61,51 +61,60 @@ fn by_regions(
       and result.holds_its_cells()
   }
 
-  spec cells = cells_of(connections)
   grid_height = min(height - 1, max_grid_height)
   region_height = height - grid_height
+  trees = build_regions(connections, stretch, neuron_count, region_height)
+  join_regions(trees, region_height, grid_height, proof_only(cells_of(connections)))
+}
+
+// Returns each region's own tree, in Z order.
+fn build_regions(
+  connections: [Connection],
+  stretch: Size,
+  neuron_count: NeuronCount,
+  region_height: Int,
+) -> List<Quadtree> fails UnknownNeuron {
+  spec cells = cells_of(connections)
+
+  require stretch > 0, 1 <= region_height < 32
+  proved require stretch < 1 << 32, neuron_count <= 1 << (region_height + max_grid_height)
+  claim fails == names_unknown(connections, neuron_count)
+  claim if fails UnknownNeuron(refusal) { refusal.names_first_unknown(connections, neuron_count) }
+  claim if succeeds { are_regions(result, cells, region_height) }
 
   // Up to about four million neurons, a cell's number within its region fits in 32 bits.
   trees = if region_height <= 16 {
     sorted =
       sort_stretches(connections, stretch, neuron_count, region_height, cell => u32.wrap(cell))
     parallel.filled_by(max_regions, region => {
-      proof region_is_in_every_stretch(sorted, cells, region_height, cell => u32.wrap(cell), region)
-      own = sorted.collect(region)
-      proof {
-        region_is_collected(
-          sorted,
-          cells,
-          region_height,
-          cell => u32.wrap(cell),
-          region,
-          sorted.starts.size,
-        )
-        short_cells_are_whole(own, cells, region_height, region)
-      }
-
-      short_cells.quadtree_of(region_height, own)
+      proof short_region_is_whole(sorted, cells, region_height, region)
+      short_cells.quadtree_of(region_height, sorted.collect(region))
     })
   } else {
     sorted = sort_stretches(connections, stretch, neuron_count, region_height, cell => cell)
     parallel.filled_by(max_regions, region => {
-      proof region_is_in_every_stretch(sorted, cells, region_height, cell => cell, region)
-      own = sorted.collect(region)
-      proof region_is_collected(
-        sorted,
-        cells,
-        region_height,
-        cell => cell,
-        region,
-        sorted.starts.size,
-      )
-      prove own == cells_in(cells, region_height, region, cells.size)
-      Quadtree.of_cells(region_height, own)
+      proof region_is_whole(sorted, cells, region_height, cell => cell, region)
+      Quadtree.of_cells(region_height, sorted.collect(region))
     })
   }
 
   proof known_cells_are_in_regions(connections, neuron_count, region_height)
-  prove are_regions(trees, cells, region_height)
+  trees
+}
+
+// The lower levels are the regions' own, end to end. The upper ones are a tree of the grid, which
+// has a cell for each region that's occupied.
+fn join_regions(
+  trees: [Quadtree],
+  region_height: Size,
+  grid_height: Size,
+  cells: ProofOnly<List<u64>>,
+) -> Quadtree {
+  proved require are_regions(trees, cells, region_height), cells.size <= 1 << 48
+  claim result.levels.size == region_height + grid_height,
+    result.cells == cells,
+    result.holds_its_cells()
+
   var occupied = List<u64>()
   for region, tree in trees {
     invariant every each in occupied { each < region and trees[each].cell_count > 0 }
@@ -128,7 +137,7 @@ fn by_regions(
 
   levels.append(grid.levels)
   proof regions_count_the_cells(trees, cells, region_height)
-  Quadtree { levels, cell_count: trees.sum(tree => tree.cell_count), cells: proof_only(cells) }
+  Quadtree { levels, cell_count: trees.sum(tree => tree.cell_count), cells }
 }
 
 // The list's cells, each numbered within its region. Within a stretch they come region after region

@@ -194,17 +194,6 @@ spec fn Sorted.has_part<Cell: Plain>(self, region: Int, at: Int) -> Bool {
   from <= to <= @stretch and at * @stretch + to <= @cells.size
 }
 
-proof fn region_is_in_every_stretch<Cell: Plain>(
-  sorted: Sorted<Cell>,
-  cells: [u64],
-  height: Int,
-  narrow: fn(u64) -> Cell,
-  region: Int,
-) {
-  require sorted.has_stretches(cells, height, narrow), 0 <= region < max_regions
-  claim sorted.has_region(region)
-}
-
 proof fn collected_size<Cell: Plain>(sorted: Sorted<Cell>, region: Int, count: Int) {
   require sorted.has_region(region), 0 <= count <= sorted.starts.size
   claim sorted.collected(region, count).size
@@ -267,6 +256,41 @@ proof fn region_is_collected<Cell: Plain>(
     region_follows_region(part, height, region, part.size)
     cells_in_two_parts(cells, height, region, from, to, to - from)
   }
+}
+
+// Collecting a region from every stretch gives all of its cells.
+proof fn region_is_whole<Cell: Plain>(
+  sorted: Sorted<Cell>,
+  cells: [u64],
+  height: Int,
+  narrow: fn(u64) -> Cell,
+  region: Int,
+) {
+  (own, wanted) =
+    (sorted.collected(region, sorted.starts.size), cells_in(cells, height, region, cells.size))
+
+  require sorted.has_stretches(cells, height, narrow), 0 <= region < max_regions
+
+  claim sorted.has_region(region)
+  claim own.size == wanted.size, has_from(own, 0, wanted, narrow)
+
+  region_is_collected(sorted, cells, height, narrow, region, sorted.starts.size)
+}
+
+// In a small region, cutting a cell's number to 32 bits loses nothing.
+proof fn short_region_is_whole(sorted: Sorted<u32>, cells: [u64], height: Int, region: Int) {
+  (own, wanted) =
+    (sorted.collected(region, sorted.starts.size), cells_in(cells, height, region, cells.size))
+
+  require sorted.has_stretches(cells, height, cell => u32.wrap(cell)),
+    0 <= region < max_regions,
+    0 <= height <= 16
+
+  claim sorted.has_region(region)
+  claim own == wanted, every cell in own { cell < area(height) }
+
+  region_is_whole(sorted, cells, height, cell => u32.wrap(cell), region)
+  short_cells_are_whole(own, cells, height, region)
 }
 
 proof fn short_cells_are_whole(short: [u32], cells: [u64], height: Int, region: Int) {
