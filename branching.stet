@@ -33,7 +33,7 @@ pub fn choose_plan(side: Side, square_counts: [Size]) -> Plan {
 
   // The levels lead from the top to single cells, and the top is at least one 8 by 8 tile.
   claim 1 <= result.sum() <= square_counts.size - 1 - top.tile_split
-  claim allows_top(side, square_counts, result.sum())
+  claim is_one_tile_or_fits_limit(side, square_counts, result.sum())
 
   smallest = cheapest(side, square_counts, 0.0)
   few = F64(few_bits * square_counts[0])
@@ -51,11 +51,12 @@ pub fn choose_plan(side: Side, square_counts: [Size]) -> Plan {
   smallest.plan()
 }
 
-// Whether the top may have squares of this size. A single tile always may.
-pub spec fn allows_top(side: Side, square_counts: [Size], size: Int) -> Bool {
+// Whether a plan may end in a top with squares of this size. A single tile needs no test, since it
+// always fits the limit, as plan_fits_the_top proves.
+pub spec fn is_one_tile_or_fits_limit(side: Side, square_counts: [Size], size: Int) -> Bool {
   1 <= size <= min(square_counts.size - 1, 32) - top.tile_split
     and (size + top.tile_split == square_counts.size - 1
-      or top.can_have(side, size, square_counts[size]))
+      or top.fits_limit(side, size, square_counts[size]))
 }
 
 // The bits that some levels take, with their indexes, and the processor's cycles that they add to
@@ -92,13 +93,14 @@ fn Choice.plan(self) -> Plan {
 // Finds the plan that costs least, if a cycle is worth `price` bits.
 fn cheapest(side: Side, square_counts: [Size], price: F64) -> Choice {
   require min_height < square_counts.size <= 33
-  claim allows_top(side, square_counts, result.top_size), stop_at_cells(result.first_splits)
+  claim is_one_tile_or_fits_limit(side, square_counts, result.top_size),
+    stop_at_cells(result.first_splits)
 
   var below = [Cost {}; 33]
   var best = Choice { top_size: 0, first_splits: [Split(1); 33], cost: Cost {} }
   for size in 1..square_counts.size - top.tile_split {
     invariant best.top_size == 0 and size < square_counts.size - top.tile_split
-      or allows_top(side, square_counts, best.top_size)
+      or is_one_tile_or_fits_limit(side, square_counts, best.top_size)
     invariant stop_at_cells(best.first_splits)
 
     for split in 1..=min(size, max_split) {
@@ -112,7 +114,7 @@ fn cheapest(side: Side, square_counts: [Size], price: F64) -> Choice {
 
     tile_size = size + top.tile_split
     is_one_tile = tile_size == square_counts.size - 1
-    if not (is_one_tile or top.can_have(side, size, square_counts[size])) { continue }
+    if not (is_one_tile or top.fits_limit(side, size, square_counts[size])) { continue }
     tiles = top.tile_count(side, size)
     cost = below[size].plus(level_cost(side, tile_size, top.tile_split, tiles, square_counts[size]))
     if best.top_size == 0 or cost.at(price) < best.cost.at(price) {

@@ -118,16 +118,16 @@ pub spec fn has_square(
     }
 }
 
-// Whether a top can have squares of this size. Its positions have to fit a batch, and its index
-// can only be rearranged if it has no spans.
-pub fn can_have(side: Side, shift: TopShift, occupied: Size) -> Bool {
-  claim result == has_room(side, shift, occupied)
+// Whether a top with squares of this size is within its limit. Its positions have to fit a batch,
+// and its index can only be rearranged if it has no spans.
+pub fn fits_limit(side: Side, shift: TopShift, occupied: Size) -> Bool {
+  claim result == spec_fits_limit(side, shift, occupied)
 
   tiles_across(side, shift) <= 8 * max_patches_across and occupied < rank.span_bits
 }
 
-// The same for a `proved require`, which mustn't call code (slow/importing.sh).
-pub spec fn has_room(side: Side, shift: TopShift, occupied: Int) -> Bool {
+// The same as a spec function, which a `proved require` can call (AGENTS.md, on importers).
+pub spec fn spec_fits_limit(side: Side, shift: TopShift, occupied: Int) -> Bool {
   side <= (64 * max_patches_across) << shift and occupied < rank.span_bits
 }
 
@@ -145,7 +145,7 @@ pub fn Top.new(side: Side, shift: TopShift, edit plain: Quadtree) -> Top {
   proved require plain.holds_its_cells(),
     are_inside(plain.cells, side),
     side <= 1 << plain.levels.size
-  proved require has_room(side, shift, occupied_count(plain.cells, shift))
+  proved require spec_fits_limit(side, shift, occupied_count(plain.cells, shift))
   claim result.shift == shift, side <= result.reach() << shift, result.holds(plain.cells)
   claim plain.levels.size == shift, plain.holds_its_cells()
   claim plain.cells == old plain.cells, plain.cell_count == old plain.cell_count

@@ -77,7 +77,7 @@ fn pack(side: Side, take plain: Quadtree, plan: [Split]) -> Tree {
     are_inside(plain.cells, side),
     side <= 1 << plain.levels.size <= 1 << 32
   proved require 1 <= plan.sum() <= plain.levels.size - top.tile_split
-  proved require top.has_room(side, plan.sum(), occupied_count(plain.cells, plan.sum()))
+  proved require top.spec_fits_limit(side, plan.sum(), occupied_count(plain.cells, plan.sum()))
   claim result.side == side, result.cells == old plain.cells
 
   room = usual_room(side, plain.square_counts(), plan)

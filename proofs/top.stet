@@ -91,7 +91,7 @@ spec fn is_in_z_order(
     and side <= 1 << (shift + levels)
     and are_inside(cells, side)
     and (levels <= patch_split or cells.is_empty())
-    and has_room(side, shift, occupied_count(cells, shift))
+    and spec_fits_limit(side, shift, occupied_count(cells, shift))
     and splits(merged, cells, shift, levels)
     and whole.counts_its_ones()
     and whole.words.size >= merged.size

@@ -6,10 +6,10 @@ proof fn plan_fits_the_top(side: Side, cells: [u64], square_counts: [Size], shif
   require 0 <= height <= 32,
     side <= 1 << height,
     are_inside(cells, side),
-    branching.allows_top(side, square_counts, shift)
+    branching.is_one_tile_or_fits_limit(side, square_counts, shift)
   require square_counts[shift] == occupied_count(cells, shift)
 
-  claim top.can_have(side, shift, square_counts[shift])
+  claim top.fits_limit(side, shift, square_counts[shift])
 
   if shift + top.tile_split == height {
     model.one_square_holds_all(cells, side, height)
