@@ -47,6 +47,8 @@ pub fn labels(graph: Graph) -> List<u32> {
   // limit that doubles with each round.
   var turns = copy partition.cluster_of, rng = random.new(1), size_limit = 1.0
   rng.shuffle(edit turns)
+
+  // This can't be a `retain`, for importers (AGENTS.md).
   turns = turns.filter(vertex => graph.degree(vertex) > 0.0)
   volume = graph.volume()
   for _ in 0..most_rounds {

@@ -200,7 +200,7 @@ pub inline fn RankedBits.ranks(
   words: Words,
   with_spans: Bool,
 ) -> [BatchRank; lanes] {
-  require with_spans == @has_spans()
+  require with_spans == @has_spans()  // Keep this plain, for importers (AGENTS.md).
   proved require every lane in 0..lanes {
     at = blocks[lane] * block_words + places[lane] % block_bits / 64
     at < @words.size and words.holds(lane, @words[at])

@@ -126,7 +126,7 @@ pub fn fits_limit(side: Side, shift: TopShift, occupied: Size) -> Bool {
   tiles_across(side, shift) <= 8 * max_patches_across and occupied < rank.span_bits
 }
 
-// The same as a spec function, which a `proved require` can call (AGENTS.md, on importers).
+// A `proved require` has to call this version, for importers (AGENTS.md).
 pub spec fn spec_fits_limit(side: Side, shift: TopShift, occupied: Int) -> Bool {
   side <= (64 * max_patches_across) << shift and occupied < rank.span_bits
 }
@@ -282,6 +282,8 @@ pub simd fn Top.cross(self, line: Line, edit found: Visits) -> Bool {
 
 // Where a line's squares are: the position of the first, how far it is from one of its patches to
 // the next, and which of Z order's two sets of bits counts along it.
+//
+// The `ProofOnly` fields let its rules be claims of the type, for importers (AGENTS.md).
 type Track {
   first: u32 where it < 1 << 31,
   stride: u32 where it <= max_patches_across * patch_bits,

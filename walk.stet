@@ -148,7 +148,7 @@ inline fn follow<k>(
 ) -> Bool {
   spec step = step_from(visits, course.line, level.words, course.size, k)
 
-  require with_spans == level.has_spans()
+  require with_spans == level.has_spans()  // Keep this plain, for importers (AGENTS.md).
   proved require can_batch(step),
     level.counts_its_ones(),
     visits.is_ready(),
@@ -282,6 +282,8 @@ inline fn prefetch_ahead<k>(level: [u64], visits: Visits, at: Size, prefetch: fn
 // half that starts at bit `near`, and its last four are in the half at `far`. `passed` is all ones
 // if those differ. In the batches, lane n is for part n % k along the line: its bit in that half,
 // the bits below it, and how far into the node it starts.
+//
+// The `ProofOnly` fields let its rule be a claim of the type, for importers (AGENTS.md).
 type Course {
   near: u32,
   far: u32,

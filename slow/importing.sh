@@ -1,11 +1,6 @@
 #!/bin/sh
-# Proves a program that adds the package and makes every public call. That can fail where the
-# package's own proof passes, since the program proves the claims that it relies on afresh, without
-# proofs/found/. Run it from the package's folder, after any change to the code or its proofs.
-#
-# Its `must not panic` also fails if one of the package's `proved require` lines calls a closure or an
-# ordinary function, even through a spec function, since it can't tell that those calls return. Put
-# such a fact in a type's claim or a plain `require`. `stet prove` names the function, under Assumed.
+# Proves programs that add the package, which can fail where its own proof passes (AGENTS.md says
+# why). Run it from the package's folder, after any change to the code or its proofs.
 set -e
 package=$(pwd)
 program=$(mktemp -d)
@@ -14,6 +9,12 @@ cd "$program"
 stet new . tool empty --name importing
 stet add "$package" lab/wiring
 
+# A user would be shown the package's warnings too.
+expect_no_warnings() {
+  if stet check -v 2>&1 | grep warning; then exit 1; fi
+}
+
+# This one makes every public call.
 cat > src/main.stet <<'END'
 must not panic
 
@@ -34,6 +35,21 @@ fn main() {
 END
 
 stet prove --thorough
+expect_no_warnings
 
-# A user would be shown the package's warnings too.
-if stet check -v 2>&1 | grep warning; then exit 1; fi
+# A roster that's read in could have any length, so this one checks it as README.md says.
+cat > src/main.stet <<'END'
+must not panic
+
+import lab/wiring/by_id { IdWiring }
+
+fn main() {
+  roster = Env.args().filter_map(argument => argument.to_u64())
+  if roster.size > 1 << 32 { return }
+  Console.print("{IdWiring.new(roster, []).neuron_count}")
+}
+END
+
+stet prove
+expect_no_warnings
+test "$(stet run -- 9 x 19 9)" = 2
