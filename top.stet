@@ -224,6 +224,14 @@ pub inline fn Top.position_of(self, row: u32, column: u32, cell: u64) -> u64 {
   patch * patch_bits + (cell >> (2 * @shift)) % patch_bits
 }
 
+// The same for the cell that's this far along a line.
+pub inline fn Top.position_on(self, line: Line, along: u32) -> u64 {
+  claim result == @place_on(line, along >> @shift)
+
+  (row, column) = line.crossing(along)
+  @position_of(row, column, z_order.cell(row, column))
+}
+
 // Sets `found` to the nodes for the occupied squares on a line, or returns false if it has too
 // little room. Most squares are empty, so the occupied ones are listed first, and only they are
 // ranked.

@@ -32,10 +32,9 @@ fn Tree.nodes_below_top(self, line: Line) -> List<Square> {
   for along in 0..across {
     invariant @top.crosses(line, along, numbers_of(nodes), starts_of(nodes))
 
-    start = u32(along << @top.shift)
-    (row, column) = line.crossing(start)
     proof square_in_the_top(self, line, along)
-    position = @top.position_of(row, column, line.cell(start))
+    start = u32(along << @top.shift)
+    position = @top.position_on(line, start)
     if is_set(@top.bits.words, position) {
       nodes.push(Square { number: @top.bits.rank(position), start })
     }

@@ -27,7 +27,7 @@ proof fn square_in_the_top(tree: Tree, line: Line, along: Int) {
   require line.number < tree.side, 0 <= along < tree.side.ceil_div(1 << shift)
 
   claim along << shift < tree.side, along < tree.top.reach(), u32(along << shift) >> shift == along
-  claim 0 <= tree.top.place_on(line, along) < 64 * tree.top.bits.words.size
+  claim top.is_place(tree.top.bits, tree.top.place_on(line, along))
 
   prove along << shift < tree.side, along < tree.top.reach() by { cases shift }
   line_is_in_the_top(tree, line.number)
