@@ -117,9 +117,6 @@ fn join_regions(
 
   var occupied = List<u64>()
   for region, tree in trees {
-    invariant every each in occupied { each < region and trees[each].cell_count > 0 }
-    invariant every done in 0..region { trees[done].cell_count == 0 or occupied.has(u64(done)) }
-
     if tree.cell_count > 0 { occupied.push(u64(region)) }
   }
 

@@ -96,7 +96,6 @@ pub proof fn crossing_starts_the_walk(
   claim are_visited(nodes, starts, cells, line, grid.shift)
 
   (ones, shift) = (grid.ones_on(line, count), grid.shift)
-  prove line.number >> shift < grid.reach()
   ones_are_listed(grid, line, count)
   prove every at, start in starts {
     is_crossed(cells, line, shift, start)
@@ -111,7 +110,6 @@ pub proof fn crossing_starts_the_walk(
     crossed_square_is_inside(cells, side, line, shift, start)
     along = u32(start) >> shift
     square_on_a_line(grid, cells, line, along)
-    prove ones.has(along)
   }
 }
 

@@ -29,8 +29,11 @@ proof fn square_in_the_top(tree: Tree, line: Line, along: Int) {
   claim along << shift < tree.side, along < tree.top.reach(), u32(along << shift) >> shift == along
   claim top.is_place(tree.top.bits, tree.top.place_on(line, along))
 
+  // The square starts inside the matrix, all of which the top covers.
   prove along << shift < tree.side, along < tree.top.reach() by { cases shift }
   line_is_in_the_top(tree, line.number)
+
+  // The top has a bit for every square that it covers.
   top.square_on_a_line(tree.top, tree.cells, line, along)
 }
 
