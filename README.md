@@ -1,21 +1,22 @@
 # wiring
 
-A Stet package that holds a simulated insect brain's connections once, as a read-only k-squared
-tree, and lists any neuron's inputs or outputs from that single copy. Tightly clustered wiring takes
-a few bits per connection, where a pair of adjacency lists takes 64. Neurons can be numbered from 0,
-or have ids of their own.
+This Stet package answers two questions about a simulated insect brain: who feeds this neuron, and
+whom does it feed? It keeps the connections once, as a read-only k-squared tree, and answers both
+from that single copy. Tightly clustered wiring takes a few bits per connection, where a pair of
+adjacency lists takes 64. Scattered wiring takes about 26.
 
-## Using it
-In your program's folder, add the package with `stet add PATH/TO/THIS/FOLDER lab/wiring`.
+Neurons can be numbered from 0, or have 64-bit ids of their own, which you list in a roster and can
+look up by their last digits. The package also has a generator of clustered brains for you to try.
 
-**Your program's first compilation is slow,** since it compiles the package too. On four cores, a
-first check and build took about 20 s together, and on one core a first build took 54 s. Elsewhere, a
-check and two builds have taken over two minutes. Later builds usually take under a second.
+## Getting started
+Make a program and add the package to it:
 
-Your program may say `must not panic`, or `must only panic explicitly`. From an empty cache,
-`stet add` takes about two minutes, since it proves that the package can't panic.
+    stet new tracer tool empty
+    cd tracer
+    stet add PATH/TO/THIS/FOLDER lab/wiring
 
-### Numbered neurons
+Put this in src/main.stet, and run it with `stet build && tmp/main`. Its comments show what it prints.
+
 ```stet
 import lab/wiring { Connection, Wiring }
 import lab/wiring/synthetic { Anatomy }
@@ -34,10 +35,62 @@ fn main() {
 
   anatomy = Anatomy { neuron_count: 100_000, synapse_count: 5_000_000 }
   fly = Wiring.new(anatomy.neuron_count, synthetic.connections(anatomy, seed: 1))
-  Console.print("{fly.connection_count()} connections in {fly.size_in_bytes()} bytes")
+  Console.print("{fly.connection_count()} connections")  // 3451577 connections
+  Console.print("{fly.size_in_bytes()} bytes")  // 2098420 bytes
 }
 ```
 
+**The first time is slow.** From an empty cache, `stet add` takes about two minutes, since it proves
+that the package can't panic, and a first build can take a minute or two more. Later builds usually
+take under a second. **Use `stet build` for real work,** since `stet run` and tests only emulate the
+vector instructions, and list neurons far more slowly.
+
+## What's proved, and what's tested
+These are proved of the code that runs, for every brain, whether it's numbered or has ids:
+- A neuron's outputs and its inputs are exactly those that a plain search of your list finds. They
+  come in ascending order and once each.
+- A check by `has_connection` is true exactly when your list has that connection, in that direction.
+- `connection_count()` is the number of distinct connections in your list. With ids, `neuron_count`
+  is the number of distinct ids on your roster.
+- So neither repeats nor order change any of those answers, and padding adds no neuron or link.
+- A build, a list or a check is refused exactly when it names a neuron that the brain doesn't have.
+  The refusal holds the first such number or id.
+- An id that a lookup gives back is on your roster, ends in exactly the digits that you gave, and is
+  the only one that does.
+- A lookup is refused exactly when its text is malformed, no id ends in it, or several do. The
+  refusal holds your text and the right reason.
+- The generator's list has the length that you asked for, and names only the brain's neurons.
+- Every build, list, check, lookup and run of the generator comes to an end without a panic.
+
+The proofs leave some things out:
+- They say nothing about time or memory, and a call can still run out of memory.
+- It's a panic to give a `neuron_count` below 0 or above 2^32, a roster of more than 2^32 distinct
+  ids, or an `Anatomy` that breaks its rules.
+- They assume that Stet's own libraries keep their claims, that parallel work gives a plain loop's
+  result, and that one short helper for lists, `course_of`, returns.
+
+The rest is tested, and not proved:
+- The tests check sizes. That covers what `size_in_bytes()` reports, how well neurons with ids are
+  arranged, that a tree is within 5 bits a connection if any mix of branching factors is, and that
+  order and repeats don't change a size. `id_bytes()` is proved to report 12 bytes a neuron, but that
+  no more is kept was only measured by hand.
+- They check times and a build's peak memory, and so that the full matrix is never formed.
+- They check the printed wording of each refusal, the generator's clusters, tracts and hubs, and that
+  a seed gives the list that it always has.
+- Two scripts that are run by hand test that a program which imports the package can be proved and
+  released, even with `must not panic`, and that the examples here print what they say.
+
+The tests also compare the answers with a plain search, with AVX-512 and without, for brains that are
+large, empty, tiny or lopsided.
+
+A brain with 2^31 connections or more is listed by other code, which is proved, but which the tests
+only run on small trees. Six numbered brains of 2^31 - 1 to 3 billion connections were built once by
+hand, in 20 to 28 s each. The answers that were sampled were right, and from 2^31 on a list was about
+eight times slower. No brain that large has been built with ids, and no list of 2^32 items or more
+has been tried.
+
+## Using it
+### Numbered neurons
 | Call | What it gives |
 |-|-|
 | `Wiring.new(neuron_count, connections)` | The tree. The list may be in any order, and can be dropped afterward. |
@@ -46,23 +99,13 @@ fn main() {
 | `has_connection(source, target)` | Whether the source feeds the target directly. |
 | `neuron_count`, `connection_count()` | The number of neurons, and of distinct connections. |
 | `size_in_bytes()` | The memory that the tree's bits and its index take. |
-| `synthetic.connections(anatomy, seed)` | A made-up brain with clusters, tracts between them, stray links and hubs. |
 
 Neurons are `u32`s from 0 to `neuron_count - 1`. A connection or a question that names any other
-fails with `UnknownNeuron`. That names the first, taking a source before its target. **Give neurons
-that are wired together nearby numbers,** such as by region and cell type. The package doesn't
-renumber them, and a clustered brain with shuffled numbers costs about as much as a scattered one. If
-you have no such numbers, use ids, as below.
+fails with `UnknownNeuron`. That names the first, taking a source before its target.
 
-An `Anatomy` can also set the typical `cluster_size` (64), the `tract_share` of synapses that go to
-a partner cluster (0.08), and the `stray_share` that go anywhere (0.02). It's a panic if the two
-shares come to more than 1, or if there are no neurons. The same anatomy and seed always give the
-same list. Besides that list, the generator takes about 16 bytes for each neuron, wired or not, and
-up to 40 if the clusters are tiny.
-
-The demo traces a signal through such a brain:
-
-    stet build demo/main.stet -o tmp/demo && tmp/demo
+**Give neurons that are wired together nearby numbers,** such as by region and cell type. The package
+doesn't renumber them, and a clustered brain with shuffled numbers costs about as much as a scattered
+one. If you have no such numbers, use ids.
 
 ### Neurons with their own ids
 ```stet
@@ -93,24 +136,34 @@ fn main() {
 
 An id is any `u64`. The roster's ids are the brain's neurons, wired or not, and a connection or a
 question that names any other fails with `UnknownId`. That names the first, taking a source before
-its target. Order and repeats, in the roster or the list, change neither answers nor sizes. As with
-numbers, a brain has room for 2^32 neurons, and it's a panic if a roster has more distinct ids. The
-sizes leave out the fixed-size records that point to the memory.
+its target. Order and repeats, in the roster or the list, change neither answers nor sizes. The sizes
+leave out the fixed-size records that point to the memory.
 
 The package arranges the neurons itself, from the wiring alone. Tightly clustered wiring takes a few
-bits a connection under any ids, even with hubs that reach a whole region. For the generator's
-three clustered brains that are measured below, and its usual one with a giant neuron added, the tree
-is at most a tenth larger than under its own numbers.
+bits a connection under any ids, even with hubs that reach a whole region. **Wiring that mostly runs
+between clusters, as layers and tracts do, gets only a best effort, and can take several times the
+space.** If you know a good order for such a brain, number it yourself.
 
-**Wiring that mostly runs between clusters, as layers and tracts do, gets only a best effort, and can
-take several times the space.** If you know a good order for such a brain, number it yourself. These
-have about 100,000 neurons, and aren't a limit on the cost:
+### A roster that you read in
+A brain has room for 2^32 neurons, and it's a panic if a roster has more distinct ids. Your program
+may say `must not panic`, or `must only panic explicitly`, but **it then has to check the length of a
+roster that it reads in.** This one takes its ids from its arguments:
 
-| Wiring | Bits each, numbered | With random ids | Times as much |
-|-|-:|-:|-:|
-| A ring of layers of 64, with half of the pairs from each layer to the next wired | 2.0 | 7.2 | 3.5 |
-| The generator's usual brain, with all of its 5 million synapses in tracts | 4.3 | 11.8 | 2.7 |
-| A ring of neurons that each feed their 50 nearest | 1.4 | 2.6 | 1.9 |
+```stet
+import lab/wiring/by_id { IdWiring }
+
+fn main() {
+  roster = Env.args().filter_map(argument => argument.to_u64())
+  if roster.size > 1 << 32 { return }
+  brain = IdWiring.new(roster, [])
+  Console.print("{brain.neuron_count} neurons")
+}
+```
+
+Without that check, any program gets a `slow-guard` warning on `IdWiring.new`, since the test for too
+many distinct ids has a loop. That loop only runs for a roster of more than 2^32 items, so a shorter
+one pays nothing for it. The package can't silence a warning in your program, but the check does. If
+your program has neither `must` line, so does `// allow(slow-guard): why` above the call.
 
 ### Finding a neuron by the last digits of its id
 ```stet
@@ -129,9 +182,9 @@ fn main() {
 }
 ```
 
-The text is 1 to 20 of the digits 0 to 9, and may be the whole id. An id is read in decimal with no
-zeros in front, and every digit that you give counts: 007 is an ending of 1007, but not of 7 or 107.
-The other questions take whole ids only.
+A lookup searches the whole roster, wired or not. The text is 1 to 20 of the digits 0 to 9, and may
+be the whole id. An id is read in decimal with no zeros in front, and every digit that you give
+counts: 007 is an ending of 1007, but not of 7 or 107. The other questions take whole ids only.
 
 A lookup that can't give an id fails with `BadEnding`, which has your `text` and a `problem`:
 
@@ -144,9 +197,23 @@ A lookup that can't give an id fails with `BadEnding`, which has your `text` and
 The printed refusal escapes control characters and quotes, and cuts text off after 1,000 bytes. Its
 `text` field is always exactly what you gave.
 
+### Made-up brains
+`synthetic.connections(anatomy, seed)` makes up a brain with clusters, tracts between them, stray
+links and hubs, as in the first example. The same anatomy and seed always give the same list.
+
+An `Anatomy` can also set the typical `cluster_size` (64), the `tract_share` of synapses that go to
+a partner cluster (0.08), and the `stray_share` that go anywhere (0.02). It's a panic if the two
+shares come to more than 1, or if there are no neurons. Besides its list, the generator takes about
+16 bytes for each neuron, wired or not, and up to 40 if the clusters are tiny.
+
+In this folder, the demo traces a signal through such a brain:
+
+    stet build demo/main.stet -o tmp/demo && tmp/demo
+
 ## Size and speed
-These are for 100,000 neurons and a list of 5 million synapses, on a shared Xeon with AVX-512. A
-build uses its four cores, and a question uses one. The times vary by up to half from run to run.
+The first two tables are for made-up brains of 100,000 neurons and 5 million synapses, on a shared
+Xeon with four cores and AVX-512. The second brain is the generator's usual one. The times vary by up
+to half from run to run.
 
 ### Numbered neurons
 | Wiring | Distinct connections | Bits each | Build | Inputs or outputs | Check of a listed connection |
@@ -156,27 +223,12 @@ build uses its four cores, and a question uses one. The times vary by up to half
 | Clusters of about 1,000, with 8% tracts and 10% strays | 4.9 million | 14.4 | 28 ms | 3.5 µs | 0.1 µs |
 | Scattered | 5.0 million | 26.0 | 38 ms | 7 µs | 0.15 µs |
 
-    stet build bench/main.stet -o tmp/bench && tmp/bench
-
-bench/study.stet times a researcher's whole run over six such brains, which takes about 2 s, and
-bench/unusual.stet times tiny, huge and lopsided brains.
-
-**Emptier clusters take more bits per connection.** The table's second brain takes 6.1 with 4 million
-synapses, 6.6 with 3 million and 7.5 with 2 million.
-
-A list's time depends on the neurons that are numbered near it. Beside a neuron that feeds 100,000
-others, even an empty list of outputs takes 0.2 ms.
-
-On one core a build takes about three times as long, and with AVX2 in place of AVX-512 a list takes
-about twice as long. Other processors haven't been timed. **Use `stet build` for real work,** since
-`stet run` and tests only emulate the vector instructions, and list neurons far more slowly.
-
-Besides your list and the tree, a build needs up to 5 bytes for each item of the list while it runs
-(9 beyond four million neurons), a second copy of the tree, and a few megabytes for each core.
-**A lopsided list needs more.** Each core works on one of the matrix's 4,096 regions at a time, and
-takes up to 13 more bytes for each item in it. On four cores, that adds up to a byte an item for
-clustered wiring, and all 13 if most of the list falls in a few regions.
-300 million scattered connections among a million neurons took 2.2 s.
+- **Emptier clusters take more bits per connection.** With 2 million synapses, the usual brain takes
+  7.5.
+- A build uses every core, and takes about three times as long on one. A question uses one core.
+- A list takes about twice as long with AVX2 in place of AVX-512. Other processors haven't been timed.
+- A list's time depends on the neurons that are numbered near it. Beside a neuron that feeds 100,000
+  others, even an empty list of outputs takes 0.2 ms.
 
 ### Neurons with their own ids
 These are the same brains under random ids, which take another 1,200,000 bytes.
@@ -188,27 +240,31 @@ These are the same brains under random ids, which take another 1,200,000 bytes.
 | Clusters of about 1,000, with 8% tracts and 10% strays | 8,593,860 | 14.1 | 98% | 1.9 s | 134 MB | 5 µs |
 | Scattered | 16,111,976 | 25.8 | 99% | 2.7 s | 134 MB | 10 µs |
 
-    stet build bench/ids.stet -o tmp/bench && tmp/bench
+- A check takes under 1 µs. A lookup by last digits reads every id, which takes 0.4 ms.
+- The arrangement varies a little with the ids. The tree is at most a tenth larger than the numbered
+  one for the three clustered brains, and for the usual one with a giant neuron, which feeds and is
+  fed by all the others. That giant's lists take 3 ms.
+- **A build's time grows with the roster as well as the list,** and most of it is spent on one core.
+  The usual 5 million synapses took 12 s among a million neurons, and 45 s among 5 million.
 
-A check takes under 1 µs. If the second brain has a giant neuron, which feeds and is fed by all the
-others, its tree takes 2,281,680 bytes, or 104% of the numbered one, and the giant's lists take 3 ms.
-The arrangement varies a little with the ids. Over 60 sets of ids for each of the four clustered
-brains, no tree was over 104%.
+Some wiring takes more space under ids than under good numbers. These brains have about 100,000
+neurons, and aren't a limit on the cost:
 
-With regional hubs, a tree is larger than under good numbers, but still a few bits a connection. Take
-clusters of 16 with 40% of their pairs wired, and 5 hubs that feed and are fed by each 1,000 neurons.
-That takes 2.2 bits numbered, and about 3.1 under ids. With 5 hubs for each 400, it's 2.2 and 2.7.
-Each builds in about a second.
+| Wiring | Bits each, numbered | With random ids | Times as much |
+|-|-:|-:|-:|
+| Clusters of 16 with 40% of their pairs wired, and 5 hubs for each 1,000 neurons | 2.2 | 3.1 | 1.4 |
+| A ring of layers of 64, with half of the pairs from each layer to the next wired | 2.0 | 7.2 | 3.5 |
+| The generator's usual brain, with all of its 5 million synapses in tracts | 4.3 | 11.8 | 2.7 |
+| A ring of neurons that each feed their 50 nearest | 1.4 | 2.6 | 1.9 |
 
-A lookup by last digits reads every id, which takes 0.4 ms for 100,000, and keeps no index.
-
-The peak memory is besides your roster and list. A build needs up to 30 bytes for each item of the
-list and 200 for each of the roster, two copies of the tree, and a few megabytes for each core. Most
-of its time is spent on one core.
-
-**A build's time grows with the roster as well as the list.** The generator's usual 5 million
-synapses took 1.7 s among 100,000 neurons, 12 s among a million and 45 s among 5 million. A million
-neurons and 50 million synapses took 27 s and 1.1 GB if clustered, and 54 s and 1.2 GB if scattered.
+### A build's memory
+Besides your lists and the tree, a build needs a second copy of the tree, a few megabytes for each
+core, and some working memory:
+- A numbered build needs up to 5 bytes for each item of the list, or 9 beyond four million neurons.
+- **A lopsided list needs more.** Each core works on one of the matrix's 4,096 regions at a time, and
+  takes up to 13 more bytes for each item in it. On four cores, that adds up to a byte an item for
+  clustered wiring, and all 13 if most of the list falls in a few regions.
+- A build with ids needs up to 30 bytes for each item of the list, and 200 for each of the roster.
 
 ## How it works
 - **Building.** Each connection becomes a number that interleaves its source's bits with its
@@ -224,61 +280,26 @@ neurons and 50 million synapses took 27 s and 1.1 GB if clustered, and 54 s and 
 - **The counting index** has one 32-bit entry for every 256 bits, and counts the ones before any bit
   in constant time (rank.stet). The last level needs none.
 - **Listing** follows a row or a column down the tree a level at a time, with sixteen nodes in each
-  vector (walk.stet).
+  vector (walk.stet). From 2^31 connections on, it takes a node at a time (tree_by_nodes.stet).
 - **A brain with ids** is a numbered brain and a roster, which holds each neuron's id, and the
-  neurons in order of id (by_id.stet, roster.stet). To choose the numbers, the build makes temporary
-  adjacency lists (graph.stet), and finds the clusters by label propagation (clusters.stet). It
-  leaves out the hubs, which have far more connections than their neighbors, and then uses those to
-  group the clusters into regions. Each cluster gets consecutive numbers, a region's hubs follow its
-  clusters, and giant neurons go last (arrangement.stet).
+  neurons in order of id (by_id.stet, roster.stet). To choose the numbers, the build first finds the
+  hubs, which have far more connections than their neighbors (arrangement.stet). It finds the
+  clusters without them, by label propagation over temporary adjacency lists (clusters.stet,
+  graph.stet), and then uses the hubs to group the clusters into regions. Each cluster gets
+  consecutive numbers, a region's hubs follow its clusters, and giant neurons go last.
 
-## What's proved, and what's tested
-Proved of the code that runs, for every brain, whether it's numbered or has ids:
-- A neuron's outputs and its inputs are exactly those that a plain search of your list finds. They
-  come in ascending order and once each.
-- A check is true exactly when your list has that connection, in that direction.
-- `connection_count()` is the number of distinct connections in your list. With ids, `neuron_count`
-  is the number of distinct ids on your roster.
-- So neither repeats nor order change any of those answers, and padding adds no neuron or link.
-- A build, a list or a check is refused exactly when it names a neuron that the brain doesn't have.
-  The refusal holds the first such number or id.
-- An id that a lookup gives back is on your roster, ends in exactly the digits that you gave, and is
-  the only one that does.
-- A lookup is refused exactly when its text is malformed, no id ends in it, or several do. The
-  refusal holds your text and the right reason.
-- The generator's list has the length that you asked for, and names only the brain's neurons.
-- Every build, list, check, lookup and run of the generator comes to an end without a panic.
+## Changing it
+Read AGENTS.md first, which explains some code that's only there for importers, and NOTES.md, which
+has the rules that must always hold. The claims are in wiring.stet, by_id.stet and synthetic.stet.
+connection.stet and model/ define terms that they use, and proofs/ has the lemmas.
 
-What the proofs leave out:
-- They say nothing about time or memory, and a call can still run out of memory.
-- It's a panic to give a `neuron_count` below 0 or above 2^32, a roster of more than 2^32 distinct
-  ids, or an `Anatomy` that breaks its rules.
-- They assume that Stet's own libraries keep their claims, that parallel work gives a plain loop's
-  result, and that one short helper for lists, `course_of`, returns.
+| Command | What it does |
+|-|-|
+| `stet prove --thorough` | It proves the claims. |
+| `stet test --thorough --scripts` | It runs the tests, and the full-size checks in test/. |
+| `sh slow/importing.sh` | It proves programs that import the package, which takes a few minutes. |
+| `sh slow/readme_examples.sh` | It releases and runs each example here, which takes about 20 minutes. |
+| `stet build bench/main.stet -o tmp/bench && tmp/bench` | It measures the numbered brains above. |
 
-The claims are in wiring.stet, by_id.stet and synthetic.stet. model/ defines the terms that their
-proofs use, and proofs/ has the lemmas.
-
-Only tested:
-- The bits per connection and the time that a build takes (test/full_size.sh).
-- What `size_in_bytes()` reports, the size of the chosen mix of branching factors, that a tree is
-  within 5 bits a connection if any mix is, and that the list's order and repeats don't change the
-  stored bits.
-- How good the arrangement of ids is, how long a build or a list by id takes, and that order and
-  repeats don't change the tree's size (test/ids.sh, test/hubs.sh). `id_bytes()` is proved to report
-  12 bytes a neuron, but that no more is kept was only measured by hand.
-- That a program which imports the package can be proved, with `must not panic` (slow/importing.sh),
-  and that the examples above can be released and print what they say (slow/readme_examples.sh).
-  Those two take minutes, and are run by hand.
-- How long a lookup by last digits takes (test/endings.sh).
-- The printed wording of every refusal.
-- A build's peak memory, and so that the full matrix is never formed (test/memory.sh).
-- The generator's clusters, tracts and hubs, and that a seed gives the list that it always has.
-
-The answers are also compared with a plain search on real vector instructions, with AVX-512 and
-without. test/full_size.sh does that for large brains, and test/limits.sh for those that are empty,
-tiny, lopsided, refused, or at a limit of the top or the regions. A brain with 2^31 connections or
-more is listed a node at a time. That code is proved, but the tests only run it on small trees. Six
-numbered brains of 2^31 - 1 to 3 billion connections were built once by hand, in 20 to 28 s each.
-The answers that were sampled were right, and from 2^31 on a list was about eight times slower. No
-brain that large has been built with ids, and no list of 2^32 items or more has been tried.
+Likewise, bench/ids.stet measures brains with ids, bench/study.stet times a researcher's whole run,
+and bench/unusual.stet times tiny, huge and lopsided brains.

@@ -1,7 +1,7 @@
 #!/bin/sh
 # Does what a user would with each of README.md's examples: adds the package to a new program, proves
 # and releases that, and compares what it prints with the example's comments. Each example starts
-# from an empty cache, so this takes a quarter of an hour. Run it from the package's folder.
+# from an empty cache, so this takes about 20 minutes. Run it from the package's folder.
 set -e
 package=$(pwd)
 scratch=$(mktemp -d)
